@@ -1,0 +1,85 @@
+// One animal's record, and its waiting period after medicine.
+import json { Json }
+import time { Date }
+import unicode
+
+pub type Tag = Text where not it.is_empty(), "An animal needs an ear tag."
+pub type Kilos = Int where 1 <= it <= 2000, "Enter a whole number from 1 to 2000."
+pub type Days = Int where 0 <= it <= 3650, "Enter a whole number from 0 to 3650."
+
+pub table Sex | label: Str {
+  female      | "Female"
+  steer       | "Steer"
+  bull        | "Bull"
+}
+
+pub table Pregnancy | label: Str {
+  untested          | "Not tested"
+  pregnant          | "Pregnant"
+  empty             | "Empty"
+}
+
+pub data Treatment { medicine: Text, given: Date, waiting_days: Days }
+
+// Only an unweaned calf has a `mother`. Weaning clears it.
+pub data Animal {
+  key tag: Tag,
+  sex: Sex,
+  born: Date,
+  kg: Kilos,
+  pregnancy: Pregnancy = :untested,
+  mother: Tag? = none,
+  treatments: List<Treatment> = [],
+}
+
+pub Sex is Json
+pub Pregnancy is Json
+pub Treatment is Json
+pub Animal is Json
+
+// Tags are kept in capitals, so that "uy12" and "UY12 " are the same animal.
+pub fn read_tag(typed: Str) -> Tag? { Tag.of(unicode.upper(unicode.trim(typed))) }
+
+// A key that puts tags in the order that people count in, with A9 before A10.
+pub fn tag_order(tag: Str) -> (Text, Int, Text) {
+  var start = tag.size
+  while start > 0 and tag[start - 1].is_digit() { start -= 1 }
+  (tag[..start], tag.size - start, tag[start..])
+}
+
+// The waiting days are counted from the day after the dose. A dose that's dated after `day` holds
+// the animal too, since it's either planned or mistyped.
+pub fn Treatment.holds_on(self, day: Date) -> Bool {
+  @waiting_days > 0 and time.days_between(@given, day) <= @waiting_days
+}
+
+pub fn Animal.is_waiting(self, day: Date) -> Bool {
+  claim result == any dose in @treatments {
+    dose.waiting_days > 0 and day.day_number() <= dose.given.day_number() + dose.waiting_days
+  }
+
+  @treatments.any(dose => dose.holds_on(day))
+}
+
+// The last day on which the animal can't be sold, or none if it's already clear on `day`.
+pub fn Animal.waits_through(self, day: Date) -> Date? {
+  holding = @treatments.filter(dose => dose.holds_on(day))
+  holding.map(dose => dose.given.plus_days(dose.waiting_days) else last_date).max()
+}
+
+const last_date = Date { year: 9999, month: 12, day: 31 }
+
+pub fn Animal.age_in_months(self, day: Date) -> Int { max(0, @born.months_until(day)) }
+
+// The tag of the animal that this one goes wherever with: its mother's, or else its own.
+pub fn Animal.leader(self) -> Text { @mother else @tag }
+
+// What a stockman would call it.
+pub fn Animal.kind(self, day: Date) -> Str {
+  if @mother is not none { return "Calf" }
+  match @sex {
+    :female => if @age_in_months(day) < 36 { "Heifer" } else { "Cow" }
+    :steer => "Steer"
+    :bull => "Bull"
+  }
+}

@@ -1,0 +1,47 @@
+import ./fixtures { calf, cow, date, dosed, steer, today }
+
+test "28 waiting days begin the day after the dose" {
+  animal = dosed(steer("1", 400), "2027-01-01", 28)
+  expect animal.is_waiting(date("2027-01-01"))
+  expect animal.is_waiting(date("2027-01-29"))
+  expect not animal.is_waiting(date("2027-01-30"))
+  expect animal.waits_through(today) == date("2027-01-29")
+  expect animal.waits_through(date("2027-01-30")) is none
+}
+
+test "an earlier, longer wait outlasts a later, shorter one" {
+  animal = dosed(dosed(steer("1", 400), "2026-11-01", 122), "2026-12-20", 7)
+  expect animal.waits_through(today) == date("2027-03-03")
+}
+
+test "a medicine with no waiting period never holds an animal" {
+  expect not dosed(steer("1", 400), "2027-01-08", 0).is_waiting(today)
+}
+
+test "a dose that's dated in the future holds the animal" {
+  expect dosed(steer("1", 400), "2072-01-01", 5).is_waiting(today)
+  expect dosed(steer("1", 400), "9999-12-30", 5).waits_through(today) == date("9999-12-31")
+}
+
+test "the date that's shown agrees with the rule" (animal: Animal, day: Date) {
+  expect animal.is_waiting(day) == (animal.waits_through(day) is not none)
+}
+
+test "age is in whole months" {
+  expect steer("1", 400).age_in_months(today) == 28
+  expect steer("1", 400).age_in_months(date("2027-01-07")) == 27
+  expect steer("1", 400).age_in_months(date("2020-01-01")) == 0
+}
+
+test "a female is a heifer until she's three" {
+  expect cow("1", 400).kind(date("2023-09-30")) == "Heifer"
+  expect cow("1", 400).kind(date("2023-10-01")) == "Cow"
+  expect calf("2", 90, "1").kind(today) == "Calf"
+}
+
+test "tags are tidied, and counted in order" {
+  expect read_tag(" uy12 ") == "UY12"
+  expect read_tag("  ") is none
+  tags: List<Text> = ["B1", "A10", "100", "A9", "99"]
+  expect tags.sorted_by(tag => tag_order(tag)) == ["99", "100", "A9", "A10", "B1"]
+}
