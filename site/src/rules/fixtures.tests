@@ -1,7 +1,9 @@
 // Short ways to write animals in tests.
 import time { Date }
 import ./animal { Animal, Sex, Treatment }
+import ./group { Group, Trucks }
 import ./herd { Herd }
+import ./ranch { Ranch }
 
 pub fn date(text: Str) -> Date { Date.parse(text) else panic("{text} isn't a date") }
 
@@ -49,4 +51,36 @@ pub fn herd_from(sketches: [Sketch]) -> Herd {
   }
 
   herd_of(animals)
+}
+
+// Ten animals and three rules, small enough to work out by hand.
+//   A Export steers   101 102       103 is waiting, and the truck has no room for 104.
+//   B Pairs for sale  201 301       Calf 302 is waiting, which holds its mother 202 too.
+//   C Steers          103 104 105
+//   D The rest        202 302 203
+pub fn small_ranch() -> Ranch {
+  herd = herd_of([
+    steer("105", 380),
+    steer("101", 520),
+    steer("102", 500),
+    dosed(steer("103", 530), "2027-01-01", 28),
+    steer("104", 460),
+    cow("201", 430),
+    cow("202", 440),
+    Animal { ..cow("203", 410), pregnancy: :pregnant },
+    calf("301", 90, "201"),
+    dosed(calf("302", 100, "202"), "2027-01-05", 10),
+  ])
+  groups: List<Group> = [
+    Group {
+      id: 0,
+      name: "Export steers",
+      is_sale: true,
+      clauses: [:sex(:steer), :weight(:at_least, 450)],
+      trucks: Trucks { head: 2, kg: 1200 },
+    },
+    Group { id: 1, name: "Pairs for sale", is_sale: true, clauses: [:has_calf(true)] },
+    Group { id: 2, name: "Steers", clauses: [:sex(:steer)] },
+  ]
+  Ranch { day: today, herd, groups }
 }

@@ -1,0 +1,126 @@
+// The whole answer for a ranch: who is in each group, why, and the passes that put them there.
+import codec
+import json
+import sha256
+import time { Date }
+import ./animal { Animal, tag_order }
+import ./assign { Seat, assign }
+import ./family { Family, families_of }
+import ./group { Group }
+import ./passes { Plan, follow, plan_passes }
+import ./ranch { Ranch }
+
+// A group as it turned out. `held` would have joined it but for a waiting period, and `left_off`
+// but for the trucks. The rest has no `id`.
+pub data Mob {
+  id: Size?,
+  letter: Text,
+  name: Text,
+  is_sale: Bool,
+  animals: List<Animal>,
+  held: List<Animal>,
+  left_off: List<Animal>,
+}
+
+// `mobs` has one for each group, in order, and then the rest.
+pub data Sorting { seats: Map<Text, Seat>, mobs: List<Mob>, plan: Plan }
+
+// These claims are about the harm that must never happen in the yard, from one end of the work to
+// the other. assign.stet and passes.stet claim each step's own rules.
+pub fn sort_herd(ranch: Ranch) -> Sorting {
+  spec plan = result.plan
+
+  // The sheets lead each animal to the group that the page lists it in.
+  claim result.mobs.size == ranch.groups.size + 1
+  claim every tag, animal in ranch.herd.animals {
+    every index, mob in result.mobs {
+      mob.animals.has(animal) == (follow(plan.passes, tag, plan.start) == some(:group(index)))
+    }
+  }
+
+  claim every _, animal in ranch.herd.animals { result.mobs.any(mob => mob.animals.has(animal)) }
+
+  // No animal with medicine still in it is listed in a group that's marked for sale.
+  claim every index, group in ranch.groups { result.mobs[index].is_sale == group.is_sale }
+  claim every mob in result.mobs {
+    every animal in mob.animals { not (mob.is_sale and animal.is_waiting(ranch.day)) }
+  }
+
+  // No pass ever sends an unweaned calf one way and its mother another.
+  claim every tag, calf in ranch.herd.animals {
+    every pass in plan.passes {
+      if calf.mother is some(mother) { pass.calls.get(tag) == pass.calls.get(mother) }
+    }
+  }
+
+  seats = assign(ranch.herd, ranch.groups, ranch.day)
+  families = families_of(ranch.herd).values()
+  mobs = List.filled_by(ranch.groups.size + 1, index => mob_at(index, ranch, seats, families))
+  Sorting { seats, mobs, plan: plan_passes(seats) }
+}
+
+fn mob_at(index: Size, ranch: Ranch, seats: Map<Text, Seat>, families: [Family]) -> Mob {
+  claim result.is_sale == (ranch.groups.get(index) is some(group) and group.is_sale)
+  claim every animal in result.animals { ranch.herd.animals.get(animal.tag) == animal }
+  claim every tag, animal in ranch.herd.animals {
+    result.animals.has(animal) == (seats[tag].group == index)
+  }
+
+  group: read Group? = ranch.groups.get(index)
+  (held, left_off) = if group is some(rule) {
+    turned_away(rule, families.filter(family => seats[family.leader.tag].group > index), ranch.day)
+  } else {
+    ([], [])
+  }
+
+  Mob {
+    id: group?.id,
+    letter: letter_for(index),
+    name: group?.name else ranch.rest_name,
+    is_sale: group?.is_sale else false,
+    animals: by_tag(ranch.herd.animals.values().filter(animal => seats[animal.tag].group == index)),
+    held,
+    left_off,
+  }
+}
+
+// Of the families that went to later groups, returns the animals that fit this one's clauses: first
+// those that it bars, and then those that it had no room for.
+fn turned_away(group: Group, later: [Family], day: Date) -> (List<Animal>, List<Animal>) {
+  fitting = later.filter(family => group.fits(family, day))
+  (
+    by_tag(fitting.filter(family => group.bars(family, day)).flat_map(family => family.members)),
+    by_tag(
+      fitting.filter(family => not group.bars(family, day)).flat_map(family => family.members)
+    ),
+  )
+}
+
+fn by_tag(animals: [Animal]) -> List<Animal> {
+  claim is_permutation(result, animals)
+
+  animals.sorted_by(animal => tag_order(animal.tag))
+}
+
+// Letters run from A to Z, and then from A2.
+fn letter_for(index: Size) -> Text {
+  letter = Char(u8(65 + index % 26))
+  if index < 26 { "{letter}" } else { "{letter}{index / 26 + 1}" }
+}
+
+pub fn Mob.kg(self) -> Int { @animals.sum(animal => animal.kg) }
+
+pub fn Sorting.mob_of(self, tag: Str) -> read Mob? { @mobs.get((try @seats.get(tag)).group) }
+
+// The animals on each truck that a group uses. A group with no trucks has them all in one load.
+pub fn Sorting.loads(self, mob: Mob) -> List<List<Animal>> {
+  last = mob.animals.map(animal => @seats[animal.tag].truck).max() else return []
+  List.filled_by(last + 1, truck => mob.animals.filter(animal => @seats[animal.tag].truck == truck))
+}
+
+// A short code that's printed on every sheet, so that sheets from two plans aren't mixed up.
+pub fn Sorting.code(self) -> Text {
+  places = @mobs.map(mob => mob.animals.map(animal => "{animal.tag}/{@seats[animal.tag].truck}"))
+  names = @mobs.map(mob => "{mob.name}/{mob.is_sale}")
+  codec.hex(sha256.sha256(json.encode(places + [names]))[..3]).upper_ascii()
+}

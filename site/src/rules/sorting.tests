@@ -1,0 +1,36 @@
+import ./fixtures { date, herd_of, small_ranch }
+import ./group { Trucks }
+
+fn tags(animals: [Animal]) -> Text { animals.map(animal => animal.tag).join(" ") }
+
+test "each group lists who joined it, who was held and who was left off" {
+  mobs = sort_herd(small_ranch()).mobs
+  expect mobs.map(mob => mob.letter) == ["A", "B", "C", "D"]
+  expect mobs.map(mob => tags(mob.animals)) == ["101 102", "201 301", "103 104 105", "202 203 302"]
+  expect mobs.map(mob => tags(mob.held)) == ["103", "202 302", "", ""]
+  expect mobs.map(mob => tags(mob.left_off)) == ["104", "", "", ""]
+  expect mobs.map(mob => mob.kg()) == [1020, 520, 1370, 950]
+}
+
+test "a held steer is sold once his wait is over" {
+  mobs = sort_herd(Ranch { ..small_ranch(), day: date("2027-01-30") }).mobs
+  expect tags(mobs[0].animals) == "101 103" and mobs[0].held.is_empty()
+}
+
+test "only the trucks that are needed have a load" {
+  var ranch = small_ranch()
+  ranch.groups[0].trucks = Trucks { count: 5, head: 2 }
+  sorting = sort_herd(ranch)
+  expect sorting.loads(sorting.mobs[0]).map(load => tags(load)) == ["101 102", "104"]
+}
+
+test "the code follows the plan, and not the order of the records" {
+  var ranch = small_ranch()
+  code = sort_herd(ranch).code()
+  ranch.herd = herd_of(ranch.herd.animals.values().reversed())
+  expect sort_herd(ranch).code() == code
+  ranch.groups[0].trucks = none
+  expect sort_herd(ranch).code() != code
+}
+
+expect [letter_for(25), letter_for(26)] == ["Z", "A2"]
