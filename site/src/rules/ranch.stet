@@ -10,6 +10,7 @@ pub data Ranch {
   herd: Herd = Herd(),
   groups: List<Group> = [],
   rest_name: Text = "The rest",
+  is_sample: Bool = false,
 }
 
 pub Ranch is Json

@@ -1,0 +1,13 @@
+// Opens the page on a ranch whose answers are known.
+import json
+import test_tabs { BrowserTab, open_blank_tab }
+import ../rules/fixtures { small_ranch }
+import ../rules/ranch { Ranch }
+
+pub fn open_ranch(path: Str, ranch: Ranch = small_ranch()) -> BrowserTab {
+  tab = open_blank_tab()
+  tab.visit("/")
+  tab.store(:local, "ranch", json.encode(ranch))
+  tab.visit(path)
+  tab
+}
