@@ -9,6 +9,8 @@
   border-radius: var(--radius);
 }
 
+.open { border-color: var(--hue); box-shadow: 0 0 0 1px var(--hue) }
+
 .group-heading { display: flex; gap: 0.75rem; align-items: center }
 .group-rule { flex: 1; min-width: 0 }
 .group-name { display: flex; flex-wrap: wrap; gap: 0 0.5rem; align-items: center }

@@ -3,28 +3,33 @@ import icons { Icon }
 import ../rules/group { Group, Trucks }
 import ../rules/sorting { Mob }
 import ../state
+import ./group_editor { GroupEditor, NameField }
 import ./marks { EarTag, head, hue, kilos }
 
-pub view GroupCard(group: Group, mob: Mob) {
-  <article class="group {hue(mob)}">
-    <Heading mob={mob}>
+pub view GroupCard(group: Group, mob: Mob, is_open: Bool, on.toggle) {
+  <article class="group {hue(mob)}" class.open={is_open}>
+    <Heading mob={mob} is_open={is_open} on.toggle={on.toggle()}>
       for at, clause in group.clauses key at { <span class="clause">{clause.describe()}</span> }
       if group.clauses.is_empty() { <span class="clause">"Any animal"</span> }
     </Heading>
     if group.trucks is some(trucks) { <TruckLoads trucks={trucks} mob={mob}/> }
     <TurnedAway mob={mob}/>
+    if is_open { <GroupEditor group={group} on.close={on.toggle()}/> }
   </article>
 }
 
-pub view RestCard(mob: Mob) {
-  <article class="group rest {hue(mob)}">
-    <Heading mob={mob}>
-      <span class="muted">"Whoever fits no group above. Never for sale."</span>
+pub view RestCard(mob: Mob, is_open: Bool, on.toggle) {
+  <article class="group rest {hue(mob)}" class.open={is_open}>
+    <Heading mob={mob} is_open={is_open} on.toggle={on.toggle()}>
+      <span class="muted">"Whoever has no group above. Never for sale."</span>
     </Heading>
+    if is_open {
+      <NameField name={mob.name} on.rename={state.change(ranch => ranch.rest_name = copy value)}/>
+    }
   </article>
 }
 
-view Heading(mob: Mob, children: view()) {
+view Heading(mob: Mob, is_open: Bool, on.toggle, children: view()) {
   <div class="group-heading">
     <EarTag mob={mob}/>
     <div class="group-rule">
@@ -35,6 +40,14 @@ view Heading(mob: Mob, children: view()) {
       <p class="clauses">children()</p>
     </div>
     <p class="tally"><strong>{head(mob.animals.size)}</strong><small>{kilos(mob.kg())}</small></p>
+    <button
+      class="ghost icon"
+      aria-label="Edit {mob.name}"
+      aria-expanded={is_open}
+      on.click={on.toggle()}
+    >
+      <Icon name={if is_open { icons.chevron_up } else { icons.pencil }}/>
+    </button>
   </div>
 }
 

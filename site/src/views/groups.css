@@ -5,7 +5,9 @@
   align-items: start;
 }
 
-.rules { display: grid; gap: 0.6rem }
+.rules, .unordered { display: grid; grid-template-columns: minmax(0, 1fr); gap: 0.5rem }
+.unordered { padding-inline-start: 2rem }
+.add { border-style: dashed; background: none }
 
 @media (max-width: 60rem) {
   .workbench { grid-template-columns: minmax(0, 1fr) }

@@ -1,12 +1,29 @@
 // The screen on which the rules are built.
+import icons { Icon }
+import extra/sortable { Sortable }
+import ../rules/group { Group }
 import ../state
 import ./group_card { GroupCard, RestCard }
 import ./layout { Layout }
 import ./marks { head }
 
+// Which card's editor is open.
+type Opened = nothing | group(id: Size) | rest
+
 view Groups() at "/" in Layout {
+  var opened = Opened.nothing
   live mobs = state.sorting.mobs
   live filled = @mobs.count(mob => not mob.animals.is_empty())
+
+  fn toggle(card: Opened) {
+    @opened = if @opened == card { :nothing } else { card }
+  }
+
+  fn add_group() {
+    id = state.ranch.free_group_id()
+    state.change(ranch => ranch.groups.push(Group { id, name: "New group" }))
+    @opened = :group(id)
+  }
 
   <title>"Groups · Aparte"</title>
   <header>
@@ -17,8 +34,29 @@ view Groups() at "/" in Layout {
   </header>
   <div class="workbench">
     <section class="rules" aria-label="Rules">
-      for index, group in state.ranch.groups { <GroupCard group={group} mob={@mobs[index]}/> }
-      <RestCard mob={@mobs[@mobs.size - 1]}/>
+      <Sortable
+        items={state.ranch.groups}
+        id={group => group.id}
+        name={group => group.name}
+        label="Groups, in the order that they choose"
+        class="rule-list"
+        by_handle_only
+        on.move={state.change(ranch => value.apply(edit ranch.groups, group => group.id))}
+      >
+        view row(group) {
+          mob = @mobs.first_where(it => it.id == group.id) else return
+          <GroupCard
+            group={group}
+            mob={mob}
+            is_open={@opened == :group(group.id)}
+            on.toggle={toggle(:group(group.id))}
+          />
+        }
+      </Sortable>
+      <div class="unordered">
+        <button class="add" on.click={add_group()}><Icon name={icons.plus}/>"Add a group"</button>
+        <RestCard mob={@mobs[@mobs.size - 1]} is_open={@opened == :rest} on.toggle={toggle(:rest)}/>
+      </div>
     </section>
   </div>
 }

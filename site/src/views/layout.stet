@@ -1,15 +1,52 @@
 // The frame round every screen.
 import icons { Icon }
 import router
+import widgets/shortcuts
 import ../state
 
+type Command = undo | redo
+
+const commands = [
+  shortcuts.Command { id: Command.undo, label: "Undo", keys: "mod+z" },
+  shortcuts.Command { id: Command.redo, label: "Redo", keys: "mod+shift+z" },
+]
+
 pub view Layout(children: view()) {
-  <div class="shell">
+  var listener = shortcuts.Listener()
+
+  <div
+    class="shell"
+    on.keydown={
+      command = @listener.press(event, commands) else return
+      match command {
+        :undo => state.step_back()
+        :redo => state.step_forward()
+      }
+    }
+  >
     <header>
       <a class="brand" href="/"><Icon name={icons.fence}/>"Aparte"</a>
       <nav>
         <Link to="/" section=""><Icon name={icons.tags}/>"Groups"</Link>
       </nav>
+      <div class="row tools">
+        <button
+          class="ghost icon"
+          aria-label="Undo"
+          disabled={not state.can_undo}
+          on.click={state.step_back()}
+        >
+          <Icon name={icons.undo_2}/>
+        </button>
+        <button
+          class="ghost icon"
+          aria-label="Redo"
+          disabled={not state.can_redo}
+          on.click={state.step_forward()}
+        >
+          <Icon name={icons.redo_2}/>
+        </button>
+      </div>
     </header>
     <main class="flow">
       if state.is_unreadable {

@@ -1,0 +1,2 @@
+input { width: 5rem; text-align: end }
+select { width: auto }
