@@ -14,8 +14,20 @@
 body, .shell { background: var(--paper) }
 .shell > header { background: var(--sheet) }
 .brand { font: 700 1.35rem var(--font-heading); color: var(--primary-text) }
-main.flow { max-width: 82rem }
 h1 { font-size: clamp(1.6rem, 3vw, 2.2rem) }
+h2 { font: 700 1.2rem/1.3 var(--font-heading) }
+main :is(p, h2) { margin-block: 0 }
+
+.panel {
+  min-width: 0;
+  padding: 1rem 1.1rem;
+  background: var(--sheet);
+  border: 1px solid var(--rule);
+  border-radius: var(--radius);
+}
+
+.notice { display: flex; flex-wrap: wrap; gap: 0.5rem 1rem; align-items: center }
+.notice p { flex: 1 1 16rem }
 
 /* The groups' colors. Each is light enough to carry a dark letter. */
 .tint-0 { --hue: #e8743b }

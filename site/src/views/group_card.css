@@ -16,7 +16,7 @@
 .group-name { display: flex; flex-wrap: wrap; gap: 0 0.5rem; align-items: center }
 h2 { font-size: 1.15rem; overflow-wrap: anywhere }
 
-.clauses { display: flex; flex-wrap: wrap; gap: 0.25rem; margin-top: 0.15rem; font-size: 0.82rem }
+.clauses { display: flex; flex-wrap: wrap; gap: 0.25rem; margin: 0.15rem 0 0; font-size: 0.82rem }
 .clause {
   padding: 0.05rem 0.5rem;
   border-radius: 1rem;

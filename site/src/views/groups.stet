@@ -4,8 +4,11 @@ import extra/sortable { Sortable }
 import ../rules/group { Group }
 import ../state
 import ./group_card { GroupCard, RestCard }
+import ./held_back { HeldBack }
+import ./herd_chart { HerdChart }
 import ./layout { Layout }
 import ./marks { head }
+import ./sorting_day { DayField }
 
 // Which card's editor is open.
 type Opened = nothing | group(id: Size) | rest
@@ -31,6 +34,7 @@ view Groups() at "/" in Layout {
       <h1>"{head(state.ranch.herd.animals.size)} in {@filled.with_noun("group", "groups")}"</h1>
       <p>"Each animal joins the first group that it fits. Calves go where their mothers go."</p>
     </hgroup>
+    <DayField/>
   </header>
   <div class="workbench">
     <section class="rules" aria-label="Rules">
@@ -58,5 +62,13 @@ view Groups() at "/" in Layout {
         <RestCard mob={@mobs[@mobs.size - 1]} is_open={@opened == :rest} on.toggle={toggle(:rest)}/>
       </div>
     </section>
+    <div class="outcome">
+      <section class="panel">
+        <h2>"The herd, by age and weight"</h2>
+        <HerdChart focus={state.ranch.groups.first_where(group => @opened == :group(group.id))}/>
+        <p class="legend">"Small dots are unweaned calves. A red ring is a waiting period."</p>
+      </section>
+      <HeldBack/>
+    </div>
   </div>
 }

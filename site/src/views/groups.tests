@@ -1,4 +1,4 @@
-import test_tabs { css, open_tab }
+import test_tabs { BrowserTab, css, open_tab, wait }
 import ./visit { open_ranch }
 
 with test_tabs
@@ -24,4 +24,58 @@ test "a save that can't be read is reported" {
   expect tab.count(css(".alert.danger")) == 0
   tab.store(:local, "ranch", "not JSON")
   expect tab.has_text(css(".alert.danger"), "couldn't be read")
+}
+
+test "the held animals are listed with the reason, and where they go" {
+  tab = open_ranch("/")
+  expect tab.texts(css(".panel h3")) == ["From Export steers", "From Pairs for sale"]
+  expect tab.texts(css(".panel li strong")) == ["103", "202", "302"]
+  expect tab.texts(css(".reason"))
+    == ["Waiting through Jan 29, 2027", "Her calf is waiting", "Waiting through Jan 15, 2027"]
+  expect tab.texts(css(".goes-to .ear-tag")) == ["C", "D", "D"]
+}
+
+test "a later sorting day frees an animal, with a warning not to sell early" {
+  tab = open_ranch("/")
+  expect tab.count(css(".day-notice")) == 0
+  tab.type("Sorting day", "2027-01-29")
+  tab.press("enter")
+  expect tab.texts(css(".panel li strong")) == ["103"]
+  tab.type("Sorting day", "2027-01-30")
+  tab.press("enter")
+  expect tab.is_visible("Medicine isn't keeping any animal out of a sale.")
+  expect tab.has_text(css(".day-notice"), "Jan 30, 2027. Don't sell from it before then")
+  tab.click("Sort today")
+  expect tab.value("Sorting day") == "2027-01-08" and tab.count(css(".panel li")) == 3
+}
+
+test "a day that's left blank goes back to what it was" {
+  tab = open_ranch("/")
+  tab.type("Sorting day", "")
+  tab.click("Edit Steers")
+  expect tab.value("Sorting day") == "2027-01-08"
+}
+
+test "a page that's left open overnight says that its day has passed" {
+  tab = open_ranch("/")
+  wait(24h)
+  expect tab.has_text(css(".day-notice"), "Jan 8, 2027, which has passed")
+}
+
+fn number(tab: BrowserTab, selector: Str, name: Str) -> F64 {
+  (tab.attribute(css(selector), name) else "").to_float() else panic("{selector} has no {name}")
+}
+
+test "the chart puts each animal at its age and weight, in its group's color" {
+  tab = open_ranch("/")
+  expect tab.count(css(".dot")) == 10 and tab.count(css(".dot.waiting")) == 2
+  dot = ".tint-0 [data-tip='102 · Steer, 500 kg · Export steers']"
+
+  // The axis runs from 0 at 342 to 600 kg at 22. The oldest is 2290 days, and this steer is 852.
+  expect (number(tab, dot, "cy") - 75.33).abs() < 0.01
+  expect (number(tab, dot, "cx") - (44.0 + 504.0 * (852.0 / 2290.0 / 1.05).sqrt())).abs() < 0.01
+
+  tab.click("Edit Export steers")
+  expect tab.count(css(".faded .dot")) == 8
+  expect (number(tab, ".limits", "y"), number(tab, ".limits", "height")) == (22.0, 80.0)
 }

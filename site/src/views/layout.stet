@@ -2,7 +2,9 @@
 import icons { Icon }
 import router
 import widgets/shortcuts
+import widgets/tooltips
 import ../state
+import ./sorting_day { DayNotice }
 
 type Command = undo | redo
 
@@ -54,8 +56,10 @@ pub view Layout(children: view()) {
           "What was saved in this browser couldn't be read, so this is the sample herd."
         </p>
       }
+      <DayNotice/>
       children()
     </main>
+    <tooltips.Tooltips delay={100ms}/>
   </div>
 }
 

@@ -1,11 +1,13 @@
 // Opens the page on a ranch whose answers are known.
+import clock { FakeClock }
 import json
 import test_tabs { BrowserTab, open_blank_tab }
-import ../rules/fixtures { small_ranch }
+import ../rules/fixtures { small_ranch, today }
 import ../rules/ranch { Ranch }
 
 pub fn open_ranch(path: Str, ranch: Ranch = small_ranch()) -> BrowserTab {
-  tab = open_blank_tab()
+  var noon = FakeClock { ms: (today.start_of_day() + 12h).ms() }
+  tab = with Clock = edit noon { open_blank_tab() }
   tab.visit("/")
   tab.store(:local, "ranch", json.encode(ranch))
   tab.visit(path)

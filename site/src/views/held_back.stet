@@ -1,0 +1,39 @@
+// The animals that fit a sale group's clauses, and that medicine keeps out of it.
+import locale
+import time { Date }
+import ../rules/animal { Animal }
+import ../state
+import ./marks { EarTag }
+
+pub view HeldBack() {
+  live sales = state.sorting.mobs.filter(mob => not mob.held.is_empty())
+
+  <section class="panel">
+    <h2>"Held back from sale"</h2>
+    if @sales.is_empty() {
+      <p class="muted">"Medicine isn't keeping any animal out of a sale."</p>
+    }
+    for sale in @sales key sale.letter {
+      <h3>"From {sale.name}"</h3>
+      <ul>
+        for animal in sale.held {
+          mob = state.sorting.mob_of(animal.tag) else continue
+          <li>
+            <strong>{animal.tag}</strong>
+            <span class="reason">{reason(animal, state.ranch.day)}</span>
+            <span class="goes-to"><EarTag mob={mob}/>{mob.name}</span>
+          </li>
+        }
+      </ul>
+    }
+  </section>
+}
+
+fn reason(animal: Animal, day: Date) -> Text {
+  if animal.waits_through(day) is some(last) { return "Waiting through {locale.date(last)}" }
+  if animal.mother is some(mother) {
+    "Stays with its mother, {mother}"
+  } else {
+    "Her calf is waiting"
+  }
+}

@@ -1,0 +1,46 @@
+// The day that ages and waiting periods are worked out for.
+import locale
+import time { Date }
+import ../state
+
+fn set_day(day: Date) { state.change(ranch => ranch.day = day) }
+
+pub view DayField() {
+  var typed: Date? = state.ranch.day
+
+  task follow_the_ranch {
+    restart on state.ranch.day
+
+    @typed = state.ranch.day
+  }
+
+  <label>
+    "Sorting day"
+    <input
+      type="date"
+      value={edit @typed}
+      on.change={
+        // A year that's being typed goes through 2, 20 and 202 on its way.
+        if @typed is some(day) and day.year >= 1000 { set_day(day) }
+      }
+      on.blur={@typed = state.ranch.day}
+    />
+  </label>
+}
+
+// A plan for a later day may sell an animal that's still waiting today, so it's never left unsaid.
+pub view DayNotice() {
+  live day = state.ranch.day
+
+  if @day == state.today { return }
+  <div class="alert warning notice day-notice">
+    <p>
+      if @day > state.today {
+        "This plan is for {locale.date(@day)}. Don't sell from it before then, since some animals may still be waiting."
+      } else {
+        "This plan is for {locale.date(@day)}, which has passed."
+      }
+    </p>
+    <button class="small" on.click={set_day(state.today)}>"Sort today"</button>
+  </div>
+}
