@@ -43,6 +43,7 @@ main :is(p, h2) { margin-block: 0 }
 .tint-10 { --hue: #f26d6d }
 .tint-11 { --hue: #8ed3ea }
 .tint-rest { --hue: #a8a294 }
+.tint-pen { --hue: light-dark(#5c4a32, #c9b896) }
 
 .ear-tag {
   display: inline-grid;
@@ -57,4 +58,12 @@ main :is(p, h2) { margin-block: 0 }
   clip-path: polygon(40% 0, 60% 0, 68% 8%, 70% 26%, 96% 42%, 100% 50%, 100% 93%, 93% 100%, 7% 100%,
     0 93%, 0 50%, 4% 42%, 30% 26%, 32% 8%);
   print-color-adjust: exact;
+}
+
+.destination { display: inline-flex; gap: 0.45em; align-items: center; min-height: 1.75em }
+.destination .ear-tag { font-size: 0.78em }
+
+@media print {
+  body, .shell, .panel { background: none }
+  .shell > header, .screen-only { display: none !important }
 }

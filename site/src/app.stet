@@ -3,6 +3,7 @@
 import calls { CallError }
 import ./views/groups
 import ./views/layout { Layout }
+import ./views/plan
 
 view NotFound(error: CallError) at else in Layout {
   <title>"Aparte"</title>

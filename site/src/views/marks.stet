@@ -1,5 +1,8 @@
 // Small pieces that every screen uses.
+import icons { Icon }
+import ../rules/passes { Place, Side }
 import ../rules/sorting { Mob }
+import ../state
 
 const hue_count = 12
 
@@ -14,3 +17,34 @@ pub view EarTag(mob: Mob) { <span class="ear-tag {hue(mob)}">{mob.letter}</span>
 pub fn head(count: Int) -> Text { "{count.with_commas()} head" }
 
 pub fn kilos(kg: Int) -> Text { "{kg.with_commas()} kg" }
+
+pub view Arrow(side: Side) {
+  <Icon
+    name={match side {
+      :left => icons.arrow_big_left
+      :straight => icons.arrow_big_up
+      :right => icons.arrow_big_right
+    }}
+  />
+}
+
+// Where a side of the gate leads.
+pub view Destination(place: Place) {
+  <span class="destination">
+    match place {
+      :pen(number) => "Pen {number}, to wait for pass {number}"
+      :group(index) => if state.sorting.mobs.get(index) is some(mob) {
+        <EarTag mob={mob}/>{mob.name}
+      }
+    }
+  </span>
+}
+
+// The color of the group that a place is, or a plain one for a pen.
+pub fn place_hue(place: Place) -> HtmlName {
+  if place is :group(index) and state.sorting.mobs.get(index) is some(mob) {
+    hue(mob)
+  } else {
+    "tint-pen"
+  }
+}
