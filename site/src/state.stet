@@ -18,6 +18,7 @@ live saved = storage.slot("ranch", @sample, on.outside_change: @history.clear())
 
 pub live ranch = @saved.value
 pub live sorting = sort_herd(@ranch)
+pub live plan_code = @sorting.code()
 pub live is_unreadable = @saved.is_unreadable
 pub live can_undo = @history.can_undo()
 pub live can_redo = @history.can_redo()

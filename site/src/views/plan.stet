@@ -2,6 +2,7 @@
 import icons { Icon }
 import ../rules/handling { head_by_trips, trips_in_listed_order }
 import ../state
+import ../yard/yard { Yard }
 import ./layout { Layout }
 import ./marks { head }
 import ./sheets { Listing, LoadingLists, PassSheet }
@@ -27,6 +28,7 @@ view Passes(edit listing: Listing = :by_side) at "/passes" in Layout {
     </button>
   </header>
   if not @passes.is_empty() {
+    <Yard key={state.plan_code}/>
     <Handling/>
     <div class="row screen-only">
       <h2>"The sheets"</h2>

@@ -10,8 +10,6 @@ pub table Listing | label: Str {
   by_tag          | "By ear tag"
 }
 
-live code = state.sorting.code()
-
 // In characters, with room for the box, the arrow and the calf's mark.
 live column_width = (state.ranch.herd.animals.map((tag, _) => tag.char_count()).max() else 0) + 4
 
@@ -64,7 +62,7 @@ view Sheet(title: Str, detail: Str, children: view(), ...article) {
   <article class="sheet panel" ...>
     <header>
       <hgroup><h2>{title}</h2><p>{detail}</p></hgroup>
-      <p class="stamp">"For {locale.date(state.ranch.day)} · Plan {@code}"</p>
+      <p class="stamp">"For {locale.date(state.ranch.day)} · Plan {state.plan_code}"</p>
     </header>
     children()
     <p class="key">"A round box marks an unweaned calf."</p>

@@ -2,8 +2,9 @@
 // up. Each pen stands beside the three places that its pass leads to, and is as tall as they are.
 import ../rules/passes { Place, Plan, Side }
 
-pub const margin = 16.0
 pub const lane_length = 120.0
+const margin = 16.0
+const bottom_margin = 48.0  // The zoom buttons go here.
 const gap = 12.0
 const title_height = 32.0
 const padding = 9.0
@@ -25,11 +26,12 @@ pub fn map_of(plan: Plan) -> YardMap {
     width: columns * (corral_width + lane_length) - lane_length + 2.0 * margin,
     height: 0.0,
     // The animals shrink as the herd grows, so that the yard stays about the same size.
-    stride: min(34.0, (330.0 * corral_width / F64(head)).sqrt()),
+    stride: min(34.0, (370.0 * corral_width / F64(head)).sqrt()),
     corrals: Map(),
   }
+
   first = Corral { place: plan.start, head, x: margin, y: margin, width: corral_width, height: 0.0 }
-  map.height = map.add(first, plan) + 2.0 * margin
+  map.height = margin + map.add(first, plan) + bottom_margin
   map
 }
 
@@ -49,7 +51,8 @@ fn YardMap.add(edit self, take corral: Corral, plan: Plan) -> F64 {
     for side in Side.all {
       place = pass.exits.toward(side) else continue
       head = pass.calls.count((_, call) => call == side)
-      y += @add(Corral { ..corral, place, head, x: corral.x + corral.width + lane_length, y }, plan) + gap
+      y += @add(Corral { ..corral, place, head, x: corral.x + corral.width + lane_length, y }, plan)
+        + gap
     }
 
     corral.height = max(corral.height, y - gap - corral.y)
@@ -61,16 +64,24 @@ fn YardMap.add(edit self, take corral: Corral, plan: Plan) -> F64 {
 
 fn YardMap.breadth(self) -> F64 { @stride * 0.56 }
 
-// Where the animal that came in after `earlier` others stands. The far end fills first.
+// Where the animal that came in after `earlier` others stands. The far end fills first, and they
+// spread out over whatever room there is, a little out of line.
 pub fn YardMap.spot(self, place: Place, earlier: Int) -> Point {
   corral = @corrals[place]
-  room = corral.height - title_height - padding
-  rows = (room / @breadth() + 0.001).floor().to_int_clamped(1, corral.head)
+  (length, room) = (corral.width - 2.0 * padding, corral.height - title_height - padding)
+  even_rows = (F64(corral.head) * (room / @breadth()) / (length / @stride)).sqrt()
+  rows = even_rows.round().to_int_clamped(1, corral.head)
+  (step_x, step_y) = (length / F64(corral.head.ceil_div(rows)), room / F64(rows))
+  stray_x = wobble(earlier) * max(0.0, step_x - @stride * 0.8) / 2.0
+  stray_y = wobble(earlier + corral.head) * max(0.0, step_y - @breadth() * 0.8) / 2.0
   Point {
-    x: corral.x + corral.width - padding - (F64(earlier / rows) + 0.5) * @stride,
-    y: corral.y + title_height + (F64(earlier % rows) + 0.5) * room / F64(rows),
+    x: corral.x + corral.width - padding - (F64(earlier / rows) + 0.5) * step_x + stray_x,
+    y: corral.y + title_height + (F64(earlier % rows) + 0.5) * step_y + stray_y,
   }
 }
+
+// A number from -1 to 1 that looks random, and is always the same for one seed.
+pub fn wobble(seed: Int) -> F64 { (F64(seed) * F64(seed + 7) * 12.9898).sin() }
 
 pub fn YardMap.entrance(self, place: Place) -> Point {
   corral = @corrals[place]

@@ -2,15 +2,21 @@
 // halfway through the second.
 import ../rules/animal { Animal, tag_order }
 import ../rules/passes { Place, Plan }
-import ./map { Point, YardMap }
+import ./map { Point, YardMap, wobble }
 
 // The part of a pass that one animal's walk takes.
 const walk_time = 0.2
 
 data Walk { start: F64, to: Place, from: Point, gate: Point, entrance: Point, spot: Point }
 
-// One animal's day. It begins at `home`, in the first pen.
-pub type Route { pub key tag: Text, pub is_calf: Bool, home: Point, walks: List<Walk> = [] }
+// One animal's day. It begins at `home`, in the first pen, and stands at its `slant` when idle.
+pub type Route {
+  pub key tag: Text,
+  pub is_calf: Bool,
+  home: Point,
+  slant: F64,
+  walks: List<Walk> = [],
+}
 
 pub data Pose { at: Point, degrees: F64 }
 
@@ -22,6 +28,7 @@ pub fn routes_for(herd: [Animal], plan: Plan, map: YardMap) -> List<Route> {
       tag: queue[at].tag,
       is_calf: queue[at].mother is not none,
       home: map.spot(plan.start, at),
+      slant: 20.0 * wobble(at + 3),
     }
   })
 
@@ -61,9 +68,9 @@ pub fn head_at(routes: [Route], time: F64) -> Map<Place, Int> {
 }
 
 pub fn Route.pose(self, time: F64) -> Pose {
-  walk = @walks.last_where(it => it.start < time) else return Pose { at: @home, degrees: 0.0 }
+  walk = @walks.last_where(it => it.start < time) else return Pose { at: @home, degrees: @slant }
   part = (time - walk.start) / walk_time
-  if part >= 1.0 { return Pose { at: walk.spot, degrees: 0.0 } }
+  if part >= 1.0 { return Pose { at: walk.spot, degrees: @slant } }
   (behind, ahead) = (walk.point(part - 0.02), walk.point(part + 0.02))
   Pose { at: walk.point(part), degrees: (ahead.y - behind.y).atan2(ahead.x - behind.x) * 57.3 }
 }
