@@ -1,6 +1,7 @@
 // Aparte sorts a herd into groups, and plans the passes through a three-way gate. The rules are in
 // rules/, what's kept is in state.stet, and these are the screens.
 import calls { CallError }
+import ./views/cattle
 import ./views/groups
 import ./views/layout { Layout }
 import ./views/plan

@@ -39,7 +39,10 @@ view Heading(mob: Mob, is_open: Bool, on.toggle, children: view()) {
       </div>
       <p class="clauses">children()</p>
     </div>
-    <p class="tally"><strong>{head(mob.animals.size)}</strong><small>{kilos(mob.kg())}</small></p>
+    <p class="tally">
+      <a href="/herd?filter=group:{mob.letter}"><strong>{head(mob.animals.size)}</strong></a>
+      <small>{kilos(mob.kg())}</small>
+    </p>
     <button
       class="ghost icon"
       aria-label="Edit {mob.name}"

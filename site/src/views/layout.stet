@@ -30,6 +30,7 @@ pub view Layout(children: view()) {
       <a class="brand" href="/"><Icon name={icons.fence}/>"Aparte"</a>
       <nav>
         <Link to="/" section=""><Icon name={icons.tags}/>"Groups"</Link>
+        <Link to="/herd" section="herd"><Icon name={icons.clipboard_list}/>"Herd"</Link>
         <Link to="/passes" section="passes"><Icon name={icons.split}/>"Passes"</Link>
       </nav>
       <div class="row tools">

@@ -1,0 +1,56 @@
+// The screen with the herd's records.
+import extra/data_table { DataTable, Query }
+import ../state
+import ./herd_table { Cell, columns_for, rows_of }
+import ./layout { Layout }
+import ./marks { head, kilos }
+
+view Cattle(
+  edit search: Text = "",
+  edit filter: Text = "",
+  edit sort: Text = "",
+  edit page: Int = 1,
+  edit page_size: Int = 25,
+) at "/herd" in Layout {
+  live animals = state.ranch.herd.animals.values()
+  live waiting = @animals.count(animal => animal.is_waiting(state.ranch.day))
+  live calves = @animals.count(animal => animal.mother is not none)
+  live rows = rows_of(@animals, state.sorting, state.ranch.day)
+  live columns = columns_for(state.sorting)
+  live query = Query {
+    search: @search,
+    filter: @filter,
+    sort: @sort,
+    page: @page,
+    page_size: @page_size,
+  }
+
+  live table = data_table.table(
+    @rows,
+    row => row.tag,
+    @columns,
+    @query,
+    on.query: (@search, @filter, @sort, @page, @page_size) = value.parts(),
+  )
+
+  <title>"Herd · Aparte"</title>
+  <header>
+    <hgroup>
+      <h1>"{head(@animals.size)}, {kilos(@animals.sum(animal => animal.kg))}"</h1>
+      <p>
+        "{@calves.with_noun("unweaned calf", "unweaned calves")} · {@waiting} in a waiting period"
+      </p>
+    </hgroup>
+  </header>
+  <div class="panel records">
+    <DataTable
+      table={@table}
+      label="The herd"
+      empty="There are no animals yet. Add one, or open a CSV file."
+    >
+      view cell(row, field) {
+        <Cell row={row} field={field} plain={@table.cell_text(row, field)}/>
+      }
+    </DataTable>
+  </div>
+}
