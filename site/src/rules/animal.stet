@@ -83,3 +83,19 @@ pub fn Animal.kind(self, day: Date) -> Str {
     :bull => "Bull"
   }
 }
+
+// Says what's wrong with a record that can't be true. A mistyped year would otherwise make a fresh
+// dose look as if it had worn off long ago.
+pub fn Animal.mistake(self, today: Date) -> Text? {
+  if @born > today { return "{@tag} can't have been born in the future." }
+  if @born.months_until(today) > 360 { return "{@tag} can't be over 30 years old." }
+  if @treatments.any(dose => dose.given < @born) {
+    return "{@tag} can't have been treated before it was born."
+  }
+
+  if @pregnancy == :pregnant and @sex != :female {
+    return "{@tag} is male, so it can't be pregnant."
+  }
+
+  none
+}

@@ -45,3 +45,14 @@ test "tags are tidied, and counted in order" {
   tags: List<Text> = ["B1", "A10", "100", "A9", "99"]
   expect tags.sorted_by(tag => tag_order(tag)) == ["99", "100", "A9", "A10", "B1"]
 }
+
+test "a record that can't be true is noticed" {
+  animal = steer("1", 400)
+  expect animal.mistake(today) is none and dosed(animal, "2024-09-08", 5).mistake(today) is none
+  expect animal.mistake(date("2024-09-07")) == "1 can't have been born in the future."
+  expect animal.mistake(date("2060-01-01")) == "1 can't be over 30 years old."
+  expect dosed(animal, "0027-01-01", 5).mistake(today)
+    == "1 can't have been treated before it was born."
+  expect Animal { ..animal, pregnancy: :pregnant }.mistake(today)
+    == "1 is male, so it can't be pregnant."
+}

@@ -1,6 +1,8 @@
 // The screen with the herd's records.
+import icons { Icon }
 import extra/data_table { DataTable, Query }
 import ../state
+import ./animal_dialog { open_new_animal }
 import ./herd_table { Cell, columns_for, rows_of }
 import ./layout { Layout }
 import ./marks { head, kilos }
@@ -41,6 +43,11 @@ view Cattle(
         "{@calves.with_noun("unweaned calf", "unweaned calves")} · {@waiting} in a waiting period"
       </p>
     </hgroup>
+    <div class="row">
+      <button class="primary" on.click={open_new_animal()}>
+        <Icon name={icons.plus}/>"Add an animal"
+      </button>
+    </div>
   </header>
   <div class="panel records">
     <DataTable

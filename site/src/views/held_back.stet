@@ -3,6 +3,7 @@ import locale
 import time { Date }
 import ../rules/animal { Animal }
 import ../state
+import ./animal_dialog { open_animal }
 import ./marks { EarTag }
 
 pub view HeldBack() {
@@ -19,7 +20,9 @@ pub view HeldBack() {
         for animal in sale.held {
           mob = state.sorting.mob_of(animal.tag) else continue
           <li>
-            <strong>{animal.tag}</strong>
+            <button class="link" on.click={open_animal(animal.tag)}>
+              <strong>{animal.tag}</strong>
+            </button>
             <span class="reason">{reason(animal, state.ranch.day)}</span>
             <span class="goes-to"><EarTag mob={mob}/>{mob.name}</span>
           </li>

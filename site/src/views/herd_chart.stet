@@ -4,6 +4,7 @@ import ../rules/animal { Animal }
 import ../rules/group { Group }
 import ../rules/sorting { Mob }
 import ../state
+import ./animal_dialog { open_animal }
 import ./marks { hue, kilos }
 
 // The edges of the plot, inside a drawing of 560 by 380.
@@ -61,6 +62,7 @@ view Dot(animal: Animal, mob: Mob, scale: Scale) {
     cy={scale.y(animal.kg)}
     r={if animal.mother is none { 4.6 } else { 3.2 }}
     data-tip="{animal.tag} · {animal.kind(@day)}, {kilos(animal.kg)} · {mob.name}"
+    on.click={open_animal(animal.tag)}
   />
 }
 

@@ -6,6 +6,7 @@ import extra/data_table { Column, FilterOption }
 import ../rules/animal { Animal, tag_order }
 import ../rules/sorting { Sorting }
 import ../state
+import ./animal_dialog { open_animal }
 import ./marks { EarTag }
 
 // `group` is the group's letter.
@@ -51,6 +52,9 @@ pub fn columns_for(sorting: Sorting) -> List<Column> {
 
 pub view Cell(row: Row, field: Str, plain: Str) {
   match field {
+    "tag" => <button class="link" on.click={open_animal(row.tag)}>
+      <strong>{row.tag}</strong>
+    </button>
     "waits_through" => if row.waits_through is some(last) {
       <span class="badge danger">{locale.date(last)}</span>
     }

@@ -4,6 +4,7 @@ import router
 import widgets/shortcuts
 import widgets/tooltips
 import ../state
+import ./animal_dialog { AnimalDialog }
 import ./sorting_day { DayNotice }
 
 type Command = undo | redo
@@ -61,6 +62,7 @@ pub view Layout(children: view()) {
       <DayNotice/>
       children()
     </main>
+    <AnimalDialog/>
     <tooltips.Tooltips delay={100ms}/>
   </div>
 }

@@ -1,0 +1,99 @@
+import test_tabs { BrowserTab, css, open_tab, role }
+import ./visit { open_ranch }
+
+with test_tabs
+
+fn opening(tag: Str) -> BrowserTab {
+  tab = open_ranch("/herd")
+  tab.click(role(:button, tag))
+  tab
+}
+
+fn row(tab: BrowserTab, tag: Str) -> Text {
+  tab.texts(css("tbody tr")).filter(text => text.starts_with("{tag} ")).join("")
+}
+
+fn problem(tab: BrowserTab) -> Text { tab.texts(css("dialog .alert")).join("") }
+
+fn add_treatment(tab: BrowserTab, given: Str, days: Str) {
+  tab.click("Add a treatment")
+  tab.type("Medicine", "Ivermectin")
+  tab.type("Given on", given)
+  tab.type("Waiting days", days)
+  tab.click("Save")
+}
+
+test "an animal's dialog says how it was sorted" {
+  expect opening("104").texts(css(".story p"))
+    == ["No room on the trucks for Export steers.", "Goes left in pass 1."]
+  expect opening("302").texts(css(".story p")) == [
+    "Goes with its mother, 202.",
+    "Held back from Pairs for sale by medicine.",
+    "Goes right in pass 1.",
+  ]
+  tab = open_ranch("/")
+  tab.click(css(".dot[data-tip^='201']"))
+  expect tab.texts(css(".story p")) == ["Goes straight in pass 1, then left in pass 2."]
+}
+
+test "a new calf joins its mother, once she's named rightly" {
+  tab = open_ranch("/herd")
+  tab.click("Add an animal")
+  tab.type("Ear tag", " c7 ")
+  tab.type("Born", "2026-12-01")
+  tab.type("Weight in kg", "55")
+  tab.type("Mother's tag, if unweaned", "999")
+  tab.click("Save")
+  expect problem(tab) == "The mother of calf C7, 999, isn't in the herd."
+  tab.type("Mother's tag, if unweaned", "203")
+  tab.click("Save")
+  expect row(tab, "C7") == "C7 Calf 1 55 203 B Pairs for sale"
+  expect row(tab, "203") == "203 Cow 75 410 Pregnant B Pairs for sale"
+}
+
+test "a treatment takes a steer off the truck, and the next one gets his place" {
+  tab = opening("101")
+  add_treatment(tab, "2027-01-07", "42")
+  expect row(tab, "101") == "101 Steer 28 520 Feb 18, 2027 C Steers"
+  expect row(tab, "104") == "104 Steer 28 460 A Export steers"
+}
+
+test "a treatment that's half filled in, or in the wrong century, isn't saved or dropped" {
+  tab = opening("101")
+  add_treatment(tab, "1927-01-07", "")
+  expect tab.is_visible("Save") and tab.is_disabled("Undo")
+  tab.type("Waiting days", "42")
+  tab.click("Save")
+  expect problem(tab) == "101 can't have been treated before it was born."
+}
+
+test "a new weight keeps the treatments, and a removed treatment frees the animal" {
+  tab = opening("103")
+  tab.type("Weight in kg", "535")
+  tab.click("Save")
+  expect row(tab, "103") == "103 Steer 28 535 Jan 29, 2027 C Steers"
+  tab.click(role(:button, "103"))
+  tab.click("Remove treatment 1")
+  tab.click("Save")
+  expect row(tab, "103") == "103 Steer 28 535 A Export steers"
+}
+
+test "a tag that's taken is refused, and Cancel forgets what was typed" {
+  tab = opening("101")
+  tab.type("Ear tag", "102")
+  tab.click("Save")
+  expect problem(tab) == "Two animals have the tag 102."
+  tab.click("Cancel")
+  tab.click(role(:button, "101"))
+  expect tab.value("Ear tag") == "101" and problem(tab) == ""
+}
+
+test "an open form can't wipe out a treatment from another tab" {
+  first = opening("101")
+  second = open_tab("/herd")
+  second.click(role(:button, "101"))
+  add_treatment(second, "2027-01-07", "42")
+  first.click("Save")
+  expect problem(first).starts_with("This record has changed")
+  expect row(second, "101") == "101 Steer 28 520 Feb 18, 2027 C Steers"
+}
