@@ -6,6 +6,7 @@ import ./animal_dialog { open_new_animal }
 import ./herd_table { Cell, columns_for, rows_of }
 import ./layout { Layout }
 import ./marks { head, kilos }
+import ./selection { SelectionButtons }
 
 view Cattle(
   edit search: Text = "",
@@ -32,6 +33,7 @@ view Cattle(
     row => row.tag,
     @columns,
     @query,
+    selectable: true,
     on.query: (@search, @filter, @sort, @page, @page_size) = value.parts(),
   )
 
@@ -57,6 +59,11 @@ view Cattle(
     >
       view cell(row, field) {
         <Cell row={row} field={field} plain={@table.cell_text(row, field)}/>
+      }
+      view buttons() {
+        if @table.selected.size > 0 {
+          <SelectionButtons tags={@table.selected} on.done={@table.clear_selection()}/>
+        }
       }
     </DataTable>
   </div>

@@ -2,6 +2,7 @@
 import icons { Icon }
 import router
 import widgets/shortcuts
+import widgets/toasts
 import widgets/tooltips
 import ../state
 import ./animal_dialog { AnimalDialog }
@@ -63,6 +64,7 @@ pub view Layout(children: view()) {
       children()
     </main>
     <AnimalDialog/>
+    <toasts.ToastList/>
     <tooltips.Tooltips delay={100ms}/>
   </div>
 }

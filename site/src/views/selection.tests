@@ -1,0 +1,46 @@
+import test_tabs { BrowserTab, css }
+import ./visit { open_ranch }
+
+with test_tabs
+
+fn selecting(tags: [Str]) -> BrowserTab {
+  tab = open_ranch("/herd")
+  for tag in tags { tab.click("Select {tag}") }
+  tab
+}
+
+fn groups(tab: BrowserTab) -> Text { tab.texts(css("tbody .ear-tag")).join("") }
+
+test "treating several holds them all, and a mother's calf with her" {
+  tab = selecting(["101", "201"])
+  expect groups(tab) == "AACCCBDDBD"
+  tab.click("Treat")
+  tab.type("Medicine", "Fluazuron")
+  tab.type("Waiting days", "60")
+  tab.type("Given on", "2021-01-08")
+  tab.click("Record it")
+  expect tab.is_visible("101 can't have been treated before it was born.")
+  tab.type("Given on", "2027-01-08")
+  tab.double_click("Record it")
+  expect groups(tab) == "CACACDDDDD"
+  expect tab.is_visible("Recorded Fluazuron for 2 animals.") and not tab.is_visible("Treat")
+  tab.click("Undo")
+  expect groups(tab) == "AACCCBDDBD" and tab.is_disabled("Undo")
+}
+
+test "a weaned calf is sorted by itself" {
+  tab = selecting(["101"])
+  expect tab.is_disabled("Wean")
+  tab.click("Select 301")
+  tab.click("Wean")
+  expect tab.is_visible("Weaned 1 calf.") and groups(tab) == "AACCCDDDDD"
+}
+
+test "a mother is only removed with her calf" {
+  tab = selecting(["201"])
+  tab.click("Remove")
+  expect tab.has_text(css(".toast"), "without its mother") and groups(tab).size == 10
+  tab.click("Select 301")
+  tab.click("Remove")
+  expect tab.texts(css("h1")) == ["8 head, 3,340 kg"]
+}
