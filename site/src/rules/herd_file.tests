@@ -1,0 +1,68 @@
+import ./fixtures { Sketch, calf, cow, date, dosed, herd_from, herd_of, today }
+import ./sample { sample_ranch }
+
+const top = "tag,sex,born,kg,pregnancy,mother,medicine,treated,waiting_days\n"
+
+fn problems(text: Str) -> List<Text> {
+  _ = read_herd(text, today) catch e { return e.problems }
+  []
+}
+
+test "a herd reads back as it was written" (sketches: List<Sketch>) {
+  awkward = [
+    dosed(dosed(cow("007", 400), "2026-01-01", 0), "2027-01-01", 9),
+    calf("=A,\"1", 90, "007"),
+  ]
+  sound = herd_from(sketches).animals
+    .values()
+    .map(animal => Animal { ..animal, born: date("2020-02-29") })
+  herd = herd_of(sound + awkward)
+  expect read_herd(write_herd(herd), today) == herd
+}
+
+test "the sample reads back too" {
+  herd = sample_ranch(today).herd
+  expect read_herd(write_herd(herd), today) == herd
+}
+
+test "a Uruguayan spreadsheet is understood" {
+  text = "Tag;Potrero;Sex;Born;Kg;Pregnancy;Mother;Medicine;Treated;Waiting days\r\n"
+    + " uy1 ;Sur;Vaca;1/10/2020;452,5;Preñada;;Ivermectin;02/01/2027;42\r\n;;;;;;;;;\r\n"
+  expected = Animal { ..dosed(cow("UY1", 453), "2027-01-02", 42), pregnancy: :pregnant }
+  expect read_herd(text, today).animals.values() == [expected]
+}
+
+test "every bad row is named" {
+  rows = [
+    "1,goat,2024-01-01,400,,,,,",
+    "2,steer,12/25/2024,400,,,,,",
+    "3,steer,2024-01-01,1.050,,,,,",
+    "4,steer,2024-01-01,400,,,Ivermectin,2027-01-01,",
+    "5,steer,2024-01-01,400,,,Ivermectin,1/1/27,28",
+    "6,steer,2024-01-01,400,,,,2007-01-01,28",
+    "7,steer,2024-01-01,400,,,,,",
+    "7,steer,2024-01-01,410,,,Ivermectin,2027-01-01,28",
+  ]
+  expect problems(top + rows.join("\n")) == [
+    "Row 2: sex should be female, steer or bull, but is “goat”.",
+    "Row 3: born should be a date such as 2026-03-25 or 25/03/2026, but is “12/25/2024”.",
+    "Row 4: kg should be a weight from 1 to 2000, but is “1.050”.",
+    "Row 5: waiting_days should be a whole number from 0 to 3650, but is blank.",
+    "Row 6: treated should be a date such as 2026-03-25 or 25/03/2026, but is “1/1/27”.",
+    "Row 7: 6 can't have been treated before it was born.",
+    "Row 9: 7 has an earlier row. A repeat can only add a treatment.",
+  ]
+}
+
+test "a file that would lose treatments or a mother is refused" {
+  expect problems(top.replace("treated", "tratado"))
+    == ["The first row is missing these headings: treated."]
+  expect problems(top + "2,bull,2026-10-01,90,,1,,,")
+    == ["The mother of calf 2, 1, isn't in the herd."]
+  expect problems(top) == ["The file has no animals in it."]
+}
+
+test "any text is either read or refused" (text: Text) {
+  expect not problems(text).is_empty()
+  _ = problems(top + text)
+}
