@@ -1,8 +1,10 @@
 // The screen with the herd's records.
 import icons { Icon }
+import uploads
 import extra/data_table { DataTable, Query }
 import ../state
 import ./animal_dialog { open_new_animal }
+import ./herd_files { FileButtons, FileHelp }
 import ./herd_table { Cell, columns_for, rows_of }
 import ./layout { Layout }
 import ./marks { head, kilos }
@@ -46,12 +48,16 @@ view Cattle(
       </p>
     </hgroup>
     <div class="row">
+      <FileButtons/>
       <button class="primary" on.click={open_new_animal()}>
         <Icon name={icons.plus}/>"Add an animal"
       </button>
     </div>
   </header>
-  <div class="panel records">
+  <uploads.DropZone
+    class="panel records"
+    on.files={for file in value { herd_files.open_file(file) }}
+  >
     <DataTable
       table={@table}
       label="The herd"
@@ -66,5 +72,6 @@ view Cattle(
         }
       }
     </DataTable>
-  </div>
+  </uploads.DropZone>
+  <FileHelp/>
 }

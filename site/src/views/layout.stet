@@ -1,11 +1,13 @@
 // The frame round every screen.
 import icons { Icon }
 import router
+import widgets/dialog
 import widgets/shortcuts
 import widgets/toasts
 import widgets/tooltips
 import ../state
 import ./animal_dialog { AnimalDialog }
+import ./herd_files { SampleNotice }
 import ./sorting_day { DayNotice }
 
 type Command = undo | redo
@@ -60,10 +62,12 @@ pub view Layout(children: view()) {
           "What was saved in this browser couldn't be read, so this is the sample herd."
         </p>
       }
+      <SampleNotice/>
       <DayNotice/>
       children()
     </main>
     <AnimalDialog/>
+    <dialog.ConfirmDialog/>
     <toasts.ToastList/>
     <tooltips.Tooltips delay={100ms}/>
   </div>

@@ -1,0 +1,118 @@
+// Bringing a herd in from a file, and taking it out again.
+import browser
+import icons { Icon }
+import uploads
+import widgets/dialog
+import widgets/menus
+import widgets/toasts
+import ../rules/herd { Herd }
+import ../rules/herd_file { headings, read_herd, write_herd }
+import ../state
+import ./marks { head }
+
+const problems_shown = 8
+
+// What was wrong with the latest file.
+var problems = List<Text>()
+
+pub action open_file(file: File) {
+  skip if running
+
+  text = await Files.read_text(file) else {
+    @problems = ["This isn't UTF-8 text. In your spreadsheet, save it as “CSV UTF-8”."]
+    return
+  }
+
+  herd = read_herd(text, state.today) catch unreadable {
+    @problems = unreadable.problems
+    return
+  }
+
+  if await replace_herd(herd, "Replace") {
+    toasts.show("Opened a herd of {head(herd.animals.size)}.", kind: :success)
+  }
+}
+
+// Asks first if that would lose the person's own records, and returns whether it went ahead.
+fn replace_herd(herd: Herd, verb: Str) -> Bool {
+  count = state.ranch.herd.animals.size
+  if count > 0 and not state.ranch.is_sample {
+    detail = "Their treatments go with them. Your groups and their rules stay."
+    is_sure = await dialog.confirm(
+      "{verb} the {head(count)} you have now?",
+      detail,
+      accept: verb,
+      is_destructive: true,
+    )
+    if not is_sure { return false }
+  }
+
+  state.change(ranch => {
+    ranch.herd = copy herd
+    ranch.is_sample = false
+  })
+
+  true
+}
+
+pub view FileButtons() {
+  <uploads.FileButton
+    accept=".csv,text/csv"
+    multiple={false}
+    on.files={for file in value { open_file(file) }}
+  >
+    <Icon name={icons.folder_open}/>"Open a CSV file"
+  </uploads.FileButton>
+  <menus.Menu aria-label="More" class="icon">
+    view label() { <Icon name={icons.ellipsis}/> }
+    <menus.MenuItem
+      on.click={Files.download(File([write_herd(state.ranch.herd)], "herd-{state.today}.csv"))}
+    >
+      "Download as CSV"
+    </menus.MenuItem>
+    <menus.MenuItem on.click={empty_herd()}>"Start an empty herd"</menus.MenuItem>
+  </menus.Menu>
+  if not @problems.is_empty() { <Problems/> }
+}
+
+action empty_herd() {
+  skip if running
+
+  _ = await replace_herd(Herd(), "Remove")
+}
+
+view Problems() {
+  <dialog.Dialog aria-label="The file wasn't opened" on.close={@problems = []}>
+    <h2>"The file wasn't opened"</h2>
+    <ul>
+      for at, problem in @problems[..min(@problems.size, problems_shown)] key at {
+        <li>{problem}</li>
+      }
+      if @problems.size > problems_shown { <li>"…and {@problems.size - problems_shown} more."</li> }
+    </ul>
+    <FileHelp/>
+    <footer><button on.click={@problems = []}>"Close"</button></footer>
+  </dialog.Dialog>
+}
+
+pub view FileHelp() {
+  <p class="muted">
+    "A herd file has the headings "
+    <code>{headings.join(", ")}</code>
+    ". Fill in the mother only for "
+    "an unweaned calf, and repeat an animal's row for each treatment. Dates are 2026-03-25, or day "
+    "first as in 25/03/2026. Download the herd for a file to start from."
+  </p>
+}
+
+// This is printed too, so that nobody takes the sample's sheets to the yard.
+pub view SampleNotice() {
+  if not state.ranch.is_sample { return }
+  <p class="sample muted">
+    <span class="badge">"Sample"</span>
+    " This herd is made up. "
+    <span class="screen-only">
+      "Try the rules on it, or bring in your own under " <a href="/herd">"Herd"</a> "."
+    </span>
+  </p>
+}

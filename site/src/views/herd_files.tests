@@ -1,0 +1,63 @@
+import test_tabs { BrowserTab, css, open_tab, role }
+import ./visit { open_ranch }
+
+with test_tabs
+
+const top = "tag,sex,born,kg,pregnancy,mother,medicine,treated,waiting_days\n"
+
+const two_steers =
+  "{top}7,steer,2024-01-01,500,,,,,\n8,steer,2024-01-01,510,,,Ivermectin,2027-01-02,90"
+
+fn drop(tab: BrowserTab, contents: [u8]) {
+  tab.add_file("herd.csv", "text/csv", contents)
+  tab.drop_files(css(".records"), ["herd.csv"])
+}
+
+fn title(tab: BrowserTab) -> Text { tab.texts(css("h1")).join("") }
+
+test "a file takes the sample's place without a question, and the rules stay" {
+  tab = open_tab("/herd")
+  expect tab.count(css(".sample")) == 1
+  drop(tab, two_steers)
+  expect title(tab) == "2 head, 1,010 kg" and tab.count(css(".sample")) == 0
+  expect tab.texts(css("tbody .destination")) == ["A Export steers", "F Growing steers"]
+}
+
+test "a herd of one's own is only replaced after asking, and Undo brings it back" {
+  tab = open_ranch("/herd")
+  drop(tab, two_steers)
+  tab.click("Cancel")
+  expect title(tab) == "10 head, 3,860 kg"
+  drop(tab, two_steers)
+  tab.click("Replace")
+  expect title(tab) == "2 head, 1,010 kg"
+  tab.click("Undo")
+  expect title(tab) == "10 head, 3,860 kg"
+}
+
+test "a bad file changes nothing, and says what's wrong" {
+  tab = open_ranch("/herd")
+  drop(tab, "{two_steers}\n" + "9,steer,2024-01-01,,,,,,\n".repeat(10))
+  listed = tab.texts(css("dialog li"))
+  expect listed[0] == "Row 4: kg should be a weight from 1 to 2000, but is blank."
+  expect listed[8..] == ["…and 2 more."]
+  tab.click("Close")
+  drop(tab, [0xff, 0xfe])
+  expect tab.has_text(css("dialog li"), "UTF-8") and title(tab) == "10 head, 3,860 kg"
+}
+
+test "a download has every record, and restores an emptied herd" {
+  tab = open_ranch("/herd")
+  before = tab.texts(css("tbody tr"))
+  tab.click("More")
+  tab.click("Download as CSV")
+  files = tab.downloads()
+  expect files[0].name == "herd-2027-01-08.csv"
+  expect files[0].text().contains("302,bull,2026-09-20,100,,202,Ivermectin,2027-01-05,10\r\n")
+  tab.click("More")
+  tab.click("Start an empty herd")
+  tab.click(role(:button, "Remove"))
+  expect title(tab) == "0 head, 0 kg" and tab.has_text(css(".records"), "no animals yet")
+  drop(tab, files[0].body)
+  expect tab.texts(css("tbody tr")) == before
+}
