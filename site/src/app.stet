@@ -2,6 +2,7 @@
 // rules/, what's kept is in state.stet, and these are the screens.
 import calls { CallError }
 import ./views/cattle
+import ./views/gate
 import ./views/groups
 import ./views/layout { Layout }
 import ./views/plan

@@ -1,0 +1,29 @@
+.gate-screen { display: grid; grid-template-columns: minmax(0, 1fr); gap: 1rem; max-width: 34rem; margin-inline: auto }
+form { display: flex; flex-flow: row; gap: 0.5rem; align-items: stretch; max-width: none }
+input { flex: 1; min-width: 0; height: 4rem; font-size: 2rem; font-weight: 700; text-align: center }
+form button { height: auto; padding-inline: 1.5rem; font-size: 1.1rem }
+
+.calls { display: grid; gap: 0.5rem; margin-top: 1rem }
+b { display: flex; gap: 0.25em; align-items: center }
+b :global(svg) { width: 1.2em; height: 1.2em; fill: currentColor }
+
+.call, .setup {
+  display: flex;
+  flex-wrap: wrap;
+  gap: 0.25rem 1rem;
+  align-items: center;
+  padding: 0.7rem 1rem;
+  border: 2px solid var(--hue);
+  border-radius: var(--radius);
+  background: color-mix(in srgb, var(--hue) 16%, var(--sheet));
+}
+
+.setup b, .call b { flex: 1; font-size: 1.3rem; white-space: nowrap }
+.call strong { font-size: 1.3rem; overflow-wrap: anywhere }
+.stray { --hue: var(--medicine) }
+.belongs { display: flex; gap: 0.4em; align-items: center }
+
+.single .call { flex-direction: column; padding-block: 1.5rem; font-size: 1.2rem }
+.single .call strong { font-size: 2rem }
+.single .call b { font-size: clamp(2.5rem, 14vw, 4.5rem); line-height: 1.2 }
+.single .stray b { font-size: 2rem }

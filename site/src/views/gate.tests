@@ -1,0 +1,37 @@
+import test_tabs { BrowserTab, css }
+import ../rules/fixtures { small_ranch }
+import ../rules/ranch { Ranch }
+import ./visit { open_ranch }
+
+with test_tabs
+
+fn calls(tab: BrowserTab, typed: Str) -> List<Text> {
+  tab.type("Ear tag", typed)
+  tab.texts(css(".call"))
+}
+
+test "a tag gets the same side as on the sheet, pass by pass" {
+  tab = open_ranch("/gate")
+  expect tab.texts(css(".setup"))
+    == ["Left C Steers", "Straight Pen 2, to wait for pass 2", "Right D The rest"]
+  expect calls(tab, "301") == ["301 Straight Pen 2, to wait for pass 2"]
+  expect calls(tab, "03") == ["103 Left C Steers", "203 Right D The rest"]
+  tab.press("enter")
+  expect tab.value("Ear tag") == ""
+  tab.click("Pass 2")
+  tab.reload()
+  expect calls(tab, "301") == ["301 Left B Pairs for sale"]
+}
+
+test "a stray is sent back to where it belongs, and a stranger is held aside" {
+  tab = open_ranch("/gate?pass=2")
+  expect calls(tab, "103") == ["103 Not in this pass It belongs in C Steers"]
+  expect calls(tab, "77").is_empty()
+    and tab.has_text(css(".calls"), "No tag in the herd ends in 77")
+}
+
+test "a pass that has gone falls back to the first, and one group has none" {
+  expect calls(open_ranch("/gate?pass=9"), "103") == ["103 Left C Steers"]
+  tab = open_ranch("/gate", Ranch { ..small_ranch(), groups: [] })
+  expect tab.has_text(css("hgroup"), "nothing to sort") and tab.count(css("input")) == 0
+}
