@@ -16,7 +16,7 @@ body, .shell { background: var(--paper) }
 .brand { font: 700 1.35rem var(--font-heading); color: var(--primary-text) }
 h1 { font-size: clamp(1.6rem, 3vw, 2.2rem) }
 h2 { font: 700 1.2rem/1.3 var(--font-heading) }
-main :is(p, h2) { margin-block: 0 }
+:where(hgroup, .panel, .notice) :is(p, h2) { margin-block: 0 }
 
 .panel {
   min-width: 0;
@@ -25,6 +25,8 @@ main :is(p, h2) { margin-block: 0 }
   border: 1px solid var(--rule);
   border-radius: var(--radius);
 }
+
+.records { --background: var(--sheet) }
 
 .notice { display: flex; flex-wrap: wrap; gap: 0.5rem 1rem; align-items: center }
 .notice p { flex: 1 1 16rem }

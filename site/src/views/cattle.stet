@@ -73,5 +73,6 @@ view Cattle(
       }
     </DataTable>
   </uploads.DropZone>
+  <p class="muted">"Tick animals to treat, wean or remove them together."</p>
   <FileHelp/>
 }

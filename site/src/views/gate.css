@@ -1,7 +1,7 @@
 .gate-screen { display: grid; grid-template-columns: minmax(0, 1fr); gap: 1rem; max-width: 34rem; margin-inline: auto }
 form { display: flex; flex-flow: row; gap: 0.5rem; align-items: stretch; max-width: none }
 input { flex: 1; min-width: 0; height: 4rem; font-size: 2rem; font-weight: 700; text-align: center }
-form button { height: auto; padding-inline: 1.5rem; font-size: 1.1rem }
+form button { height: 4rem; padding-inline: 1.5rem; font-size: 1.1rem }
 
 .calls { display: grid; gap: 0.5rem; margin-top: 1rem }
 b { display: flex; gap: 0.25em; align-items: center }

@@ -20,7 +20,7 @@ view Gate(edit pass: Int = 1) at "/gate" in Layout {
           "There's nothing to sort until the herd is in at least two " <a href="/">"groups"</a> "."
         </p>
       } else {
-        <p>"Plan {state.plan_code}. Type the end of a tag, and Enter clears it for the next."</p>
+        <p>"Plan {state.plan_code}. Type the last digits of a tag to see which way it goes."</p>
       }
     </hgroup>
     // An address may name a pass that the plan no longer has.
@@ -45,8 +45,14 @@ view Lookup(pass: Pass) {
   // A phone's number pad is much quicker, but only if no tag ends in a letter.
   live are_numbers = state.ranch.herd.animals.all((tag, _) => tag[tag.size - 1].is_digit())
 
-  <form on.submit={@typed = ""}>
+  <form
+    on.submit={
+      @typed = ""
+      Window.focus("tag")
+    }
+  >
     <input
+      id="tag"
       aria-label="Ear tag"
       placeholder="Ear tag"
       autofocus

@@ -32,13 +32,11 @@ pub view RestCard(mob: Mob, is_open: Bool, on.toggle) {
 view Heading(mob: Mob, is_open: Bool, on.toggle, children: view()) {
   <div class="group-heading">
     <EarTag mob={mob}/>
-    <div class="group-rule">
-      <div class="group-name">
-        <h2>{mob.name}</h2>
-        if mob.is_sale { <span class="badge warning">"For sale"</span> }
-      </div>
-      <p class="clauses">children()</p>
+    <div class="group-name">
+      <h2>{mob.name}</h2>
+      if mob.is_sale { <span class="badge warning">"For sale"</span> }
     </div>
+    <p class="clauses">children()</p>
     <p class="tally">
       <a href="/herd?filter=group:{mob.letter}"><strong>{head(mob.animals.size)}</strong></a>
       <small>{kilos(mob.kg())}</small>

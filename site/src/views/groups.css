@@ -12,6 +12,7 @@
 .rules :global(.rule-list > li > button) { flex: none; width: 2rem; margin: 0 }
 .add { border-style: dashed; background: none }
 
+.next-step { align-items: end }
 .outcome { position: sticky; top: 4.5rem; display: grid; gap: 1rem }
 .legend { font-size: 0.82rem; color: var(--muted-foreground); text-align: center }
 

@@ -34,7 +34,10 @@ view Groups() at "/" in Layout {
       <h1>"{head(state.ranch.herd.animals.size)} in {@filled.with_noun("group", "groups")}"</h1>
       <p>"Each animal joins the first group that it fits. Calves go where their mothers go."</p>
     </hgroup>
-    <DayField/>
+    <div class="row next-step">
+      <DayField/>
+      <a class="button primary" href="/passes">"Plan the passes"<Icon name={icons.arrow_right}/></a>
+    </div>
   </header>
   <div class="workbench">
     <section class="rules" aria-label="Rules">

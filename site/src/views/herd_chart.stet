@@ -52,11 +52,13 @@ pub view HerdChart(focus: Group?) {
   </svg>
 }
 
+// A click is only a shortcut. With a keyboard, the same record opens from the Herd screen.
 view Dot(animal: Animal, mob: Mob, scale: Scale) {
   live day = state.ranch.day
 
   <circle
     class="dot"
+    role="presentation"
     class.waiting={animal.is_waiting(@day)}
     cx={scale.x(months_old(animal, @day))}
     cy={scale.y(animal.kg)}

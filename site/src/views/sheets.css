@@ -7,8 +7,9 @@ h2 { font-size: 1.4rem }
 .sheet:has(.calf) .key { display: block }
 .shut { font-weight: 600 }
 
-.lanes { display: flex; gap: 1.25rem }
+.lanes { display: flex; gap: 0.75rem }
 .lane { flex-basis: 0; min-width: 23% }
+.lane + .lane { padding-inline-start: 0.75rem; border-inline-start: 1px solid var(--muted-foreground) }
 .lane header { display: block; margin-bottom: 0.5rem; padding-bottom: 0.25rem; border-bottom: 4px solid var(--hue) }
 h3 { display: flex; flex-wrap: wrap; gap: 0 0.3rem; align-items: center; margin: 0; font-size: 1.2rem }
 h3 small { margin-inline-start: auto; font-size: 0.85rem; font-weight: 400 }
@@ -30,11 +31,18 @@ h3 small { margin-inline-start: auto; font-size: 0.85rem; font-weight: 400 }
 @media screen and (max-width: 44rem) {
   .lanes { flex-direction: column }
   .lane { flex-basis: auto }
+  .lane + .lane { padding: 0; border: 0 }
 }
 
 @media print {
   .sheet { display: block; padding: 0; border: 0 }
   .sheet > * + * { margin-top: 0.9rem }
   .sheet + .sheet { break-before: page }
-  .tags li { break-inside: avoid }
+  .tags { font-size: 10pt; line-height: 1.45; column-gap: 0.25rem }
+  .tags li { gap: 0.25em; break-inside: avoid }
+
+  /* A long list runs on to a page that has no headings, so each tag has its own arrow. */
+  .left li::after { content: "←" }
+  .straight li::after { content: "↑" }
+  .right li::after { content: "→" }
 }

@@ -41,6 +41,6 @@ pub view DayNotice() {
         "This plan is for {locale.date(@day)}, which has passed."
       }
     </p>
-    <button class="small" on.click={set_day(state.today)}>"Sort today"</button>
+    <button class="small screen-only" on.click={set_day(state.today)}>"Sort today"</button>
   </div>
 }

@@ -2,6 +2,7 @@ svg {
   --dirt: light-dark(#efe0bd, #4a3f2b);
   display: block;
   width: 100%;
+  padding-bottom: 2.4rem; /* The zoom buttons go here. */
   background: light-dark(#c5d8a4, #202a1b);
 }
 

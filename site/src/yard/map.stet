@@ -4,7 +4,6 @@ import ../rules/passes { Place, Plan, Side }
 
 pub const lane_length = 120.0
 const margin = 16.0
-const bottom_margin = 48.0  // The zoom buttons go here.
 const gap = 12.0
 const title_height = 32.0
 const padding = 9.0
@@ -31,7 +30,7 @@ pub fn map_of(plan: Plan) -> YardMap {
   }
 
   first = Corral { place: plan.start, head, x: margin, y: margin, width: corral_width, height: 0.0 }
-  map.height = margin + map.add(first, plan) + bottom_margin
+  map.height = map.add(first, plan) + 2.0 * margin
   map
 }
 
