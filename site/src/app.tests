@@ -1,4 +1,8 @@
-import test_tabs { css, open_tab }
+import test_tabs { css, open_tab, wait }
+import ./rules/animal { Animal }
+import ./rules/fixtures { herd_of, today }
+import ./rules/ranch { Ranch }
+import ./rules/sample { sample_ranch }
 import ./views/visit { open_ranch }
 
 with test_tabs
@@ -23,4 +27,34 @@ test "a wrong address leads back to the groups" {
   tab = open_tab("/nowhere")
   tab.click("Back to the groups")
   expect tab.address() == "/"
+}
+
+// The sample, thirteen times over.
+fn large_ranch() -> Ranch {
+  var ranch = sample_ranch(today)
+  var animals = List<Animal>()
+  for round in 1..=13 {
+    for tag, animal in ranch.herd.animals {
+      mother = animal.mother.map(other => "{round}{other}")
+      animals.push(Animal { ..animal, tag: "{round}{tag}", mother })
+    }
+  }
+
+  ranch.herd = herd_of(animals)
+  ranch
+}
+
+test "a herd of three thousand is sorted and listed" {
+  set_time_limit(120s)
+  tab = open_ranch("/", large_ranch())
+  expect tab.texts(css("h1")) == ["3,107 head in 7 groups"]
+  tab.click("Edit In calf")
+  expect tab.count(css(".open")) == 1
+  tab.click("Delete group")
+  expect tab.texts(css("h1")) == ["3,107 head in 6 groups"]
+  tab.click("Plan the passes")
+  expect tab.count(css(".sheet:first-child li")) == 3107
+  tab.click("Rehearse")
+  wait(200ms)
+  expect tab.is_visible("Pause")
 }
