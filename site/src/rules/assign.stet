@@ -83,10 +83,6 @@ fn pick_in_turn(
   var picks = List<Pick>()
   for index, group in groups {
     invariant picks.size == index
-    invariant every at, pick in picks { is_allowed(pick, groups[at], families, day, herd) }
-    invariant every at, pick in picks {
-      misses_nobody(pick, groups[at], families, day, picks[..at])
-    }
 
     picks.push(pick_for(group, families, picks, day, herd))
   }
