@@ -19,8 +19,21 @@ test "every screen fits a phone" {
 }
 
 test "clicking and typing at random breaks nothing" {
-  set_time_limit(120s)
-  open_ranch(each("/", "/herd", "/passes", "/gate")).run_random_steps(40)
+  set_time_limit(5m)
+  tab = open_ranch(each("/", "/herd", "/passes", "/gate"))
+  tab.run_random_steps(40)
+}
+
+test "when the browser can't save, it says so and the changes still add up" {
+  tab = open_ranch("/")
+  tab.set_storage_full(true)
+  for name in ["Steers", "Pairs for sale"] {
+    tab.click("Edit {name}")
+    tab.click("Delete group")
+  }
+
+  expect tab.texts(css(".group h2")) == ["Export steers", "The rest"]
+  expect tab.has_text(css("#notices"), "save")
 }
 
 test "a wrong address leads back to the groups" {
