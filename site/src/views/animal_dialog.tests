@@ -97,3 +97,9 @@ test "an open form can't wipe out a treatment from another tab" {
   expect problem(first).starts_with("This record has changed")
   expect row(second, "101") == "101 Steer 28 520 Feb 18, 2027 C Steers"
 }
+
+test "saving a record as it stands changes nothing" {
+  tab = opening(each("103", "203", "302"))
+  tab.click("Save")
+  expect not tab.is_visible("Save") and tab.is_disabled("Undo")
+}

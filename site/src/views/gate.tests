@@ -1,5 +1,5 @@
 import test_tabs { BrowserTab, css }
-import ../rules/fixtures { small_ranch }
+import ../rules/fixtures { small_ranch, steer }
 import ../rules/ranch { Ranch }
 import ./visit { open_ranch }
 
@@ -34,4 +34,20 @@ test "a pass that has gone falls back to the first, and one group has none" {
   expect calls(open_ranch("/gate?pass=9"), "103") == ["103 Left C Steers"]
   tab = open_ranch("/gate", Ranch { ..small_ranch(), groups: [] })
   expect tab.has_text(css("hgroup"), "nothing to sort") and tab.count(css("input")) == 0
+}
+
+test "a whole tag comes before the longer ones that end in it" {
+  var ranch = small_ranch()
+  ranch.herd = ranch.herd.adding(steer("1", 300))
+  expect calls(open_ranch("/gate", ranch), "1").map(call => call.cut(' ').0)
+    == ["1", "101", "201", "301"]
+}
+
+// An arrow is known by the edge that runs out to its tip: down and left, up, or down and right.
+test "the big arrow points the way that its word says" {
+  tab = open_ranch("/gate")
+  for (tag, edge) in [("103", "l-6.94 6.94"), ("101", "l-7.086-7.086"), ("203", "l6.94 6.94")] {
+    tab.type("Ear tag", tag)
+    expect (tab.attribute(css(".call b path"), "d") else "").contains(edge)
+  }
 }

@@ -1,4 +1,5 @@
 import test_tabs { BrowserTab, css, open_tab, wait }
+import ../rules/fixtures { small_ranch }
 import ./visit { open_ranch }
 
 with test_tabs
@@ -78,4 +79,23 @@ test "the chart puts each animal at its age and weight, in its group's color" {
   tab.click("Edit Export steers")
   expect tab.count(css(".faded .dot")) == 8
   expect (number(tab, ".limits", "y"), number(tab, ".limits", "height")) == (22.0, 80.0)
+}
+
+test "the shading stops at a group's ages, which are marked on the axis" {
+  var ranch = small_ranch()
+  ranch.groups[2].clauses = [:age(:at_least, 12), :age(:under, 36), :weight(:under, 300)]
+  tab = open_ranch("/", ranch)
+  tab.click("Edit Steers")
+  marks = [12, 36].map(
+    months => (tab.attribute(css(".age-mark", text: "{months}"), "x") else "").to_float()
+  )
+  (x, width) = (number(tab, ".limits", "x"), number(tab, ".limits", "width"))
+  expect x == marks[0] and (x + width - (marks[1] else 0.0)).abs() < 0.01
+  expect number(tab, ".limits", "y") == 182.0
+}
+
+test "the sale groups are marked, and a truck is as full as its nearer limit" {
+  tab = open_ranch("/")
+  expect tab.texts(css(".group-name:has(.badge) h2")) == ["Export steers", "Pairs for sale"]
+  expect (tab.attribute(css(".gauge span"), "style") else "").contains("100%")
 }

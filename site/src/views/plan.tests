@@ -1,5 +1,6 @@
 import test_tabs { BrowserTab, css, open_tab }
 import ../rules/fixtures { small_ranch }
+import ../rules/group { Trucks }
 import ../rules/herd { Herd }
 import ../rules/ranch { Ranch }
 import ../rules/sample { sample_ranch }
@@ -97,4 +98,15 @@ test "one group, or no herd, has no passes" {
     tab = open_ranch("/passes", ranch)
     expect tab.is_visible("No passes are needed") and tab.count(css(".sheet")) == 0
   }
+}
+
+test "each truck has a loading list of its own" {
+  var ranch = small_ranch()
+  ranch.groups[0].trucks = Trucks { count: 3, head: 2 }
+  tab = open_ranch("/passes", ranch)
+  expect tab.texts(css(".loading hgroup")) == [
+    "Export steers, truck 1 of 2 Load 2 head, 1,020 kg",
+    "Export steers, truck 2 of 2 Load 1 head, 460 kg",
+  ]
+  expect tab.texts(css(".loading:last-child li")) == ["104"]
 }

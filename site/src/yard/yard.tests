@@ -45,3 +45,8 @@ test "the rehearsal starts over if the plan changes under it" {
   tab.click("Undo")
   expect tab.texts(css(".stage")) == ["Ready to start"] and tab.count(css(".corral")) == 6
 }
+
+test "the lanes are named for the sides that lead to them" {
+  tab = open_ranch("/passes")
+  expect tab.texts(css("text.side")) == ["Left", "Straight", "Right", "Left", "Straight"]
+}
