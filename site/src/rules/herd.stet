@@ -18,7 +18,7 @@ Problem is Shown {
   }
 }
 
-fn can_be_mother(animal: Animal) -> Bool { animal.sex == :female and animal.mother is none }
+pub fn can_be_mother(animal: Animal) -> Bool { animal.sex == :female and animal.mother is none }
 
 pub type Herd { pub readonly animals: Map<Text, Animal> }
   claim every tag, animal in @animals { animal.tag == tag }

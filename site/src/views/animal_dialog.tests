@@ -103,3 +103,12 @@ test "saving a record as it stands changes nothing" {
   tab.click("Save")
   expect not tab.is_visible("Save") and tab.is_disabled("Undo")
 }
+
+test "only cows are suggested as a mother" {
+  tab = opening("302")
+  tab.type("Mother's tag, if unweaned", "01")
+  expect tab.texts(css("[role=listbox] [role=option]")) == ["201"]
+  tab.click(css("[role=listbox] [role=option]"))
+  tab.click("Save")
+  expect row(tab, "302") == "302 Calf 3 100 201 Jan 15, 2027 D The rest"
+}

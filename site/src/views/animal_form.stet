@@ -1,7 +1,9 @@
 // The form for one animal's record.
 import icons { Icon }
 import time { Date }
-import ../rules/animal { Animal, Kilos, Pregnancy, Sex, Treatment, read_tag }
+import widgets/combobox
+import ../rules/animal { Animal, Kilos, Pregnancy, Sex, Treatment, read_tag, tag_order }
+import ../rules/herd { can_be_mother }
 import ../state
 import ./dose_fields { Dose, DoseFields }
 
@@ -57,7 +59,12 @@ pub view AnimalForm(before: Animal?, on.close) {
       </label>
       <label>"Born" <input required type="date" value={edit @born}/></label>
       <label>"Weight in kg" <input required inputmode="numeric" value={edit @kg}/></label>
-      <label>"Mother's tag, if unweaned" <input autocomplete="off" value={edit @mother}/></label>
+      <label>
+        "Mother's tag, if unweaned"
+        <combobox.Combobox text={@mother} options={likely_mothers(@mother)} on.input={@mother = value} on.pick={@mother = value}>
+          view row(cow) { "{cow}" }
+        </combobox.Combobox>
+      </label>
       if @sex == :female {
         <label>
           "Pregnancy test"
@@ -91,6 +98,16 @@ pub view AnimalForm(before: Animal?, on.close) {
       <button class="primary">"Save"</button>
     </footer>
   </form>
+}
+
+// A few tags that have what's been typed so far. A whole tag needs no more help.
+fn likely_mothers(typed: Str) -> List<Text> {
+  part = read_tag(typed) else return []
+  if state.ranch.herd.animals.has(part) { return [] }
+  cows = state.ranch.herd.animals.filter((tag, animal) => can_be_mother(animal) and tag.contains(part))
+  var tags = cows.keys().sorted_by(tag => tag_order(tag))
+  tags.truncate(8)
+  tags
 }
 
 fn doses_of(animal: Animal?) -> List<Dose> {
