@@ -37,6 +37,8 @@ pub Trucks is Json
 pub Group is Json
 
 pub fn Group.fits(self, family: Family, day: Date) -> Bool {
+  claim result == every clause in @clauses { clause.fits(family, day) }
+
   @clauses.all(clause => clause.fits(family, day))
 }
 
@@ -44,6 +46,10 @@ pub fn Group.fits(self, family: Family, day: Date) -> Bool {
 pub fn Group.bars(self, family: Family, day: Date) -> Bool { @is_sale and family.is_waiting(day) }
 
 pub fn Group.accepts(self, family: Family, day: Date) -> Bool {
+  // Only a clause, or medicine in a sale, can keep a family out.
+  spec is_clear = every animal in family.members { not animal.is_waiting(day) }
+  claim result == (@fits(family, day) and (is_clear or not @is_sale))
+
   @fits(family, day) and not @bars(family, day)
 }
 
