@@ -26,6 +26,7 @@ h2 { font: 700 1.2rem/1.3 var(--font-heading) }
   border-radius: var(--radius);
 }
 
+dialog > h2 { margin-block: 0 0.75rem }
 .records { --background: var(--sheet) }
 
 .notice { display: flex; flex-wrap: wrap; gap: 0.5rem 1rem; align-items: center }

@@ -61,7 +61,12 @@ pub view AnimalForm(before: Animal?, on.close) {
       <label>"Weight in kg" <input required inputmode="numeric" value={edit @kg}/></label>
       <label>
         "Mother's tag, if unweaned"
-        <combobox.Combobox text={@mother} options={likely_mothers(@mother)} on.input={@mother = value} on.pick={@mother = value}>
+        <combobox.Combobox
+          text={@mother}
+          options={likely_mothers(@mother)}
+          on.input={@mother = value}
+          on.pick={@mother = value}
+        >
           view row(cow) { "{cow}" }
         </combobox.Combobox>
       </label>
@@ -104,7 +109,8 @@ pub view AnimalForm(before: Animal?, on.close) {
 fn likely_mothers(typed: Str) -> List<Text> {
   part = read_tag(typed) else return []
   if state.ranch.herd.animals.has(part) { return [] }
-  cows = state.ranch.herd.animals.filter((tag, animal) => can_be_mother(animal) and tag.contains(part))
+  cows =
+    state.ranch.herd.animals.filter((tag, animal) => can_be_mother(animal) and tag.contains(part))
   var tags = cows.keys().sorted_by(tag => tag_order(tag))
   tags.truncate(8)
   tags

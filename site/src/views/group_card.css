@@ -23,7 +23,7 @@
 .group-heading > :global(.ear-tag) { grid-area: tag }
 .group-heading > button { grid-area: edit }
 .group-name { grid-area: name; display: flex; flex-wrap: wrap; gap: 0 0.5rem; align-items: center }
-h2 { font-size: 1.15rem; overflow-wrap: anywhere }
+h2 { margin: 0; font-size: 1.15rem; overflow-wrap: anywhere }
 
 .clauses { grid-area: clauses; display: flex; flex-wrap: wrap; gap: 0.25rem; margin: 0.15rem 0 0; font-size: 0.82rem }
 .clause {

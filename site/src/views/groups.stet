@@ -32,7 +32,11 @@ view Groups() at "/" in Layout {
   <header>
     <hgroup>
       <h1>"{head(state.ranch.herd.animals.size)} in {@filled.with_noun("group", "groups")}"</h1>
-      <p>"Each animal joins the first group that it fits. Calves go where their mothers go."</p>
+      if state.ranch.herd.animals.is_empty() {
+        <p>"There are no animals yet. Add them under " <a href="/herd">"Herd"</a> "."</p>
+      } else {
+        <p>"Each animal joins the first group that it fits. Calves go where their mothers go."</p>
+      }
     </hgroup>
     <div class="row next-step">
       <DayField/>

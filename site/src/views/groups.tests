@@ -1,5 +1,7 @@
 import test_tabs { BrowserTab, css, open_tab, wait }
 import ../rules/fixtures { small_ranch }
+import ../rules/herd { Herd }
+import ../rules/ranch { Ranch }
 import ./visit { open_ranch }
 
 with test_tabs
@@ -98,4 +100,9 @@ test "the sale groups are marked, and a truck is as full as its nearer limit" {
   tab = open_ranch("/")
   expect tab.texts(css(".group-name:has(.badge) h2")) == ["Export steers", "Pairs for sale"]
   expect (tab.attribute(css(".gauge span"), "style") else "").contains("100%")
+}
+
+test "with no animals, it says where to add them" {
+  tab = open_ranch("/", Ranch { ..small_ranch(), herd: Herd() })
+  expect tab.has_text(css("hgroup"), "no animals yet") and tab.count(css(".dot")) == 0
 }

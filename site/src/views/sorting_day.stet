@@ -36,7 +36,8 @@ pub view DayNotice() {
   <div class="alert warning notice day-notice">
     <p>
       if @day > state.today {
-        "This plan is for {locale.date(@day)}. Don't sell from it before then, since some animals may still be waiting."
+        "This plan is for {locale.date(@day)}. "
+        "Don't sell from it before then, since some animals may still be waiting."
       } else {
         "This plan is for {locale.date(@day)}, which has passed."
       }
