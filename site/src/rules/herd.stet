@@ -32,12 +32,21 @@ pub fn Herd.new() -> Herd { Herd { animals: Map() } }
 
 // Fails with the first Problem that it finds.
 pub fn Herd.of(list: [Animal]) -> Herd {
+  claim succeeds == is_a_herd(list)
   claim if succeeds {
     every animal in list { result.animals.get(animal.tag) == animal }
   }
 
+  claim if succeeds {
+    every _, animal in result.animals { list.has(animal) }
+  }
+
   var animals = Map<Text, Animal>()
-  for animal in list {
+  for at, animal in list {
+    invariant list[..at].all_distinct(done => done.tag)
+    invariant every done in list[..at] { animals.get(done.tag) == done }
+    invariant every tag, known in animals { known.tag == tag and list[..at].has(known) }
+
     if animals.has(animal.tag) { fail Problem.repeated_tag(animal.tag) }
     animals[animal.tag] = animal
   }
@@ -51,10 +60,57 @@ pub fn Herd.of(list: [Animal]) -> Herd {
   Herd { animals }
 }
 
-pub fn Herd.adding(self, animal: Animal) -> Herd { Herd.of(@animals.values() + [animal]) }
+spec fn is_a_herd(list: [Animal]) -> Bool {
+  list.all_distinct(animal => animal.tag) and every calf in list {
+    if calf.mother is some(tag) {
+      any mother in list { mother.tag == tag and can_be_mother(mother) }
+    }
+  }
+}
+
+spec fn Herd.has_mother_for(self, animal: Animal) -> Bool {
+  if animal.mother is some(tag) { @animals.get(tag) is some(mother) and can_be_mother(mother) }
+}
+
+// Each edit below claims the whole record that it leaves under every tag, so none of them can lose
+// a treatment or a calf's mother along the way.
+
+pub fn Herd.adding(self, animal: Animal) -> Herd {
+  claim succeeds == (not @animals.has(animal.tag) and @has_mother_for(animal))
+  claim if succeeds {
+    every tag: Text {
+      result.animals.get(tag) == if tag == animal.tag { some(animal) } else { @animals.get(tag) }
+    }
+  }
+
+  Herd.of(@animals.values() + [animal])
+}
 
 // Replaces the record that has `tag`. If the tag itself has changed, her calves are still hers.
 pub fn Herd.replacing(self, tag: Str, replacement: Animal) -> Herd {
+  spec is_tag_free = replacement.tag == tag or not @animals.has(replacement.tag)
+  spec has_calves = any _, calf in @animals { calf.mother == tag }
+  claim if is_tag_free
+      and replacement.mother != tag
+      and @has_mother_for(replacement)
+      and (can_be_mother(replacement) or not has_calves) {
+    succeeds
+  }
+
+  claim if succeeds and @animals.has(tag) { result.animals.get(replacement.tag) == replacement }
+  claim if succeeds {
+    every other, was in @animals {
+      mother = if was.mother == tag { some(replacement.tag) } else { was.mother }
+      other == tag or result.animals.get(other) == Animal { ..was, mother }
+    }
+  }
+
+  claim if succeeds {
+    every other, _ in result.animals {
+      other == replacement.tag or (other != tag and @animals.has(other))
+    }
+  }
+
   var list = @animals.values()
   for edit animal in list {
     if animal.tag == tag {
@@ -69,14 +125,36 @@ pub fn Herd.replacing(self, tag: Str, replacement: Animal) -> Herd {
 
 // Fails if that would leave an unweaned calf without its mother.
 pub fn Herd.without(self, tags: Set<Text>) -> Herd {
+  claim fails == any tag, calf in @animals {
+    calf.mother is some(mother) and tags.has(mother) and not tags.has(tag)
+  }
+
+  claim if succeeds {
+    every tag: Text {
+      result.animals.get(tag) == if tags.has(tag) { none } else { @animals.get(tag) }
+    }
+  }
+
   Herd.of(@animals.values().filter(animal => not tags.has(animal.tag)))
 }
 
 pub fn Herd.treating(self, tags: Set<Text>, dose: Treatment) -> Herd {
+  claim succeeds and every tag, _ in result.animals { @animals.has(tag) }
+  claim succeeds and every tag, was in @animals {
+    result.animals.get(tag) is some(now)
+      and now.treatments == (if tags.has(tag) { was.treatments + [dose] } else { was.treatments })
+      and Animal { ..now, treatments: was.treatments } == was
+  }
+
   @changing(tags, animal => animal.treatments.push(dose))
 }
 
 pub fn Herd.weaning(self, tags: Set<Text>) -> Herd {
+  claim succeeds and every tag, _ in result.animals { @animals.has(tag) }
+  claim succeeds and every tag, was in @animals {
+    result.animals.get(tag) == if tags.has(tag) { Animal { ..was, mother: none } } else { was }
+  }
+
   @changing(tags, animal => animal.mother = none)
 }
 
