@@ -42,6 +42,11 @@ The brief leaves these open.
   January 29. A dose that's dated after the sorting day holds it too, and one with 0 days never does.
 - Waiting periods and ages are worked out for the sorting day. The page warns when that isn't today.
   It knows no medicines, so the waiting days are whatever you enter from the label.
+- A month of age is complete on the day of the month that the animal was born on, or on the 1st of
+  the next if there's no such day. Born on January 31, it's 0 months old on February 28, and 1 month
+  old on March 1.
+- "At least" includes its limit, and "under" doesn't. Only a female fits a pregnancy clause. "Treated
+  in the last 30 days" counts a dose given 30 days before the sorting day, and any that's dated later.
 - A cow and her unweaned calves move as one, and are judged by her. But medicine given to any of
   them counts for all, so a treated calf keeps its mother out of a sale.
 - Trucks are filled in the order that you choose, such as heaviest first. A calf counts as a head.

@@ -63,13 +63,27 @@ pub fn Animal.is_waiting(self, day: Date) -> Bool {
 
 // The last day on which the animal can't be sold, or none if it's already clear on `day`.
 pub fn Animal.waits_through(self, day: Date) -> Date? {
+  claim (result is none) == not @is_waiting(day)
+
+  // A sale that's booked for any later day is safe, and one for that day or before it isn't.
+  claim every sale: Date {
+    if sale >= day { @is_waiting(sale) == (result is some(last) and sale <= last) }
+  }
+
   holding = @treatments.filter(dose => dose.holds_on(day))
   holding.map(dose => dose.given.plus_days(dose.waiting_days) else last_date).max()
 }
 
 const last_date = Date { year: 9999, month: 12, day: 31 }
 
-pub fn Animal.age_in_months(self, day: Date) -> Int { max(0, @born.months_until(day)) }
+// A month is complete on the day of the month that the animal was born on, or on the 1st of the
+// next if there's no such day. Before it's born, it's 0 months old.
+pub fn Animal.age_in_months(self, day: Date) -> Int {
+  spec months_turned = 12 * (day.year - @born.year) + day.month - @born.month
+  claim result == max(0, if day.day < @born.day { months_turned - 1 } else { months_turned })
+
+  max(0, @born.months_until(day))
+}
 
 // The tag of the animal that this one goes wherever with: its mother's, or else its own.
 pub fn Animal.leader(self) -> Text { @mother else @tag }

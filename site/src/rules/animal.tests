@@ -33,6 +33,14 @@ test "age is in whole months" {
   expect steer("1", 400).age_in_months(date("2020-01-01")) == 0
 }
 
+test "a month that's too short for the birthday is complete on the 1st of the next" {
+  january = Animal { ..steer("1", 40), born: date("2027-01-31") }
+  days = ["2027-02-28", "2027-03-01", "2027-03-30", "2027-03-31"]
+  expect days.map(day => january.age_in_months(date(day))) == [0, 1, 1, 2]
+  leap = Animal { ..steer("2", 40), born: date("2024-02-29") }
+  expect ["2026-02-28", "2026-03-01"].map(day => leap.age_in_months(date(day))) == [23, 24]
+}
+
 test "a female is a heifer until she's three" {
   expect cow("1", 400).kind(date("2023-09-30")) == "Heifer"
   expect cow("1", 400).kind(date("2023-10-01")) == "Cow"

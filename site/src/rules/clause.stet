@@ -2,7 +2,8 @@
 import json { Json }
 import time { Date }
 import ./animal { Days, Kilos, Pregnancy, Sex }
-import ./family { Family }
+import ./family { Family, families_of }
+import ./herd { Herd }
 
 pub type Months = Int where 0 <= it <= 360, "Enter a whole number from 0 to 360."
 
@@ -33,6 +34,8 @@ fn Bound.admits(self, value: Int, limit: Int) -> Bool {
 
 // A family is judged by the mother, except that medicine given to any of them counts for all.
 pub fn Clause.fits(self, family: Family, day: Date) -> Bool {
+  claim result == @is_true_of(family, day)
+
   leader = family.leader
   match self {
     :sex(sex) => leader.sex == sex
@@ -42,6 +45,36 @@ pub fn Clause.fits(self, family: Family, day: Date) -> Bool {
     :has_calf(has_calf) => (family.members.size > 1) == has_calf
     :treated(was_treated, days) => family.was_treated_within(days, day) == was_treated
     :waiting(is_waiting) => family.is_waiting(day) == is_waiting
+  }
+}
+
+// What each clause means, case for case with the words that `describe` gives it.
+spec fn Clause.is_true_of(self, family: Family, day: Date) -> Bool {
+  judged = family.leader
+  match self {
+    :sex(sex) => judged.sex == sex
+    :weight(:at_least, kg) => judged.kg >= kg
+    :weight(:under, kg) => judged.kg < kg
+    :age(:at_least, months) => judged.age_in_months(day) >= months
+    :age(:under, months) => judged.age_in_months(day) < months
+    :pregnancy(state) => judged.sex == :female and judged.pregnancy == state
+    :has_calf(true) => family.members.size >= 2
+    :has_calf(false) => family.members.size < 2
+    :treated(true, days) => any animal in family.members {
+      any dose in animal.treatments { dose.given.day_number() >= day.day_number() - days }
+    }
+    :treated(false, days) => every animal in family.members {
+      every dose in animal.treatments { dose.given.day_number() < day.day_number() - days }
+    }
+    :waiting(true) => any animal in family.members { animal.is_waiting(day) }
+    :waiting(false) => every animal in family.members { not animal.is_waiting(day) }
+  }
+}
+
+// In a real herd, "calf at foot" picks out exactly the mothers of unweaned calves.
+pub proof fn has_calf_means_a_mother(herd: Herd, day: Date) {
+  claim every tag, family in families_of(herd) {
+    Clause.has_calf(true).fits(family, day) == any _, calf in herd.animals { calf.mother == tag }
   }
 }
 
