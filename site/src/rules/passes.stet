@@ -4,6 +4,8 @@
 // parted, so they share a pen until then, and that pen counts as one lot from there on. So the
 // biggest groups leave first, and the herd makes as few trips through the gate as it can.
 import ./assign { Seat }
+import ./fewest { no_plan_is_better }
+import ./huffman { huffman_trips, is_descending, joining_is_a_step, kept_of }
 
 pub table Side | label: Str {
   left         | "Left"
@@ -51,13 +53,32 @@ pub spec fn follow(passes: [Pass], tag: Text, place: Place) -> Place? {
   follow(passes[1..], tag, try pass.exits.toward(try pass.calls.get(tag)))
 }
 
+// Following the plan puts every animal in exactly its assigned group.
+pub spec fn sorts(plan: Plan, seats: Map<Text, Seat>) -> Bool {
+  every tag, seat in seats {
+    follow(plan.passes, tag, plan.start) == some(:group(seat.group))
+  }
+}
+
+pub spec fn trips_in(passes: [Pass]) -> Int { passes.sum(pass => pass.calls.size) }
+
+// The size of the group that `place` is. A pen has none.
+pub spec fn head_bound_for(place: Place, seats: Map<Text, Seat>) -> Int {
+  seats.entry_list().count(entry => place == :group(entry.value.group))
+}
+
 // Animals that stand together.
-data Lot { place: Place, head: Int }
+pub data Lot { place: Place, head: Int }
 
 pub fn plan_passes(seats: Map<Text, Seat>) -> Plan {
   // Following the passes puts every animal in exactly its assigned group.
   claim every tag, seat in seats {
     follow(result.passes, tag, result.start) == some(:group(seat.group))
+  }
+
+  // No other plan that does so makes fewer trips through the gate.
+  claim every other: Plan {
+    if sorts(other, seats) { trips_in(result.passes) <= trips_in(other.passes) }
   }
 
   claim every at, pass in result.passes { pass.pen == at + 1 and is_faithful(pass.calls, seats) }
@@ -66,7 +87,22 @@ pub fn plan_passes(seats: Map<Text, Seat>) -> Plan {
   var lots = first_lots(seats)
   var standing = Map.of(seats.values(), seat => (seat.group, Place.group(seat.group)))
   var passes = List<Pass>()
+  spec fewest = huffman_trips(heads_of(lots))
+  prove every other: Plan {
+    if sorts(other, seats) { fewest <= trips_in(other.passes) }
+  } by {
+    no_plan_is_better(other, seats, lots)
+  }
+
+  prove every _, seat in seats { standing.get(seat.group) == some(:group(seat.group)) }
+  prove every lot in lots {
+    head_at(lot.place, seats, standing) == head_bound_for(lot.place, seats)
+  }
+
   while lots.size > 1 {
+    invariant are_in_order(lots)
+    invariant are_counted(lots, seats, standing)
+    invariant trips_in(passes) + huffman_trips(heads_of(lots)) == fewest
     invariant every tag, seat in seats {
       standing.get(seat.group) is some(place)
         and lots.any(lot => lot.place == place)
@@ -84,36 +120,57 @@ pub fn plan_passes(seats: Map<Text, Seat>) -> Plan {
     invariant passes.is_empty() or lots.any(lot => lot.place == :pen(lots.size / 2 + 1))
 
     pen = lots.size / 2
+    spec (lots_before, stood, later_passes) = (lots, standing, passes)
     exits = join_smallest(edit lots, pen)
     passes.insert(0, Pass { pen, exits, calls: calls_for(seats, standing, exits) })
-    for _, edit place in standing {
-      if exits.side_of(place) is not none { place = :pen(pen) }
-    }
+    gather(edit standing, exits, pen)
+    proof a_pass_runs_its_lots(lots_before, exits, seats, stood)
+    proof lots_stay_counted(lots_before, lots, exits, pen, seats, stood, standing)
+    prove trips_in(passes) == passes[0].calls.size + trips_in(later_passes)
   }
 
   Plan { start: lots.first()?.place else :pen(1), passes }
 }
 
-// One lot for each group that has any animals.
+// One lot for each group that has any animals, biggest first.
 fn first_lots(seats: Map<Text, Seat>) -> List<Lot> {
   claim every _, seat in seats { result.any(lot => lot.place == :group(seat.group)) }
   claim every lot in result { lot.place is :group(_) }
+  claim every lot in result {
+    lot.head == head_bound_for(lot.place, seats) and lot.head > 0
+  }
+
+  claim are_in_order(result)
 
   var heads = Map<Size, Int>()
-  for _, seat in seats { heads.increment(seat.group) }
-  heads.map((group, head) => Lot { place: :group(group), head })
+  seated = seats.values()
+  for at, seat in seated {
+    invariant every done in seated[..at] { heads.has(done.group) }
+    invariant every _, head in heads { 0 < head <= at }
+    invariant every group: Size {
+      (heads.get(group) else 0) == seated[..at].count(done => done.group == group)
+    }
+
+    heads.increment(seat.group)
+  }
+
+  prove every group, head in heads { head == head_bound_for(:group(group), seats) }
+  var lots = heads.map((group, head) => Lot { place: :group(group), head })
+  sort_lots(edit lots)
+  lots
 }
 
 // Replaces the smallest lots with the pen that they'll share, and returns the way to each.
 fn join_smallest(edit lots: List<Lot>, pen: Size) -> Exits {
-  proved require lots.size > 1
+  proved require lots.size > 1, are_in_order(lots), every lot in lots { lot.place != :pen(pen) }
+  claim are_in_order(lots)
+  claim leads_to_smallest(result, old lots)
+  claim huffman_trips(heads_of(old lots)) == joined_head(old lots) + huffman_trips(heads_of(lots))
+  claim are_joined(old lots, lots, result, pen)
   claim lots.size == 2 * ((old lots).size / 2) - 1
   claim lots.any(lot => lot.place == :pen(pen))
   claim every lot in lots { lot.place == :pen(pen) or (old lots).has(lot) }
   claim every lot in old lots { lots.has(lot) or result.side_of(lot.place) is not none }
-
-  // In a tie a group is joined before a pen, which keeps down the most trips that any animal makes.
-  lots.sort_by(lot => (-lot.head, tie_rank(lot.place)))
 
   // An even number of lots needs one two-way pass, which costs least among the smallest.
   kept = lots.size - if lots.size % 2 == 0 { 2 } else { 3 }
@@ -128,7 +185,25 @@ fn join_smallest(edit lots: List<Lot>, pen: Size) -> Exits {
   head = lots[kept..].sum(lot => lot.head)
   lots.truncate(kept)
   lots.push(Lot { place: :pen(pen), head })
+  sort_lots(edit lots)
+  proof joining_is_a_step(heads_of(old lots), heads_of(lots))
   exits
+}
+
+// Until their pass, the groups that it parts stand in its pen.
+fn gather(edit standing: Map<Size, Place>, exits: Exits, pen: Size) {
+  claim is_gathered(old standing, standing, exits, pen)
+
+  for _, edit place in standing {
+    if exits.side_of(place) is not none { place = :pen(pen) }
+  }
+}
+
+fn sort_lots(edit lots: List<Lot>) {
+  claim is_permutation(lots, old lots) and is_descending(heads_of(lots))
+
+  // In a tie a group is joined before a pen, which keeps down the most trips that any animal makes.
+  lots.sort_by(lot => (-lot.head, tie_rank(lot.place)))
 }
 
 fn tie_rank(place: Place) -> (Int, Int) {
@@ -141,6 +216,7 @@ fn tie_rank(place: Place) -> (Int, Int) {
 fn calls_for(seats: Map<Text, Seat>, standing: Map<Size, Place>, exits: Exits) -> Map<Text, Side> {
   claim every tag, seat in seats { result.get(tag) == exits.side_of(standing[seat.group]) }
   claim every tag, _ in result { seats.has(tag) }
+  claim result.size == head_through(exits, seats, standing)
 
   var calls = Map<Text, Side>()
   for tag, seat in seats {
@@ -160,4 +236,105 @@ pub spec fn is_faithful(calls: Map<Text, Side>, seats: Map<Text, Seat>) -> Bool 
 }
 
 // How many times an animal goes through the gate, over the whole herd.
-pub fn Plan.trips(self) -> Int { @passes.sum(pass => pass.calls.size) }
+pub fn Plan.trips(self) -> Int {
+  claim result == trips_in(@passes)
+
+  @passes.sum(pass => pass.calls.size)
+}
+
+// The rest of this file is for the claims, and is never run. It shows that each lot's `head` is the
+// number of animals in it, so that the sheets add up to the trips that Huffman's rule counts.
+
+spec fn heads_of(lots: [Lot]) -> [Int] { lots.map(lot => lot.head) }
+
+spec fn are_in_order(lots: [Lot]) -> Bool {
+  is_descending(heads_of(lots)) and lots.all_distinct(lot => lot.place)
+}
+
+// How many animals stand at `place`.
+spec fn head_at(place: Place, seats: Map<Text, Seat>, standing: Map<Size, Place>) -> Int {
+  seats.entry_list().count(entry => standing.get(entry.value.group) == place)
+}
+
+// How many animals a pass with these exits has to run.
+spec fn head_through(exits: Exits, seats: Map<Text, Seat>, standing: Map<Size, Place>) -> Int {
+  seats.entry_list().count(entry => {
+    standing.get(entry.value.group) is some(place) and exits.side_of(place) is not none
+  })
+}
+
+spec fn are_counted(lots: [Lot], seats: Map<Text, Seat>, standing: Map<Size, Place>) -> Bool {
+  every lot in lots { lot.head == head_at(lot.place, seats, standing) }
+}
+
+spec fn joined_head(lots: [Lot]) -> Int {
+  require lots.size > 1
+
+  lots[kept_of(lots.size)..].sum(lot => lot.head)
+}
+
+spec fn leads_to_smallest(exits: Exits, lots: [Lot]) -> Bool {
+  kept = kept_of(lots.size)
+  lots.size > 1
+    and exits.straight == lots[kept].place
+    and exits.left == lots[kept + 1].place
+    and exits.right == lots.get(kept + 2)?.place
+}
+
+// Each lot afterward is either the new pen, or one that the pass leaves alone.
+spec fn are_joined(before: [Lot], after: [Lot], exits: Exits, pen: Size) -> Bool {
+  before.size > 1 and every lot in after {
+    if lot.place == :pen(pen) {
+      lot.head == joined_head(before)
+    } else {
+      before.has(lot) and exits.side_of(lot.place) is none
+    }
+  }
+}
+
+spec fn is_gathered(
+  before: Map<Size, Place>,
+  after: Map<Size, Place>,
+  exits: Exits,
+  pen: Size,
+) -> Bool {
+  every group: Size {
+    if before.get(group) is some(place) and exits.side_of(place) is not none {
+      after.get(group) == some(:pen(pen))
+    } else {
+      after.get(group) == before.get(group)
+    }
+  }
+}
+
+proof fn a_pass_runs_its_lots(
+  lots: [Lot],
+  exits: Exits,
+  seats: Map<Text, Seat>,
+  standing: Map<Size, Place>,
+) {
+  require are_in_order(lots), are_counted(lots, seats, standing), leads_to_smallest(exits, lots)
+  claim head_through(exits, seats, standing) == joined_head(lots)
+
+  right = if exits.right is some(place) { head_at(place, seats, standing) } else { 0 }
+  prove head_through(exits, seats, standing)
+    == head_at(exits.straight, seats, standing) + head_at(exits.left, seats, standing) + right
+}
+
+proof fn lots_stay_counted(
+  before: [Lot],
+  after: [Lot],
+  exits: Exits,
+  pen: Size,
+  seats: Map<Text, Seat>,
+  stood: Map<Size, Place>,
+  standing: Map<Size, Place>,
+) {
+  require are_counted(before, seats, stood), are_joined(before, after, exits, pen)
+  require is_gathered(stood, standing, exits, pen)
+  require head_through(exits, seats, stood) == joined_head(before)
+  require every _, seat in seats { stood.get(seat.group) != some(:pen(pen)) }
+  claim are_counted(after, seats, standing)
+
+  prove head_at(:pen(pen), seats, standing) == head_through(exits, seats, stood)
+}
