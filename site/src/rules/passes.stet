@@ -62,6 +62,25 @@ pub spec fn sorts(plan: Plan, seats: Map<Text, Seat>) -> Bool {
 
 pub spec fn trips_in(passes: [Pass]) -> Int { passes.sum(pass => pass.calls.size) }
 
+// No group that leaves in one pass is smaller than any that leaves in a later one.
+pub spec fn are_biggest_first(passes: [Pass], seats: Map<Text, Seat>) -> Bool {
+  every later in 0..passes.size {
+    every earlier in 0..later {
+      every group: Size {
+        if passes[earlier].exits.side_of(:group(group)) is not none {
+          lets_out_at_most(passes[later].exits, head_bound_for(:group(group), seats), seats)
+        }
+      }
+    }
+  }
+}
+
+spec fn lets_out_at_most(exits: Exits, head: Int, seats: Map<Text, Seat>) -> Bool {
+  head_bound_for(exits.left, seats) <= head
+    and head_bound_for(exits.straight, seats) <= head
+    and if exits.right is some(place) { head_bound_for(place, seats) <= head }
+}
+
 // The size of the group that `place` is. A pen has none.
 pub spec fn head_bound_for(place: Place, seats: Map<Text, Seat>) -> Int {
   seats.entry_list().count(entry => place == :group(entry.value.group))
@@ -80,6 +99,9 @@ pub fn plan_passes(seats: Map<Text, Seat>) -> Plan {
   claim every other: Plan {
     if sorts(other, seats) { trips_in(result.passes) <= trips_in(other.passes) }
   }
+
+  // A bigger group never leaves in a later pass than a smaller one.
+  claim are_biggest_first(result.passes, seats)
 
   claim every at, pass in result.passes { pass.pen == at + 1 and is_faithful(pass.calls, seats) }
   claim result.passes.is_empty() or result.start == :pen(1)
@@ -102,6 +124,7 @@ pub fn plan_passes(seats: Map<Text, Seat>) -> Plan {
   while lots.size > 1 {
     invariant are_in_order(lots)
     invariant are_counted(lots, seats, standing)
+    invariant are_biggest_first(passes, seats) and are_still_to_leave(lots, passes, seats)
     invariant trips_in(passes) + huffman_trips(heads_of(lots)) == fewest
     invariant every tag, seat in seats {
       standing.get(seat.group) is some(place)
@@ -126,6 +149,7 @@ pub fn plan_passes(seats: Map<Text, Seat>) -> Plan {
     gather(edit standing, exits, pen)
     proof a_pass_runs_its_lots(lots_before, exits, seats, stood)
     proof lots_stay_counted(lots_before, lots, exits, pen, seats, stood, standing)
+    proof smallest_leave_last(lots_before, lots, pen, later_passes, passes, seats)
     prove trips_in(passes) == passes[0].calls.size + trips_in(later_passes)
   }
 
@@ -337,4 +361,40 @@ proof fn lots_stay_counted(
   claim are_counted(after, seats, standing)
 
   prove head_at(:pen(pen), seats, standing) == head_through(exits, seats, stood)
+}
+
+// Each group that has no pass yet is at least as big as all those that have.
+spec fn are_still_to_leave(lots: [Lot], passes: [Pass], seats: Map<Text, Seat>) -> Bool {
+  every lot in lots {
+    if lot.place is :group(_) {
+      lot.head == head_bound_for(lot.place, seats)
+        and every pass in passes { lets_out_at_most(pass.exits, lot.head, seats) }
+    }
+  }
+}
+
+proof fn smallest_leave_last(
+  before: [Lot],
+  after: [Lot],
+  pen: Size,
+  later: [Pass],
+  passes: [Pass],
+  seats: Map<Text, Seat>,
+) {
+  require passes.size > 0, identical(passes[1..], later), are_in_order(before)
+  require leads_to_smallest(passes[0].exits, before),
+    are_joined(before, after, passes[0].exits, pen)
+  require are_biggest_first(later, seats), are_still_to_leave(before, later, seats)
+  claim are_biggest_first(passes, seats) and are_still_to_leave(after, passes, seats)
+
+  exits = passes[0].exits
+  prove every lot in before {
+    if lot.place is :pen(_) { head_bound_for(lot.place, seats) == 0 }
+  }
+
+  prove every lot in before {
+    if lot.place is :group(_) and exits.side_of(lot.place) is none {
+      lets_out_at_most(exits, lot.head, seats)
+    }
+  }
 }
