@@ -49,9 +49,10 @@ The brief leaves these open.
   in the last 30 days" counts a dose given 30 days before the sorting day, and any that's dated later.
 - A cow and her unweaned calves move as one, and are judged by her. But medicine given to any of
   them counts for all, so a treated calf keeps its mother out of a sale.
-- Trucks are filled in the order that you choose, such as heaviest first. A calf counts as a head.
-  This doesn't search for the tightest packing. A group's trucks share one pen, and are parted at
-  the ramp by their loading lists.
+- Trucks are filled in the order that you choose, such as heaviest first. In a tie the lower ear tag
+  boards first, with 9 before 10, so the order of the records never changes the plan. Each takes the
+  first truck with room, and a calf counts as a head. This doesn't search for the tightest packing.
+  A group's trucks share one pen, and are parted at the ramp by their loading lists.
 - The plan makes the fewest trips through the gate, and assumes a pen for each lot that's waiting.
   The biggest lot of each pass goes straight. Left and right are the animal's own.
 

@@ -59,6 +59,23 @@ test "the priority decides who gets the only place" {
   expect winners == ["0/0 1/0 1/0 1/0", "1/0 0/0 1/0 1/0", "1/0 1/0 0/0 1/0", "1/0 1/0 1/0 0/0"]
 }
 
+test "in a tie the lower tag boards, whichever was entered first" {
+  groups = [
+    group_of([], trucks: Trucks {
+      head: 1,
+      priority: each(:heaviest, :lightest, :oldest, :youngest),
+    }),
+  ]
+  expect seats([steer("9", 500), steer("10", 500)], groups) == "0/0 1/0"
+  expect seats([steer("10", 500), steer("9", 500)], groups) == "1/0 0/0"
+}
+
+test "the priority also decides who shares a truck" {
+  groups = [group_of([], trucks: Trucks { count: 2, head: 2, priority: :lightest })]
+  animals = [steer("1", 480), steer("5", 450), steer("4", 450), steer("3", 450), steer("2", 300)]
+  expect seats(animals, groups) == "1/0 0/1 0/1 0/0 0/0"
+}
+
 type Few = Int where 1 <= it <= 3
 data Rule { clause: Clause?, is_sale: Bool, trucks: (Few, Few, Few)? }
 

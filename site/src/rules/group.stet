@@ -1,6 +1,7 @@
 // A group, with the rule that says who joins it.
 import json { Json }
 import time { Date }
+import ./animal { tag_order }
 import ./clause { Clause }
 import ./family { Family }
 
@@ -53,12 +54,15 @@ pub fn Group.accepts(self, family: Family, day: Date) -> Bool {
   @fits(family, day) and not @bars(family, day)
 }
 
-// A family with a lower rank boards first.
-pub fn Priority.rank(self, family: Family) -> Int {
-  match self {
+// A family with a lower rank boards first. The ear tag settles a tie, so that the plan doesn't
+// depend on the order of the records.
+pub fn Priority.rank(self, family: Family) -> (Int, (Text, Int, Text)) {
+  measure = match self {
     :heaviest => -family.leader.kg
     :lightest => family.leader.kg
     :oldest => family.leader.born.day_number()
     :youngest => -family.leader.born.day_number()
   }
+
+  (measure, tag_order(family.leader.tag))
 }

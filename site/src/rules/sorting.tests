@@ -1,4 +1,4 @@
-import ./fixtures { date, herd_of, small_ranch }
+import ./fixtures { date, herd_of, small_ranch, steer, today }
 import ./group { Trucks }
 
 fn tags(animals: [Animal]) -> Text { animals.map(animal => animal.tag).join(" ") }
@@ -31,6 +31,13 @@ test "the code follows the plan, and not the order of the records" {
   expect sort_herd(ranch).code() == code
   ranch.groups[0].trucks = none
   expect sort_herd(ranch).code() != code
+}
+
+test "a tie for the last place doesn't let the order of the records change the code" {
+  twins = [steer("1", 500), steer("2", 500)]
+  groups: List<Group> = [Group { id: 0, name: "Export", trucks: Trucks { head: 1 } }]
+  expect sort_herd(Ranch { day: today, herd: herd_of(twins), groups }).code()
+    == sort_herd(Ranch { day: today, herd: herd_of(twins.reversed()), groups }).code()
 }
 
 expect [letter_for(25), letter_for(26)] == ["Z", "A2"]
