@@ -42,6 +42,9 @@ pub fn read_tag(typed: Str) -> Tag? { Tag.of(unicode.upper(unicode.trim(typed)))
 
 // A key that puts tags in the order that people count in, with A9 before A10.
 pub fn tag_order(tag: Str) -> (Text, Int, Text) {
+  // No two tags have one key.
+  claim result.0 + result.2 == tag
+
   var start = tag.size
   while start > 0 and tag[start - 1].is_digit() { start -= 1 }
   (tag[..start], tag.size - start, tag[start..])

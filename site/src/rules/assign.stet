@@ -3,9 +3,10 @@
 import time { Date }
 import ./family { Family, families_of }
 import ./animal { Animal }
-import ./group { Group }
+import ./group { Group, Trucks }
 import ./herd { Herd }
 import ./trucks { board, head_on, kg_on }
+import ./turns { a_queue_keeps_turns, has_its_turn, is_placed_in_turn, seats_keep_turns }
 
 // `group` is a position in the list of groups, and the one after the last stands for the rest.
 // `truck` counts from 0, and is 0 in a group that has no trucks.
@@ -48,6 +49,15 @@ pub fn assign(herd: Herd, groups: [Group], day: Date) -> Map<Text, Seat> {
     }
   }
 
+  // And then only for want of room, which went to families that the group's priority puts first.
+  claim every _, family in families_of(herd) {
+    every index, group in groups {
+      if group.trucks is some(trucks) and group.accepts(family, day) {
+        has_its_turn(family, index, trucks, result, families_of(herd).values())
+      }
+    }
+  }
+
   animals = herd.animals.values()
   families = families_of(herd)
   picks = pick_in_turn(families, groups, day, animals)
@@ -61,6 +71,18 @@ pub fn assign(herd: Herd, groups: [Group], day: Date) -> Map<Text, Seat> {
     }
   } by {
     if seat.group < picks.size { seated_were_picked(seat, seats, picks[seat.group], animals) }
+  }
+
+  prove every _, family in families {
+    every index, group in groups {
+      if group.trucks is some(trucks) and group.accepts(family, day) {
+        has_its_turn(family, index, trucks, seats, families.values())
+      }
+    }
+  } by {
+    if group.trucks is some(trucks) {
+      picks_keep_turns(family, index, group, trucks, day, families, picks, seats)
+    }
   }
 
   seats
@@ -79,6 +101,7 @@ fn pick_in_turn(
   claim result.size == groups.size
   claim every at, pick in result { is_allowed(pick, groups[at], families, day, herd) }
   claim every at, pick in result { misses_nobody(pick, groups[at], families, day, result[..at]) }
+  claim every at, pick in result { goes_in_turn(pick, groups[at], families, day, result[..at]) }
 
   var picks = List<Pick>()
   for index, group in groups {
@@ -100,6 +123,7 @@ fn pick_for(
   proved require are_whole(families, herd)
   claim is_allowed(result, group, families, day, herd)
   claim misses_nobody(result, group, families, day, earlier)
+  claim goes_in_turn(result, group, families, day, earlier)
 
   var queue = families.values().filter(family => {
     not earlier.any(pick => pick.has(family.leader.tag)) and group.accepts(family, day)
@@ -107,7 +131,14 @@ fn pick_for(
 
   trucks = group.trucks else return Map.of(queue, family => (family.leader.tag, Size(0)))
   queue.sort_by(family => trucks.priority.rank(family))
-  board(queue, trucks, herd)
+  pick = board(queue, trucks, herd)
+  prove every at, family in queue {
+    is_placed_in_turn(family, pick, trucks, families.values())
+  } by {
+    a_queue_keeps_turns(queue, at, pick, trucks, families.values())
+  }
+
+  pick
 }
 
 fn seats_from(picks: [Pick], herd: [Animal]) -> Map<Text, Seat> {
@@ -127,6 +158,22 @@ spec fn head_in(seat: Seat, seats: Map<Text, Seat>, herd: [Animal]) -> Int {
 
 spec fn kg_in(seat: Seat, seats: Map<Text, Seat>, herd: [Animal]) -> Int {
   herd.sum(animal => if seats.get(animal.tag) == seat { animal.kg } else { 0 })
+}
+
+spec fn goes_in_turn(
+  pick: Pick,
+  group: Group,
+  families: Map<Text, Family>,
+  day: Date,
+  earlier: [Pick],
+) -> Bool {
+  (every tag, _ in pick { not earlier.any(other => other.has(tag)) })
+    and every tag, family in families {
+      if group.trucks is some(trucks) and group.accepts(family, day) {
+        earlier.any(other => other.has(tag))
+          or is_placed_in_turn(family, pick, trucks, families.values())
+      }
+    }
 }
 
 spec fn are_whole(families: Map<Text, Family>, herd: [Animal]) -> Bool {
@@ -175,4 +222,28 @@ proof fn seated_were_picked(seat: Seat, seats: Map<Text, Seat>, pick: Pick, herd
   claim kg_in(seat, seats, herd) <= kg_on(seat.truck, pick, herd)
 
   if herd.size > 0 { seated_were_picked(seat, seats, pick, herd[..herd.size - 1]) }
+}
+
+proof fn picks_keep_turns(
+  family: Family,
+  index: Size,
+  group: Group,
+  trucks: Trucks,
+  day: Date,
+  families: Map<Text, Family>,
+  picks: [Pick],
+  seats: Map<Text, Seat>,
+) {
+  require index < picks.size, goes_in_turn(picks[index], group, families, day, picks[..index])
+  require group.trucks == trucks, group.accepts(family, day)
+  require families.get(family.leader.tag) == family
+  require every tag, other in families {
+    other.leader.tag == tag and seats.get(tag) == seat_of(tag, picks)
+  }
+
+  claim has_its_turn(family, index, trucks, seats, families.values())
+
+  if seat_of(family.leader.tag, picks).group >= index {
+    seats_keep_turns(family, index, trucks, picks[index], seats, families.values())
+  }
 }

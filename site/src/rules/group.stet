@@ -1,7 +1,7 @@
 // A group, with the rule that says who joins it.
 import json { Json }
 import time { Date }
-import ./animal { tag_order }
+import ./animal { Animal, tag_order }
 import ./clause { Clause }
 import ./family { Family }
 
@@ -65,4 +65,15 @@ pub fn Priority.rank(self, family: Family) -> (Int, (Text, Int, Text)) {
   }
 
   (measure, tag_order(family.leader.tag))
+}
+
+// What each priority means, for the claims.
+pub spec fn Priority.puts_first(self, one: Animal, other: Animal) -> Bool {
+  has_lower_tag = tag_order(one.tag) < tag_order(other.tag)
+  match self {
+    :heaviest => one.kg > other.kg or (one.kg == other.kg and has_lower_tag)
+    :lightest => one.kg < other.kg or (one.kg == other.kg and has_lower_tag)
+    :oldest => one.born < other.born or (one.born == other.born and has_lower_tag)
+    :youngest => one.born > other.born or (one.born == other.born and has_lower_tag)
+  }
 }
