@@ -152,11 +152,11 @@ fn seat_of(leader: Str, picks: [Pick]) -> Seat {
 
 // The rest of this file is for the claims, and is never run.
 
-spec fn head_in(seat: Seat, seats: Map<Text, Seat>, herd: [Animal]) -> Int {
+pub spec fn head_in(seat: Seat, seats: Map<Text, Seat>, herd: [Animal]) -> Int {
   herd.count(animal => seats.get(animal.tag) == seat)
 }
 
-spec fn kg_in(seat: Seat, seats: Map<Text, Seat>, herd: [Animal]) -> Int {
+pub spec fn kg_in(seat: Seat, seats: Map<Text, Seat>, herd: [Animal]) -> Int {
   herd.sum(animal => if seats.get(animal.tag) == seat { animal.kg } else { 0 })
 }
 

@@ -7,6 +7,10 @@ import ./animal { Animal, tag_order }
 import ./assign { Seat, assign }
 import ./family { Family, families_of }
 import ./group { Group }
+import ./loading {
+  are_loads_of, are_within_limits, keep_pairs_together, lists_its_seats, loads_keep_limits,
+  loads_keep_pairs,
+}
 import ./passes { Plan, follow, plan_passes }
 import ./ranch { Ranch }
 
@@ -53,14 +57,41 @@ pub fn sort_herd(ranch: Ranch) -> Sorting {
     }
   }
 
+  // A group lists just the animals that are seated in it, each once.
+  claim every index, mob in result.mobs {
+    lists_its_seats(mob.animals, index, ranch.herd, result.seats)
+  }
+
+  // No loading list is over its truck's limits, or has a calf without its mother.
+  claim every index, group in ranch.groups {
+    if group.trucks is some(trucks) { are_within_limits(result.loads(result.mobs[index]), trucks) }
+  }
+
+  claim every mob in result.mobs { keep_pairs_together(result.loads(mob)) }
+
   seats = assign(ranch.herd, ranch.groups, ranch.day)
   families = families_of(ranch.herd).values()
   mobs = List.filled_by(ranch.groups.size + 1, index => mob_at(index, ranch, seats, families))
-  Sorting { seats, mobs, plan: plan_passes(seats) }
+  sorting = Sorting { seats, mobs, plan: plan_passes(seats) }
+  prove every index, mob in sorting.mobs {
+    loads = sorting.loads(mob)
+    keep_pairs_together(loads)
+      and if ranch.groups.get(index) is some(group) and group.trucks is some(trucks) {
+        are_within_limits(loads, trucks)
+      }
+  } by {
+    loads_keep_pairs(sorting.loads(mob), mob.animals, index, ranch.herd, sorting.seats)
+    if ranch.groups.get(index) is some(group) and group.trucks is some(trucks) {
+      loads_keep_limits(sorting.loads(mob), mob.animals, index, trucks, ranch.herd, sorting.seats)
+    }
+  }
+
+  sorting
 }
 
 fn mob_at(index: Size, ranch: Ranch, seats: Map<Text, Seat>, families: [Family]) -> Mob {
   claim result.is_sale == (ranch.groups.get(index) is some(group) and group.is_sale)
+  claim lists_its_seats(result.animals, index, ranch.herd, seats)
   claim every animal in result.animals { ranch.herd.animals.get(animal.tag) == animal }
   claim every tag, animal in ranch.herd.animals {
     result.animals.has(animal) == (seats[tag].group == index)
@@ -114,6 +145,8 @@ pub fn Sorting.mob_of(self, tag: Str) -> read Mob? { @mobs.get((try @seats.get(t
 
 // The animals on each truck that a group uses. A group with no trucks has them all in one load.
 pub fn Sorting.loads(self, mob: Mob) -> List<List<Animal>> {
+  claim are_loads_of(result, mob.animals, @seats)
+
   last = mob.animals.map(animal => @seats[animal.tag].truck).max() else return []
   List.filled_by(last + 1, truck => mob.animals.filter(animal => @seats[animal.tag].truck == truck))
 }
