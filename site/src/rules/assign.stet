@@ -6,7 +6,9 @@ import ./animal { Animal }
 import ./group { Group, Trucks }
 import ./herd { Herd }
 import ./trucks { board, head_on, kg_on }
-import ./turns { a_queue_keeps_turns, has_its_turn, is_placed_in_turn, seats_keep_turns }
+import ./turns {
+  a_queue_keeps_turns, follows_the_groups, has_its_turn, is_placed_in_turn, seats_keep_turns,
+}
 
 // `group` is a position in the list of groups, and the one after the last stands for the rest.
 // `truck` counts from 0, and is 0 in a group that has no trucks.
@@ -50,13 +52,7 @@ pub fn assign(herd: Herd, groups: [Group], day: Date) -> Map<Text, Seat> {
   }
 
   // And then only for want of room, which went to families that the group's priority puts first.
-  claim every _, family in families_of(herd) {
-    every index, group in groups {
-      if group.trucks is some(trucks) and group.accepts(family, day) {
-        has_its_turn(family, index, trucks, result, families_of(herd).values())
-      }
-    }
-  }
+  claim follows_the_groups(result, groups, families_of(herd).values(), day)
 
   animals = herd.animals.values()
   families = families_of(herd)
@@ -71,6 +67,12 @@ pub fn assign(herd: Herd, groups: [Group], day: Date) -> Map<Text, Seat> {
     }
   } by {
     if seat.group < picks.size { seated_were_picked(seat, seats, picks[seat.group], animals) }
+  }
+
+  prove every tag, family in families {
+    family.leader.tag == tag
+      and seats.get(tag) == seat_of(tag, picks)
+      and if groups.get(seat_of(tag, picks).group) is some(group) { group.accepts(family, day) }
   }
 
   prove every _, family in families {

@@ -11,8 +11,9 @@ import ./loading {
   are_loads_of, are_within_limits, keep_pairs_together, lists_its_seats, loads_keep_limits,
   loads_keep_pairs,
 }
-import ./passes { Plan, follow, plan_passes }
+import ./passes { Plan, are_biggest_first, follow, plan_passes, sorts, trips_in }
 import ./ranch { Ranch }
+import ./turns { follows_the_groups }
 
 // A group as it turned out. `held` would have joined it but for a waiting period, and `left_off`
 // but for the trucks. The rest has no `id`.
@@ -44,6 +45,15 @@ pub fn sort_herd(ranch: Ranch) -> Sorting {
 
   claim every _, animal in ranch.herd.animals { result.mobs.any(mob => mob.animals.has(animal)) }
 
+  // That's also the group that's shown beside the animal, under the name that it was given.
+  claim every tag, animal in ranch.herd.animals {
+    result.mob_of(tag) is some(mob) and mob.animals.has(animal)
+  }
+
+  claim every index, group in ranch.groups {
+    result.mobs[index].name == group.name and result.mobs[index].id == group.id
+  }
+
   // No animal with medicine still in it is listed in a group that's marked for sale.
   claim every index, group in ranch.groups { result.mobs[index].is_sale == group.is_sale }
   claim every mob in result.mobs {
@@ -69,6 +79,22 @@ pub fn sort_herd(ranch: Ranch) -> Sorting {
 
   claim every mob in result.mobs { keep_pairs_together(result.loads(mob)) }
 
+  // A family is only seated in a group that accepts it, and only passes one by for want of room.
+  spec all_families = families_of(ranch.herd).values()
+  claim follows_the_groups(result.seats, ranch.groups, all_families, ranch.day)
+
+  // Each group says rightly who it turned away, and why.
+  claim every index, group in ranch.groups {
+    tells_who_missed(result.mobs[index], index, group, ranch.day, result.seats, all_families)
+  }
+
+  // No other plan sorts the herd so in fewer trips, and the biggest groups leave first.
+  claim every other: Plan {
+    if sorts(other, result.seats) { trips_in(plan.passes) <= trips_in(other.passes) }
+  }
+
+  claim are_biggest_first(plan.passes, result.seats)
+
   seats = assign(ranch.herd, ranch.groups, ranch.day)
   families = families_of(ranch.herd).values()
   mobs = List.filled_by(ranch.groups.size + 1, index => mob_at(index, ranch, seats, families))
@@ -91,6 +117,14 @@ pub fn sort_herd(ranch: Ranch) -> Sorting {
 
 fn mob_at(index: Size, ranch: Ranch, seats: Map<Text, Seat>, families: [Family]) -> Mob {
   claim result.is_sale == (ranch.groups.get(index) is some(group) and group.is_sale)
+  claim if ranch.groups.get(index) is some(group) {
+    tells_who_missed(result, index, group, ranch.day, seats, families)
+  }
+
+  claim if ranch.groups.get(index) is some(group) {
+    result.name == group.name and result.id == group.id
+  }
+
   claim lists_its_seats(result.animals, index, ranch.herd, seats)
   claim every animal in result.animals { ranch.herd.animals.get(animal.tag) == animal }
   claim every tag, animal in ranch.herd.animals {
@@ -118,13 +152,51 @@ fn mob_at(index: Size, ranch: Ranch, seats: Map<Text, Seat>, families: [Family])
 // Of the families that went to later groups, returns the animals that fit this one's clauses: first
 // those that it bars, and then those that it had no room for.
 fn turned_away(group: Group, later: [Family], day: Date) -> (List<Animal>, List<Animal>) {
+  claim is_permutation(result.0, members_of(held_of(later, group, day)))
+  claim is_permutation(result.1, members_of(left_off_of(later, group, day)))
+
   fitting = later.filter(family => group.fits(family, day))
+  prove identical(fitting.filter(family => group.bars(family, day)), held_of(later, group, day))
+  prove identical(
+    fitting.filter(family => not group.bars(family, day)),
+    left_off_of(later, group, day),
+  )
   (
     by_tag(fitting.filter(family => group.bars(family, day)).flat_map(family => family.members)),
     by_tag(
       fitting.filter(family => not group.bars(family, day)).flat_map(family => family.members)
     ),
   )
+}
+
+// Of the families that fit a group's clauses and went to a later one, `held` has those that
+// medicine keeps out of a sale, and `left_off` has all the others.
+spec fn tells_who_missed(
+  mob: Mob,
+  index: Size,
+  group: Group,
+  day: Date,
+  seats: Map<Text, Seat>,
+  families: [Family],
+) -> Bool {
+  later =
+    families.filter(family => seats.get(family.leader.tag) is some(seat) and seat.group > index)
+  is_permutation(mob.held, members_of(held_of(later, group, day)))
+    and is_permutation(mob.left_off, members_of(left_off_of(later, group, day)))
+}
+
+spec fn held_of(later: [Family], group: Group, day: Date) -> [Family] {
+  later.filter(family => group.fits(family, day) and group.is_sale and has_a_wait(family, day))
+}
+
+spec fn left_off_of(later: [Family], group: Group, day: Date) -> [Family] {
+  later.filter(family => group.accepts(family, day))
+}
+
+spec fn members_of(families: [Family]) -> [Animal] { families.flat_map(family => family.members) }
+
+spec fn has_a_wait(family: Family, day: Date) -> Bool {
+  any animal in family.members { animal.is_waiting(day) }
 }
 
 fn by_tag(animals: [Animal]) -> List<Animal> {

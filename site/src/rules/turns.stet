@@ -1,9 +1,31 @@
-// What it means for a group's trucks to be boarded in the chosen order. This is only for the
-// claims.
+// What it means for the groups to choose in order, and for their trucks to be boarded in order.
+// This is only for the claims.
+import time { Date }
 import ./assign { Seat }
 import ./family { Family }
-import ./group { Trucks }
+import ./group { Group, Trucks }
 import ./trucks { aboard, has_no_room, head_of, kg_of, takes_first_room }
+
+// No family is in a group that doesn't accept it, and none passes by a group that does and has
+// room.
+pub spec fn follows_the_groups(
+  seats: Map<Text, Seat>,
+  groups: [Group],
+  families: [Family],
+  day: Date,
+) -> Bool {
+  every family in families {
+    seats.get(family.leader.tag) is some(seat) and every index, group in groups {
+      if not group.accepts(family, day) {
+        seat.group != index
+      } else if group.trucks is some(trucks) {
+        has_its_turn(family, index, trucks, seats, families)
+      } else {
+        seat.group <= index
+      }
+    }
+  }
+}
 
 // Unless an earlier group has taken it, the family only passes by a truck of this group if the
 // families that come before it in the order have left it no room there.
