@@ -62,6 +62,13 @@ test "a file that would lose treatments or a mother is refused" {
   expect problems(top) == ["The file has no animals in it."]
 }
 
+test "a second treatment on the same row is refused, and not dropped" {
+  row = "1,steer,2024-01-01,400,,,Ivermectin,2026-01-01,5,Fluazuron,2027-01-05,60"
+  expect problems(top + row)[0].contains("a different number of cells")
+  twice = top.replace("\n", ",Medicine,Treated,Waiting days\n")
+  expect problems(twice + row)[0].contains("two columns have the same name")
+}
+
 test "any text is either read or refused" (text: Text) {
   expect not problems(text).is_empty()
   _ = problems(top + text)

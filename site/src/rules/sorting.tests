@@ -1,5 +1,7 @@
+import random
 import ./fixtures { date, herd_of, small_ranch, steer, today }
 import ./group { Trucks }
+import ./ranches { ranch_from }
 
 fn tags(animals: [Animal]) -> Text { animals.map(animal => animal.tag).join(" ") }
 
@@ -38,6 +40,33 @@ test "a tie for the last place doesn't let the order of the records change the c
   groups: List<Group> = [Group { id: 0, name: "Export", trucks: Trucks { head: 1 } }]
   expect sort_herd(Ranch { day: today, herd: herd_of(twins), groups }).code()
     == sort_herd(Ranch { day: today, herd: herd_of(twins.reversed()), groups }).code()
+}
+
+test "no order of the records changes a seat, a pass or the code" (seed: u64) {
+  ranch = ranch_from(seed)
+  var animals = ranch.herd.animals.values(), rng = random.new(seed)
+  rng.shuffle(edit animals)
+  (first, second) = (sort_herd(ranch), sort_herd(Ranch { ..ranch, herd: herd_of(animals) }))
+  expect first == second and first.code() == second.code()
+}
+
+test "the code changes if one animal changes trucks, or a group its name or its sale" {
+  var ranch = small_ranch()
+  ranch.groups[0].trucks = Trucks { count: 2, head: 2 }
+  var codes: List<Text> = [sort_herd(ranch).code()]
+  ranch.groups[0].trucks = Trucks { count: 2, head: 3 }
+  codes.push(sort_herd(ranch).code())
+  ranch.groups[0].name = "Local steers"
+  codes.push(sort_herd(ranch).code())
+  ranch.groups[1].is_sale = false
+  ranch.groups[1].clauses.push(:waiting(false))
+  codes.push(sort_herd(ranch).code())
+  expect Set.of(codes).size == 4
+}
+
+test "no loading list is empty" (seed: u64) {
+  sorting = sort_herd(ranch_from(seed))
+  expect sorting.mobs.all(mob => sorting.loads(mob).all(load => not load.is_empty()))
 }
 
 expect [letter_for(25), letter_for(26)] == ["Z", "A2"]
