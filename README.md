@@ -48,7 +48,8 @@ The brief leaves these open.
 - "At least" includes its limit, and "under" doesn't. Only a female fits a pregnancy clause. "Treated
   in the last 30 days" counts a dose given 30 days before the sorting day, and any that's dated later.
 - A cow and her unweaned calves move as one, and are judged by her. But medicine given to any of
-  them counts for all, so a treated calf keeps its mother out of a sale.
+  them counts for all, so a treated calf keeps its mother out of a sale. "Waiting through" is an
+  animal's own date, and "Held back from sale" adds its family's if that's later.
 - Trucks are filled in the order that you choose, such as heaviest first. In a tie the lower ear tag
   boards first, with 9 before 10, so the order of the records never changes the plan. Each takes the
   first truck with room, and a calf counts as a head. This doesn't search for the tightest packing.

@@ -14,6 +14,17 @@ pub fn Family.was_treated_within(self, days: Int, day: Date) -> Bool {
   @members.any(animal => animal.treatments.any(dose => time.days_between(dose.given, day) <= days))
 }
 
+// The last day on which medicine keeps a family's `members` from a sale, or none if it's clear.
+pub fn held_through(members: [Animal], day: Date) -> Date? {
+  claim every sale: Date {
+    if sale >= day {
+      members.any(animal => animal.is_waiting(sale)) == (result is some(last) and sale <= last)
+    }
+  }
+
+  members.filter_map(animal => animal.waits_through(day)).max()
+}
+
 // The herd's families, by their leaders' tags.
 pub fn families_of(herd: Herd) -> Map<Text, Family> {
   claim every _, animal in herd.animals { result.has(animal.leader()) }

@@ -1,5 +1,5 @@
 import test_tabs { BrowserTab, css, open_tab, wait }
-import ../rules/fixtures { small_ranch }
+import ../rules/fixtures { calf, cow, dosed, herd_of, small_ranch }
 import ../rules/herd { Herd }
 import ../rules/ranch { Ranch }
 import ./visit { open_ranch }
@@ -36,6 +36,32 @@ test "the held animals are listed with the reason, and where they go" {
   expect tab.texts(css(".reason"))
     == ["Waiting through Jan 29, 2027", "Her calf is waiting", "Waiting through Jan 15, 2027"]
   expect tab.texts(css(".goes-to .ear-tag")) == ["C", "D", "D"]
+}
+
+test "a cow whose calf waits longer isn't shown as free when her own wait ends" {
+  herd = herd_of([
+    dosed(cow("1", 420), "2027-01-01", 9),
+    dosed(calf("2", 90, "1"), "2027-01-01", 50),
+    calf("3", 80, "1"),
+    dosed(cow("4", 420), "2027-01-01", 20),
+    dosed(calf("5", 90, "4"), "2027-01-01", 10),
+  ])
+  tab = open_ranch("/", Ranch { ..small_ranch(), herd })
+  expect tab.texts(css(".reason")) == [
+    "Waiting through Jan 10, 2027, and its family through Feb 20, 2027",
+    "Waiting through Feb 20, 2027",
+    "Stays with its mother, 1",
+    "Waiting through Jan 21, 2027",
+    "Waiting through Jan 11, 2027, and its family through Jan 21, 2027",
+  ]
+  tab.resize(360, 740)
+  expect not tab.overflows_horizontally(css(".panel ul"))
+  tab.type("Sorting day", "2027-02-20")
+  tab.press("enter")
+  expect tab.texts(css(".panel li strong")) == ["1", "2", "3"]
+  tab.type("Sorting day", "2027-02-21")
+  tab.press("enter")
+  expect tab.is_visible("Medicine isn't keeping any animal out of a sale.")
 }
 
 test "a later sorting day frees an animal, with a warning not to sell early" {
