@@ -28,11 +28,7 @@ pub proof fn no_plan_is_better(plan: Plan, seats: Map<Text, Seat>, lots: [Lot]) 
 
   prove every lot in lots { most_sat_out(plan.passes, plan.start, lot.place) >= 0 }
   ways_are_not_shared(plan.passes, plan.start, lots)
-  prove ways_used(leaves, plan.passes.size)
-    == lots.sum(lot => ways_to(plan.passes, plan.start, lot.place))
-  prove leaves.map(leaf => leaf.head) == lots.map(lot => lot.head)
   huffman_is_least(leaves, plan.passes.size, leaves.size)
-  prove total_trips(leaves) == lots.sum(lot => lot.head * shortest(plan, lot.place))
   adds_up_by_lot(plan, seats, lots)
   adds_up_by_pass(plan.passes, seats)
 }
@@ -102,13 +98,6 @@ proof fn ways_are_not_shared(passes: [Pass], place: Place, lots: [Lot]) {
           + ways_to(later, straight, lot.place)
           + ways_to(later, right, lot.place)
       },
-    )
-  } else {
-    at_most_one(lots, place, 1)
-    sum_le(
-      lots,
-      lot => ways_to(passes, place, lot.place),
-      lot => if lot.place == place { 1 } else { 0 },
     )
   }
 }

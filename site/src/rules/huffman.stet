@@ -142,9 +142,6 @@ proof fn inserting_adds(leaves: [Leaf], new: Leaf, passes: Int) {
   claim total_trips(inserted(leaves, new)) == total_trips(leaves) + new.head * new.trips
   claim ways_used(inserted(leaves, new), passes)
     == ways_used(leaves, passes) + ways(passes - new.trips)
-
-  at = place_for(new.head, leaves.map(leaf => leaf.head))
-  prove identical(leaves, leaves[..at] + leaves[at..])
 }
 
 spec fn has_rising_trips(leaves: [Leaf]) -> Bool {
@@ -159,6 +156,8 @@ proof fn joining_is_possible(leaves: [Leaf], passes: Int) {
 
   kept = leaves[..kept_of(leaves.size)]
   trips = leaves[kept.size].trips
+
+  // The last two lots both have a way, so the others leave more than one free.
   prove ways_used(leaves, passes) > ways_used(kept, passes) + ways(passes - trips)
   room_for_three(kept, trips, passes)
   inserting_adds(kept, joined_leaf(leaves), passes)
@@ -190,7 +189,6 @@ proof fn joining_saves_a_trip(leaves: [Leaf]) {
   trips = last[0].trips
   inserting_adds(kept, joined_leaf(leaves), 0)
   prove total_trips(leaves) == total_trips(kept) + total_trips(last)
-  sum_scaled(last, trips, leaf => leaf.head, leaf => leaf.head * trips)
   sum_le(last, leaf => leaf.head * trips, leaf => leaf.head * leaf.trips)
 }
 

@@ -122,10 +122,14 @@ pub fn plan_passes(seats: Map<Text, Seat>) -> Plan {
   }
 
   while lots.size > 1 {
-    invariant are_in_order(lots)
-    invariant are_counted(lots, seats, standing)
-    invariant are_biggest_first(passes, seats) and are_still_to_leave(lots, passes, seats)
+    // Each pass costs just what Huffman's rule counts for it, since the lots' sizes are true.
+    invariant are_in_order(lots) and are_counted(lots, seats, standing)
     invariant trips_in(passes) + huffman_trips(heads_of(lots)) == fewest
+
+    // The passes so far are the last of the day, and have only the smallest groups.
+    invariant are_biggest_first(passes, seats) and are_still_to_leave(lots, passes, seats)
+
+    // From where it stands, they take each animal to its group.
     invariant every tag, seat in seats {
       standing.get(seat.group) is some(place)
         and lots.any(lot => lot.place == place)
@@ -150,7 +154,6 @@ pub fn plan_passes(seats: Map<Text, Seat>) -> Plan {
     proof a_pass_runs_its_lots(lots_before, exits, seats, stood)
     proof lots_stay_counted(lots_before, lots, exits, pen, seats, stood, standing)
     proof smallest_leave_last(lots_before, lots, pen, later_passes, passes, seats)
-    prove trips_in(passes) == passes[0].calls.size + trips_in(later_passes)
   }
 
   Plan { start: lots.first()?.place else :pen(1), passes }
@@ -359,8 +362,6 @@ proof fn lots_stay_counted(
   require head_through(exits, seats, stood) == joined_head(before)
   require every _, seat in seats { stood.get(seat.group) != some(:pen(pen)) }
   claim are_counted(after, seats, standing)
-
-  prove head_at(:pen(pen), seats, standing) == head_through(exits, seats, stood)
 }
 
 // Each group that has no pass yet is at least as big as all those that have.
@@ -386,15 +387,4 @@ proof fn smallest_leave_last(
     are_joined(before, after, passes[0].exits, pen)
   require are_biggest_first(later, seats), are_still_to_leave(before, later, seats)
   claim are_biggest_first(passes, seats) and are_still_to_leave(after, passes, seats)
-
-  exits = passes[0].exits
-  prove every lot in before {
-    if lot.place is :pen(_) { head_bound_for(lot.place, seats) == 0 }
-  }
-
-  prove every lot in before {
-    if lot.place is :group(_) and exits.side_of(lot.place) is none {
-      lets_out_at_most(exits, lot.head, seats)
-    }
-  }
 }

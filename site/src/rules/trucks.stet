@@ -136,12 +136,6 @@ proof fn leaves_those_ahead(
     every truck: Size {
       identical(aboard(truck, after, queue[..done]), aboard(truck, before, queue[..done]))
     }
-  } by {
-    filter_same(
-      queue[..done],
-      family => after.get(family.leader.tag) == truck,
-      family => before.get(family.leader.tag) == truck,
-    )
   }
 }
 
