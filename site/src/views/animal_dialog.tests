@@ -1,4 +1,7 @@
+import json
 import test_tabs { BrowserTab, css, open_tab, role }
+import ../rules/fixtures { calf, cow, dosed, herd_of, small_ranch }
+import ../rules/ranch { Ranch }
 import ./visit { open_ranch }
 
 with test_tabs
@@ -111,4 +114,20 @@ test "only cows are suggested as a mother" {
   tab.click(css("[role=listbox] [role=option]"))
   tab.click("Save")
   expect row(tab, "302") == "302 Calf 3 100 201 Jan 15, 2027 D The rest"
+}
+
+// The claims on the herd's edits begin at the record that the form hands them.
+test "a new tag keeps all of a cow's treatments, her calf and the rest of her record" {
+  mother = dosed(dosed(dosed(cow("1", 420), "2026-11-01", 122), "2026-12-20", 0), "2027-01-02", 7)
+  herd =
+    herd_of([Animal { ..mother, pregnancy: :empty }, dosed(calf("2", 90, "1"), "2027-01-01", 9)])
+  tab = open_ranch("/herd", Ranch { ..small_ranch(), herd })
+  tab.click(role(:button, "1"))
+  tab.type("Ear tag", "7")
+  tab.click("Save")
+  expect json.decode<Ranch>(tab.stored(:local, "ranch") else "").herd.animals.values() == [
+    Animal { ..mother, tag: "7", pregnancy: :empty },
+    dosed(calf("2", 90, "7"), "2027-01-01", 9),
+  ]
+  expect row(tab, "7") == "7 Cow 75 420 Empty Mar 3, 2027 D The rest"
 }

@@ -1,4 +1,7 @@
+import json
 import test_tabs { BrowserTab, css, open_tab, role }
+import ../rules/clause { Clause }
+import ../rules/ranch { Ranch }
 import ./visit { open_ranch }
 
 with test_tabs
@@ -114,4 +117,39 @@ test "two tabs keep each other's changes, and Undo can't erase the other's" {
   enter(second, "Name", "Stores")
   expect first.texts(css(".group h2"))[2..] == ["Stores", "Home paddock"]
   expect first.is_disabled("Undo") and not second.is_disabled("Undo")
+}
+
+fn saved_group(tab: BrowserTab, index: Int) -> Group {
+  json.decode<Ranch>(tab.stored(:local, "ranch") else "").groups[index]
+}
+
+// The claims say what a saved clause means. This says that it's the one whose words were picked.
+test "each choice saves the clause that its words say, and the card reads it back" {
+  choices: List<(Text, Text, Text, Clause, Text)> = [
+    ("Sex", "Sex", "Bull", :sex(:bull), "Bull"),
+    ("Sex", "Sex", "Steer", :sex(:steer), "Steer"),
+    ("Weight", "Weight is", "at least", :weight(:at_least, 400), "400 kg or more"),
+    ("Age", "Age is", "under", :age(:under, 24), "Under 24 months"),
+    ("Pregnancy", "Pregnancy", "Empty", :pregnancy(:empty), "Empty"),
+    ("Pregnancy", "Pregnancy", "Not tested", :pregnancy(:untested), "No pregnancy test"),
+    ("Calf at foot", "Calf at foot", "Has none", :has_calf(false), "No calf at foot"),
+    ("Treatment", "Treatment", "In the last", :treated(true, 90), "Treated in the last 90 days"),
+    ("Waiting period", "Waiting period", "Clear", :waiting(false), "Clear of waiting periods"),
+  ]
+  (topic, field, words, clause, on_card) = choices[each(0..choices.size)]
+  tab = open_ranch("/")
+  tab.click("Add a group")
+  add_clause(tab, topic)
+  tab.type(css("select[aria-label='{field}']"), words)
+  expect saved_group(tab, 3).clauses == [clause] and tab.texts(css(".open .clause")) == [on_card]
+}
+
+test "each boarding order saves the one that its words say" {
+  tab = editing("Export steers")
+  picked = ["Lightest first", "Oldest first", "Youngest first", "Heaviest first"].map(words => {
+    tab.type("Who boards", words)
+    saved_group(tab, 0).trucks?.priority.name else ""
+  })
+
+  expect picked == ["lightest", "oldest", "youngest", "heaviest"]
 }
