@@ -39,14 +39,16 @@ The brief leaves these open.
 - Groups choose in order, and an animal joins the first that it fits and that has room. Whoever is
   left stays in a last group, which is never for sale.
 - Waiting days count from the day after the dose. So 28 days from January 1 hold an animal through
-  January 29. A dose that's dated after the sorting day holds it too, and one with 0 days never does.
+  January 29. A dose that's dated after the sorting day holds it too, and one with 0 days never
+  does.
 - Waiting periods and ages are worked out for the sorting day. The page warns when that isn't today.
   It knows no medicines, so the waiting days are whatever you enter from the label.
 - A month of age is complete on the day of the month that the animal was born on, or on the 1st of
   the next if there's no such day. Born on January 31, it's 0 months old on February 28, and 1 month
   old on March 1.
-- "At least" includes its limit, and "under" doesn't. Only a female fits a pregnancy clause. "Treated
-  in the last 30 days" counts a dose given 30 days before the sorting day, and any that's dated later.
+- "At least" includes its limit, and "under" doesn't. Only a female fits a pregnancy clause.
+  "Treated in the last 30 days" counts a dose given 30 days before the sorting day, and any that's
+  dated later.
 - A cow and her unweaned calves move as one, and are judged by her. But medicine given to any of
   them counts for all, so a treated calf keeps its mother out of a sale. "Waiting through" is an
   animal's own date, and "Held back from sale" adds its family's if that's later.
@@ -59,26 +61,61 @@ The brief leaves these open.
 
 ## The rules that it keeps
 
-These are **proved**, for every herd, set of groups and day:
+These are **proved**, for every herd, set of groups and day.
+
+Medicine and calves:
 
 - An animal in its waiting period on the sorting day is never in a group that's marked for sale.
-- An unweaned calf is in its mother's group and on her truck, and no pass sends them different ways.
+- "Waiting through" is exact. From the sorting day on, the animal is waiting on every day up to that
+  date, and on none after it. The same goes for a family's date.
+- An unweaned calf is in its mother's group and on her loading list, and no pass sends them
+  different ways.
+
+Groups and trucks:
+
+- Each animal is listed once, in one group. It fits that group's clauses, which mean what "How it
+  decides" says, and so does its age in months. A calf goes by its mother here.
+- It only passes by an earlier group that it fits if medicine keeps it out of that sale, or if no
+  truck there has room. Each group lists just those animals as held back, or as left off.
+- Each animal of a group with trucks is on just one loading list. No list is over its truck's limit
+  of head or of kilos, and no group has more lists than trucks.
+- They board in the chosen order, with a tie settled by ear tag. An animal only passes a truck by if
+  those ahead of it have left no room there for it and its calves.
+
+Passes:
+
 - Following the passes puts every animal in exactly its assigned group. Each pass lists every animal
   in its pen and no other, on one side each, and never uses a side that's shut.
-- No truck is over its limit of head or of kilos, and no group has more trucks than it was given.
-- An animal is only in a group whose clauses it fits, and never passes over a group that would take
-  it and has no limit of trucks. A calf goes by its mother here. What each clause means is only
-  tested.
-- A herd never has two animals with one tag, or an unweaned calf whose mother isn't in it.
+- No other plan gives the same groups in fewer trips through the gate, for any number of groups.
+  That covers every plan that starts with the herd in one pen and runs a whole pen at each pass,
+  even one that parts a group and joins it up again.
+- A bigger group never leaves in a later pass than a smaller one.
+
+The herd's records:
+
+- Adding, editing, removing, treating or weaning changes what it says and nothing else. No other
+  treatment or mother is lost, and a cow with a new tag keeps her calves.
+- Treating and weaning are never refused. The other edits are only refused if they'd repeat a tag,
+  or leave a calf without a weaned female for its mother.
+- A herd never has two animals with one tag, or an unweaned calf whose mother isn't in it. That rule
+  is **checked** on every edit, and whenever a file or a save is opened. What's proved is that no
+  herd gets round the check.
+
+The proofs begin at the records and groups that the forms or a file hand over, and end at the lists
+of tags, sides and dates. They're about calls that return, so they don't rule out a panic.
 
 These are only **tested**:
 
-- No other plan makes fewer trips, which is compared with a search of every plan for up to seven
-  groups. A bigger group never leaves in a later pass than a smaller one.
-- An animal is only left off the trucks if none has room, and they board in the chosen order.
-- Reading and writing CSV files, the forms, saving and Undo.
-- All that's drawn or printed. The proofs end at the lists of tags and sides. Page tests read back
-  the sheets, totals, chart and yard, and one follows the sample's sheets as a crew would.
+- All that's drawn or printed. A simulated crew sorts 31 small ranches by nothing but the words on
+  the page: by the lists by side, by the lists by ear tag, and by typing every tag at the gate in
+  every pass. It checks each loading list too, and does the sample on paper. Other page tests read
+  back the totals, dates, chart and yard.
+- The forms, including that each choice saves the clause or the order that its words say, and that
+  they refuse a record that can't be true, such as a dose before birth.
+- Reading and writing CSV files, saving and Undo.
+- That tags are in counting order, that no loading list is empty, that the order of the records
+  changes nothing, and that the plan's code changes with the plan. The code has six characters, so
+  two plans could share one by a chance of about one in 17 million.
 
 It has been tried with 3,000 head, where a change takes about half a second and the rehearsal is
 jerky. The browser holds the only copy of your records, so download the herd now and then. That file
@@ -87,6 +124,8 @@ doesn't have the groups' rules.
 ## The code
 
 - site/src/rules has the rules and their claims, with no vars or views. Start at sorting.stet.
+  Four files there are only for the proofs: loading.stet and turns.stet for the trucks, and
+  huffman.stet and fewest.stet for the fewest trips.
 - site/src/state.stet has what's saved, site/src/views the screens, and site/src/yard the rehearsal.
 
 It uses Stet's look, data table, sortable list, zoomable picture, undo, uploads, icons, dialogs,
