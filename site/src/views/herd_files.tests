@@ -61,3 +61,29 @@ test "a download has every record, and restores an emptied herd" {
   drop(tab, files[0].body)
   expect tab.texts(css("tbody tr")) == before
 }
+
+fn add_own_cow(tab: BrowserTab) {
+  tab.click("Add an animal")
+  tab.type("Ear tag", "1")
+  tab.type("Born", "2020-12-01")
+  tab.type("Weight in kg", "455")
+  tab.click("Save")
+}
+
+test "an animal that was added to the sample isn't lost to a file without a question" {
+  tab = open_tab("/herd")
+  add_own_cow(tab)
+  drop(tab, two_steers)
+  expect tab.is_visible("Replace the 240 head you have now?")
+}
+
+test "once the sample's animals have been removed, one's own aren't called made up" {
+  tab = open_tab("/herd")
+  add_own_cow(tab)
+  tab.click("Select all rows shown")
+  tab.click("Select all 240")
+  tab.click("Select 1")
+  tab.click("Remove")
+  expect title(tab) == "1 head, 455 kg"
+  expect tab.texts(css(".sample")) == []
+}
