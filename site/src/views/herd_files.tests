@@ -1,4 +1,6 @@
 import test_tabs { BrowserTab, css, open_tab, role }
+import ../rules/fixtures { cow, herd_of, today }
+import ../rules/sample { sample_ranch }
 import ./visit { open_ranch }
 
 with test_tabs
@@ -86,4 +88,56 @@ test "once the sample's animals have been removed, one's own aren't called made 
   tab.click("Remove")
   expect title(tab) == "1 head, 455 kg"
   expect tab.texts(css(".sample")) == []
+}
+
+type Work = add | weigh | treat | wean | remove
+
+// 4005 is one of the sample's calves.
+fn do_work(tab: BrowserTab, work: Work) {
+  match work {
+    :add => add_own_cow(tab)
+    :weigh => {
+      tab.click(role(:button, "4005"))
+      tab.type("Weight in kg", "333")
+      tab.click("Save")
+    }
+    :treat => {
+      for target in ["Select 4005", "Treat"] { tab.click(target) }
+      tab.type("Medicine", "Fluazuron")
+      tab.type("Waiting days", "60")
+      tab.click("Record it")
+    }
+    :wean => for target in ["Select 4005", "Wean"] { tab.click(target) }
+    :remove => for target in ["Select 4005", "Remove"] { tab.click(target) }
+  }
+}
+
+test "no work on the herd is replaced without a question, even after a reload" {
+  tab = open_tab("/herd")
+  do_work(tab, each(Work.all))
+  tab.reload()
+  saved = tab.stored(:local, "ranch")
+  if each(true, false) {
+    drop(tab, two_steers)
+  } else {
+    tab.click("More")
+    tab.click("Start an empty herd")
+  }
+
+  expect tab.has_text(css("body"), "head you have now?")
+  expect tab.stored(:local, "ranch") == saved
+}
+
+test "the notice counts just the animals that are made up" {
+  var ranch = sample_ranch(today)
+  (made_up, own) = (each(0, 1, 3), each(0, 2))
+  ranch.herd =
+    herd_of(ranch.herd.animals.values()[..made_up] + List.filled_by(own, at => cow("{at}", 400)))
+  expect open_ranch("/passes", ranch).texts(css(".sample")).map(text => text.cut('.').0)
+    == match (made_up, own) {
+      (0, _) => []
+      (_, 0) => ["Sample This herd is made up"]
+      (1, _) => ["Sample 1 of these 3 head is made up"]
+      else => ["Sample 3 of these 5 head are made up"]
+    }
 }
