@@ -15,7 +15,7 @@ A host has to serve the site at its top, and answer /herd, /passes and /gate wit
 ## Using it
 
 It opens on a made-up herd, so you can try everything first. Every change is saved, and Undo takes
-back the last 50.
+back the last 50. Once you've changed the herd, the page asks before it replaces it.
 
 1. **Herd.** Open a CSV file or add animals by hand. Tick several to treat, wean or remove them.
 2. **Groups.** Build each group from clauses about sex, weight, age, pregnancy, calves and

@@ -4,7 +4,8 @@ import time { Date }
 import ./group { Group }
 import ./herd { Herd }
 
-// Ages and waiting periods are worked out for `day`, the day of the sorting.
+// Ages and waiting periods are worked out for `day`, the day of the sorting. `is_sample` only says
+// that the herd began as the sample, and it may have had real animals added since.
 pub data Ranch {
   day: Date,
   herd: Herd = Herd(),

@@ -50,6 +50,20 @@ pub fn sample_ranch(day: Date) -> Ranch {
   Ranch { day, herd, groups, is_sample: true }
 }
 
+// Whether there's nothing of the person's own in the herd. It's false once the sorting day has
+// moved too, since the dates no longer match.
+pub fn is_untouched_sample(ranch: Ranch) -> Bool {
+  ranch.is_sample and ranch.herd == sample_ranch(ranch.day).herd
+}
+
+// How many of the sample's animals are still in the herd. A real one may have one of their tags,
+// so the weight has to match too.
+pub fn made_up_head(ranch: Ranch) -> Int {
+  if not ranch.is_sample { return 0 }
+  sample = sample_ranch(ranch.day).herd
+  ranch.herd.animals.count((tag, animal) => sample.animals.get(tag)?.kg == animal.kg)
+}
+
 type Maker { day: Date, rng: Rng, animals: List<Animal> = [] }
 
 fn Maker.add(

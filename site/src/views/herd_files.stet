@@ -7,6 +7,7 @@ import widgets/menus
 import widgets/toasts
 import ../rules/herd { Herd }
 import ../rules/herd_file { headings, read_herd, write_herd }
+import ../rules/sample { is_untouched_sample, made_up_head }
 import ../state
 import ./marks { head }
 
@@ -36,7 +37,7 @@ pub action open_file(file: File) {
 // Asks first if that would lose the person's own records, and returns whether it went ahead.
 fn replace_herd(herd: Herd, verb: Str) -> Bool {
   count = state.ranch.herd.animals.size
-  if count > 0 and not state.ranch.is_sample {
+  if count > 0 and not is_untouched_sample(state.ranch) {
     detail = "Their treatments go with them. Your groups and their rules stay."
     is_sure = await dialog.confirm(
       "{verb} the {head(count)} you have now?",
@@ -107,10 +108,17 @@ pub view FileHelp() {
 
 // This is printed too, so that nobody takes the sample's sheets to the yard.
 pub view SampleNotice() {
-  if not state.ranch.is_sample { return }
+  live made_up = made_up_head(state.ranch)
+  live count = state.ranch.herd.animals.size
+
+  if @made_up == 0 { return }
   <p class="sample muted">
     <span class="badge">"Sample"</span>
-    " This herd is made up. "
+    if @made_up == @count {
+      " This herd is made up. "
+    } else {
+      " {@made_up} of these {head(@count)} {if @made_up == 1 { "is" } else { "are" }} made up. "
+    }
     <span class="screen-only">
       "Try the rules on it, or bring in your own under " <a href="/herd">"Herd"</a> "."
     </span>

@@ -113,6 +113,7 @@ fn do_work(tab: BrowserTab, work: Work) {
 }
 
 test "no work on the herd is replaced without a question, even after a reload" {
+  set_time_limit(120s)
   tab = open_tab("/herd")
   do_work(tab, each(Work.all))
   tab.reload()

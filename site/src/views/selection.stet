@@ -18,10 +18,7 @@ pub view SelectionButtons(tags: Set<Text>, on.done) {
   }
 
   fn remove() {
-    state.change(ranch => {
-      ranch.herd = ranch.herd.without(tags)
-      if ranch.herd.animals.is_empty() { ranch.is_sample = false }
-    }) catch _ {
+    state.change(ranch => ranch.herd = ranch.herd.without(tags)) catch _ {
       toasts.show(
         "That would leave a calf without its mother. Wean it first, or remove both.",
         kind: :error,
