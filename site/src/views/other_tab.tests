@@ -1,7 +1,7 @@
 // A tab hears of what another one saves a little late, and may act before it has.
 import json
-import test_tabs { BrowserTab, css, role }
-import ../rules/fixtures { dosed, steer }
+import test_tabs { BrowserTab, css, open_tab, role }
+import ../rules/fixtures { dosed, small_ranch, steer }
 import ../rules/ranch { Ranch }
 import ./visit { open_ranch }
 
@@ -23,4 +23,31 @@ test "an open form can't wipe out a treatment that its tab hasn't heard of" {
   tab.click("Save")
   expect tab.texts(css("tbody tr"))[0] == "101 Steer 28 520 Feb 18, 2027 C Steers"
   expect tab.has_text(css("dialog .alert"), "This record has changed")
+}
+
+test "nothing that's pressed loses what the tab hasn't heard of" {
+  tab = open_ranch("/herd")
+  presses: List<Text> = each(
+    ["Select 301", "Wean"],
+    ["Select 105", "Remove"],
+    ["Select 301", "Wean", "Undo"],
+    ["Select 301", "Wean", "Undo", "Redo"],
+    [role(:button, "101"), "Save"],
+    [role(:button, "102"), "Save"],
+    ["Groups", "Add a group"],
+    ["Groups", "Edit Steers", "For sale"],
+    ["Groups", "Edit Steers", "Delete group"],
+  )
+  for target in presses[..presses.size - 1] { tab.click(target) }
+  treat_101_unheard(tab)
+  tab.click(presses[presses.size - 1])
+  expect saved(tab).herd.animals["101"].treatments.size == 1
+}
+
+test "a herd that the tab hasn't heard of isn't taken for the sample" {
+  tab = open_tab("/herd")
+  tab.click("More")
+  tab.store(:local, "ranch", json.encode(small_ranch()), is_heard: false)
+  tab.click("Start an empty herd")
+  expect tab.is_visible("Remove the 10 head you have now?") and saved(tab) == small_ranch()
 }
