@@ -33,20 +33,25 @@ task follow_the_calendar {
   }
 }
 
+// `ranch` may be a moment behind another tab, so decide what to save by this.
+pub fn newest() -> Ranch {
+  @saved.read_again()
+  @ranch
+}
+
 // If `make_change` fails, nothing changes.
 pub fn change<E>(make_change: fn(edit Ranch) fails E) fails E {
-  @saved.read_again()
-  var next = copy @ranch
+  var next = newest()
   @history.change(edit next, it => make_change(edit it))
   if next != @ranch { @saved.set(next) }
 }
 
 pub fn step_back() {
-  var next = copy @ranch
+  var next = newest()
   if @history.undo(edit next) { @saved.set(next) }
 }
 
 pub fn step_forward() {
-  var next = copy @ranch
+  var next = newest()
   if @history.redo(edit next) { @saved.set(next) }
 }

@@ -126,7 +126,7 @@ fn save(before: Animal?, animal: Animal) -> Text? {
   if animal.mistake(state.today) is some(mistake) { return mistake }
 
   // Saving over another tab's change could wipe out a treatment.
-  if before is some(was) and state.ranch.herd.animals.get(was.tag) != was {
+  if before is some(was) and state.newest().herd.animals.get(was.tag) != was {
     return "This record has changed since you opened it. Cancel, and open it again."
   }
 

@@ -36,8 +36,9 @@ pub action open_file(file: File) {
 
 // Asks first if that would lose the person's own records, and returns whether it went ahead.
 fn replace_herd(herd: Herd, verb: Str) -> Bool {
-  count = state.ranch.herd.animals.size
-  if count > 0 and not is_untouched_sample(state.ranch) {
+  before = state.newest()
+  count = before.herd.animals.size
+  if count > 0 and not is_untouched_sample(before) {
     detail = "Their treatments go with them. Your groups and their rules stay."
     is_sure = await dialog.confirm(
       "{verb} the {head(count)} you have now?",
