@@ -73,3 +73,11 @@ test "any text is either read or refused" (text: Text) {
   expect not problems(text).is_empty()
   _ = problems(top + text)
 }
+
+// A number that's copied from a phone's chat often has such a mark beside it.
+test "a treatment reaches its animal, though its row's tag has a mark that doesn't show" {
+  rows = "UY 7,steer,2024-01-01,500,,,,,\n"
+    + "UY 7\u{200e},steer,2024-01-01,500,,,Ivermectin,2027-01-01,42"
+  herd = read_herd(top + rows, today)
+  expect herd.animals.keys() == ["UY 7"] and herd.animals["UY 7"].is_waiting(today)
+}
