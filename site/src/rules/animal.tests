@@ -64,3 +64,27 @@ test "a record that can't be true is noticed" {
   expect Animal { ..animal, pregnancy: :pregnant }.mistake(today)
     == "1 is male, so it can't be pregnant."
 }
+
+// Each row has ways to write one piece of a tag that look the same on a sheet.
+const look_alikes: List<List<Text>> = [
+  ["7"],
+  ["U", "u"],
+  ["Ñ", "ñ", "N\u{303}", "n\u{200d}\u{303}"],
+  [" ", "  ", "\u{a0}", "\t", "\r\n", "\u{202f}", " \u{200b} "],
+  ["", "\u{200b}", "\u{200e}", "\u{202a}", "\u{202c}", "\u{2060}", "\u{ad}", "\u{feff}", "\u{1d}"],
+]
+
+test "tags that look the same are the same" (pieces: List<(u8, u8)>) {
+  var plain = "", written = ""
+  for (piece, way) in pieces {
+    ways = look_alikes[Int(piece) % look_alikes.size]
+    plain.add(ways[0])
+    written.add(ways[Int(way) % ways.size])
+  }
+
+  expect read_tag(written) == Tag.of(plain.split(' ').filter(word => word != "").join(" "))
+}
+
+test "reading a tag again doesn't change it" (typed: Text) {
+  if read_tag(typed) is some(tag) { expect read_tag(tag) == tag }
+}
