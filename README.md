@@ -36,6 +36,8 @@ with slashes has its day first. A file with any mistake in it is refused whole.
 
 The brief leaves these open.
 
+- Tags that differ only in case, in the kind or number of spaces, or in marks that don't show are
+  one animal's.
 - Groups choose in order, and an animal joins the first that it fits and that has room. Whoever is
   left stays in a last group, which is never for sale.
 - Waiting days count from the day after the dose. So 28 days from January 1 hold an animal through

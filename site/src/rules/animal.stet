@@ -37,8 +37,20 @@ pub Pregnancy is Json
 pub Treatment is Json
 pub Animal is Json
 
-// Tags are kept in capitals, so that "uy12" and "UY12 " are the same animal.
-pub fn read_tag(typed: Str) -> Tag? { Tag.of(unicode.upper(unicode.trim(typed))) }
+// Tags that look the same on a sheet have to be the same animal. So they're kept in capitals, with
+// single spaces, and without the unseen marks that come with pasted text.
+pub fn read_tag(typed: Str) -> Tag? {
+  var seen = ""
+  for char in typed.chars {
+    if char.is_space() or not is_unseen(char) { seen.push_char(char) }
+  }
+
+  Tag.of(unicode.nfc(unicode.upper(unicode.words(seen).join(" "))))
+}
+
+fn is_unseen(char: Char) -> Bool {
+  unicode.is_default_ignorable(char) or unicode.category(char) == :control
+}
 
 // A key that puts tags in the order that people count in, with A9 before A10.
 pub fn tag_order(tag: Str) -> (Text, Int, Text) {
