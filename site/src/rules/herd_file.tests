@@ -81,3 +81,13 @@ test "a treatment reaches its animal, though its row's tag has a mark that doesn
   herd = read_herd(top + rows, today)
   expect herd.animals.keys() == ["UY 7"] and herd.animals["UY 7"].is_waiting(today)
 }
+
+test "two ditto marks don't swallow the row between them" {
+  rows = [
+    "7,steer,2024-01-01,500,,,Ivermectin,2026-01-01,42",
+    "7,steer,2024-01-01,500,,,\",2027-01-01,42",
+    "7,steer,2024-01-01,500,,,\",2026-06-01,42",
+  ]
+  expect problems(top + rows.join("\n"))
+    == ["Row 3: a quotation mark runs on into the next row. Write out what it stands for."]
+}
