@@ -91,3 +91,21 @@ test "two ditto marks don't swallow the row between them" {
   expect problems(top + rows.join("\n"))
     == ["Row 3: a quotation mark runs on into the next row. Write out what it stands for."]
 }
+
+test "a file with quotation marks down any column is refused, or has every row" (marked: Set<u8>) {
+  var rows = List.filled_by(4, at => {
+    "{at},steer,2024-01-01,500,,,Ivermectin,2027-01-01,42,Sur".split(',').list().map(it => Text(it))
+  })
+
+  column = each(0..10)
+  for row in marked { rows[Int(row) % 4][column] = "\"" }
+  separator = each(",", ";", "\t")
+  lines = [headings + ["paddock"]] + rows
+  text = lines.map(cells => cells.join(separator)).join(each("\n", "\r\n", "\r"))
+  expect not problems(text).is_empty() or read_herd(text, today).animals.size == 4
+}
+
+test "a note of several lines is no mistake" {
+  text = top.replace("\n", ",notes\n") + "7,steer,2024-01-01,500,,,,,,\"Lame, left hind.\nTame.\""
+  expect read_herd(text, today).animals.keys() == ["7"]
+}
