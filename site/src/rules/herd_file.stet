@@ -62,7 +62,7 @@ fn read_rows(text: Str, today: Date) -> List<Animal> {
   var animals = Map<Text, Animal>(), problems = List<Text>()
   while reader.next() {
     if reader.row.all(cell => cell.is_blank()) { continue }
-    add_row(edit animals, reader, today) catch bad {
+    add_row(edit animals, reader, separator, today) catch bad {
       problems.push("Row {reader.row_number}: {bad.why}")
     }
   }
@@ -71,7 +71,11 @@ fn read_rows(text: Str, today: Date) -> List<Animal> {
   animals.values()
 }
 
-fn add_row(edit animals: Map<Text, Animal>, row: csv.Reader, today: Date) {
+fn add_row(edit animals: Map<Text, Animal>, row: csv.Reader, separator: u8, today: Date) {
+  if has_swallowed_a_row(row, separator) {
+    fail BadRow { why: "a quotation mark runs on into the next row. Write out what it stands for." }
+  }
+
   animal = read_animal(row)
   if animal.mistake(today) is some(why) { fail BadRow { why } }
   if edit animals.get(animal.tag) is some(known) {
@@ -83,6 +87,14 @@ fn add_row(edit animals: Map<Text, Animal>, row: csv.Reader, today: Date) {
   } else {
     animals[animal.tag] = animal
   }
+}
+
+// Two ditto marks in one column are valid CSV, for a single cell with a whole row's separators.
+fn has_swallowed_a_row(row: csv.Reader, separator: u8) -> Bool {
+  row.row.any(text => {
+    (text.has('\n') or text.has('\r'))
+      and text.bytes.count(byte => byte == separator) >= row.names.size - 1
+  })
 }
 
 fn read_animal(row: csv.Reader) -> Animal {
