@@ -109,3 +109,8 @@ test "a note of several lines is no mistake" {
   text = top.replace("\n", ",notes\n") + "7,steer,2024-01-01,500,,,,,,\"Lame, left hind.\nTame.\""
   expect read_herd(text, today).animals.keys() == ["7"]
 }
+
+test "a cow can't be her own calf's calf" {
+  rows = "201,female,2020-10-01,430,,301,,,\n301,female,2026-09-20,90,,,,,"
+  expect problems(top + rows) == ["Calf 201 has to be younger than its mother, 301."]
+}
