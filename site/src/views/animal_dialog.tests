@@ -1,6 +1,7 @@
 import json
 import test_tabs { BrowserTab, css, open_tab, role }
 import ../rules/fixtures { calf, cow, dosed, herd_of, small_ranch }
+import ../rules/herd_file { headings }
 import ../rules/ranch { Ranch }
 import ./visit { open_ranch }
 
@@ -130,4 +131,47 @@ test "a new tag keeps all of a cow's treatments, her calf and the rest of her re
     dosed(calf("2", 90, "7"), "2027-01-01", 9),
   ]
   expect row(tab, "7") == "7 Cow 75 420 Empty Mar 3, 2027 D The rest"
+}
+
+type Entry = edited_record | new_calf | file
+
+test "no form or file makes a calf as old as its mother, and a younger one is accepted" {
+  (calf_born, cow_born) = each(
+    ("2020-09-30", "2020-10-01"),
+    ("2020-10-01", "2020-10-01"),
+    ("2020-10-02", "2020-10-01"),
+    ("2026-09-20", "2026-09-19"),
+    ("2026-09-20", "2026-09-20"),
+    ("2026-09-20", "2026-09-21"),
+  )
+  tab = open_ranch("/herd")
+  match each(Entry.all) {
+    :edited_record => {
+      (tag, born) = if cow_born == "2020-10-01" { ("301", calf_born) } else { ("201", cow_born) }
+      tab.click(role(:button, tag))
+      tab.type("Born", born)
+      tab.click("Save")
+    }
+    :new_calf => {
+      tab.click(role(:button, "203"))
+      tab.type("Born", cow_born)
+      for target in ["Save", "Add an animal"] { tab.click(target) }
+      tab.type("Ear tag", "303")
+      tab.type("Born", calf_born)
+      tab.type("Weight in kg", "55")
+      tab.type("Mother's tag, if unweaned", "203")
+      tab.click("Save")
+    }
+    :file => {
+      rows = "{headings.join(",")}\n1,cow,{cow_born},430,,,,,\n2,bull,{calf_born},90,,1,,,"
+      tab.add_file("herd.csv", "text/csv", rows.bytes)
+      tab.drop_files(css(".records"), ["herd.csv"])
+    }
+  }
+
+  expect tab.has_text(css("body"), "younger than its mother") == (calf_born <= cow_born)
+  animals = json.decode<Ranch>(tab.stored(:local, "ranch") else "").herd.animals
+  for _, animal in animals {
+    if animal.mother is some(mother) { expect animal.born > animals[mother].born }
+  }
 }
