@@ -6,6 +6,7 @@ pub type Problem =
   | repeated_tag(tag: Text)
   | missing_mother(calf: Text, mother: Text)
   | unfit_mother(calf: Text, mother: Text)
+  | younger_mother(calf: Text, mother: Text)
 
 Problem is Shown {
   fn text(self) -> Text {
@@ -14,6 +15,7 @@ Problem is Shown {
       :missing_mother(calf, mother) => "The mother of calf {calf}, {mother}, isn't in the herd."
       :unfit_mother(calf, mother) =>
         "{mother} can't be the mother of calf {calf}. A mother has to be a weaned female."
+      :younger_mother(calf, mother) => "Calf {calf} has to be younger than its mother, {mother}."
     }
   }
 }
@@ -70,6 +72,17 @@ spec fn is_a_herd(list: [Animal]) -> Bool {
 
 spec fn Herd.has_mother_for(self, animal: Animal) -> Bool {
   if animal.mother is some(tag) { @animals.get(tag) is some(mother) and can_be_mother(mother) }
+}
+
+// Fails if a calf isn't younger than its mother, and either has one of `tags`. This is asked of
+// what's being entered, and isn't one of Herd's rules, so that a save with such a pair still opens.
+pub fn Herd.check_births(self, tags: Set<Text>) {
+  for tag, calf in @animals {
+    mother = calf.mother else continue
+    if (tags.has(tag) or tags.has(mother)) and calf.born <= @animals[mother].born {
+      fail Problem.younger_mother(tag, mother)
+    }
+  }
 }
 
 // Each edit below claims the whole record that it leaves under every tag, so none of them can lose

@@ -44,7 +44,9 @@ pub fn read_herd(text: Str, today: Date) -> Herd {
   }
 
   if animals.is_empty() { fail refusal("The file has no animals in it.") }
-  Herd.of(animals) catch problem { fail refusal("{problem}") }
+  herd = Herd.of(animals) catch problem { fail refusal("{problem}") }
+  herd.check_births(Set.of(herd.animals.keys())) catch problem { fail refusal("{problem}") }
+  herd
 }
 
 fn refusal(why: Str) -> Unreadable { Unreadable { problems: [why] } }

@@ -13,9 +13,10 @@ test "a herd reads back as it was written" (sketches: List<Sketch>) {
     dosed(dosed(cow("007", 400), "2026-01-01", 0), "2027-01-01", 9),
     calf("=A,\"1", 90, "007"),
   ]
-  sound = herd_from(sketches).animals
-    .values()
-    .map(animal => Animal { ..animal, born: date("2020-02-29") })
+  sound = herd_from(sketches).animals.values().map(animal => {
+    Animal { ..animal, born: date(if animal.mother is none { "2020-02-29" } else { "2024-02-29" }) }
+  })
+
   herd = herd_of(sound + awkward)
   expect read_herd(write_herd(herd), today) == herd
 }

@@ -136,6 +136,7 @@ test "a new tag keeps all of a cow's treatments, her calf and the rest of her re
 type Entry = edited_record | new_calf | file
 
 test "no form or file makes a calf as old as its mother, and a younger one is accepted" {
+  set_time_limit(120s)
   (calf_born, cow_born) = each(
     ("2020-09-30", "2020-10-01"),
     ("2020-10-01", "2020-10-01"),

@@ -136,6 +136,8 @@ fn save(before: Animal?, animal: Animal) -> Text? {
     } else {
       ranch.herd.adding(animal)
     }
+
+    ranch.herd.check_births(Set.of([animal.tag]))
   }) catch problem {
     return "{problem}"
   }
