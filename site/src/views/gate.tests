@@ -1,5 +1,5 @@
 import test_tabs { BrowserTab, css }
-import ../rules/fixtures { small_ranch, steer }
+import ../rules/fixtures { herd_of, small_ranch, steer }
 import ../rules/ranch { Ranch }
 import ./visit { open_ranch }
 
@@ -50,4 +50,16 @@ test "the big arrow points the way that its word says" {
     tab.type("Ear tag", tag)
     expect (tab.attribute(css(".call b path"), "d") else "").contains(edge)
   }
+}
+
+// The steers whose tags begin with B are heavy enough to export.
+fn ranch_with(tags: [Text]) -> Ranch {
+  animals = tags.map(tag => steer(tag, if tag.starts_with("B") { 500 } else { 400 }))
+  Ranch { ..small_ranch(), herd: herd_of(animals) }
+}
+
+test "B1 can be found with a phone's number pad, among A1, A11, A21 and so on" {
+  tab = open_ranch("/gate", ranch_with(List.filled_by(70, at => Text("A{at + 1}")) + ["B1"]))
+  expect tab.attribute(css("#tag"), "inputmode") == "numeric"
+  expect calls(tab, "1").has("B1 Left A Export steers")
 }
