@@ -1,4 +1,5 @@
 import test_tabs { BrowserTab, css }
+import unicode
 import ../rules/fixtures { herd_of, small_ranch, steer }
 import ../rules/ranch { Ranch }
 import ./visit { open_ranch }
@@ -62,4 +63,24 @@ test "B1 can be found with a phone's number pad, among A1, A11, A21 and so on" {
   tab = open_ranch("/gate", ranch_with(List.filled_by(70, at => Text("A{at + 1}")) + ["B1"]))
   expect tab.attribute(css("#tag"), "inputmode") == "numeric"
   expect calls(tab, "1").has("B1 Left A Export steers")
+}
+
+test "every animal can be found with the keys that the page offers" {
+  pattern = each("LN", "L 0N", "NL", "N-L-27")
+  letters = ["A", "B", "C", "D", "E", "F", "G"][..each(1, 6, 7)]
+  tags = letters.flat_map(letter => {
+    ["1", "11", "101"].map(number => pattern.replace("L", letter).replace("N", number))
+  })
+
+  tab = open_ranch("/gate", ranch_with(tags + ["B9"]))
+  has_only_digits = tab.attribute(css("#tag"), "inputmode") == "numeric"
+  for tag in tags {
+    keys = if has_only_digits {
+      unicode.split_suffix_where(tag, key => key.is_digit()).1
+    } else {
+      tag[..]
+    }
+
+    expect calls(tab, keys).any(call => call.starts_with("{tag} "))
+  }
 }
