@@ -1,4 +1,5 @@
 // The screen for whoever works the gate: type part of a tag, and see which way it goes.
+import unicode
 import widgets/tabs
 import ../rules/animal { read_tag, tag_order }
 import ../rules/passes { Pass, Place, Side }
@@ -41,9 +42,7 @@ view Gate(edit pass: Int = 1) at "/gate" in Layout {
 view Lookup(pass: Pass) {
   var typed = ""
   live found = tags_ending_in(@typed, pass)
-
-  // A phone's number pad is much quicker, but only if no tag ends in a letter.
-  live are_numbers = state.ranch.herd.animals.all((tag, _) => tag[tag.size - 1].is_digit())
+  live are_numbers = are_digits_enough(state.ranch.herd.animals.keys())
 
   <form
     on.submit={
@@ -77,11 +76,22 @@ view Lookup(pass: Pass) {
   </div>
 }
 
-// A whole tag comes first, and then the animals that belong in this pass.
+fn last_number(tag: Str) -> Text { unicode.split_suffix_where(tag, char => char.is_digit()).1 }
+
+// A phone's number pad is much quicker, but only if every tag can be brought up with it.
+fn are_digits_enough(tags: [Text]) -> Bool {
+  tags
+    .group_by(tag => last_number(tag))
+    .all((number, sharing) => not number.is_empty() and sharing.size <= matches_shown)
+}
+
+// A whole tag comes first, then a whole number, and then the animals that belong in this pass.
 fn tags_ending_in(typed: Str, pass: Pass) -> List<Text> {
   ending = read_tag(typed) else return []
   tags = state.ranch.herd.animals.keys().filter(tag => tag.ends_with(ending))
-  tags.sorted_by(tag => (tag != ending, not pass.calls.has(tag), tag_order(tag)))
+  tags.sorted_by(tag => {
+    (tag != ending, last_number(tag) != ending, not pass.calls.has(tag), tag_order(tag))
+  })
 }
 
 view Sides(pass: Pass) {
