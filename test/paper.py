@@ -1,6 +1,7 @@
 #!/usr/bin/env python3
 """Prints the sheets to a PDF in Chromium, and reads each page back. A page test has no pages."""
-import datetime, http.server, json, os, re, shutil, subprocess, sys, tempfile, threading, zlib
+import collections, datetime, http.server, json, os, re
+import shutil, subprocess, sys, tempfile, threading, zlib
 
 CHROMIUM = os.environ.get("CHROME_PATH") or shutil.which("chromium")
 if not CHROMIUM:
@@ -8,15 +9,16 @@ if not CHROMIUM:
     sys.exit(0)
 
 
-def ranch_on(day):
+def ranch_on(day, is_sample):
     """700 steers in four groups, which take two passes and three trucks."""
-    tags = [f"{858000012340000 + number}" for number in range(700)]
+    tags = [f"{858000012340000 + number}" for number in range(699)]
     steers = {tag: {"tag": tag, "sex": "steer", "born": "2024-01-01", "kg": 300} for tag in tags}
+    steers["4373"] = {"tag": "4373", "sex": "steer", "born": "2024-01-01", "kg": 545}  # The sample's.
     groups = [
         {"id": id, "name": f"Lot {id}", "is_sale": True, "trucks": {"head": head, "kg": 99999}}
         for id, head in enumerate([300, 150, 100])
     ]
-    return {"day": str(day), "herd": {"animals": steers}, "groups": groups}
+    return {"day": str(day), "herd": {"animals": steers}, "groups": groups, "is_sample": is_sample}
 
 
 def print_to_pdf(ranch, address):
@@ -78,7 +80,32 @@ def pages_of(pdf):
         yield re.sub(r"\s", "", text)
 
 
-pages = list(pages_of(print_to_pdf(ranch_on(datetime.date.today()), "/passes")))
-assert len(pages) > 5, "no list ran on to a second page"
-for number, page in enumerate(pages, 1):
-    assert re.search("Plan[0-9A-F]{6}", page), f"page {number} has no plan's code"
+# A page may be picked up by itself, so it has to say all that's needed to use it safely.
+def check_pages(address, day, is_sample, warnings):
+    head, stamps = collections.Counter(), set()
+    pages = list(pages_of(print_to_pdf(ranch_on(day, is_sample), address)))
+    for number, page in enumerate(pages, 1):
+        where = f"page {number} of {address} for {day}"
+        stamp = re.search("Plan[0-9A-F]{6}", page)
+        assert stamp, f"{where} has no plan's code"
+        stamps.add(stamp[0])
+        titles = re.findall(r"Pass\dof2|Lot\d,truck1of1", page)
+        assert len(titles) == 1, f"{where} has the titles {titles}"
+        head[titles[0]] += len(re.findall(r"85800001234\d{4}|4373", page.replace(stamp[0], "")))
+        for warning in ["Don'tsell", "haspassed", "madeup"]:
+            assert page.count(warning) == (warning in warnings), f"{where} is wrong about {warning}"
+        if titles[0].startswith("Pass"):
+            is_shut = "Keeptherightsideshut" in page
+            assert is_shut == (titles[0] == "Pass2of2"), f"{where} is wrong about the right side"
+
+    assert len(pages) > len(head), "no list ran on to a second page"
+    assert len(stamps) == 1, stamps
+    assert head == {
+        "Pass1of2": 700, "Pass2of2": 250,
+        "Lot0,truck1of1": 300, "Lot1,truck1of1": 150, "Lot2,truck1of1": 100,
+    }, head
+
+
+today, week = datetime.date.today(), datetime.timedelta(days=7)
+check_pages("/passes", today + week, is_sample=False, warnings=["Don'tsell"])
+check_pages("/passes?listing=by_tag", today - week, is_sample=True, warnings=["haspassed", "madeup"])
