@@ -69,4 +69,7 @@ dialog > h2 { margin-block: 0 0.75rem }
 @media print {
   body, .shell, .panel { background: none }
   .shell > header, .screen-only { display: none !important }
+
+  /* Each sheet has these warnings itself. */
+  main:has(.sheet) > :is(.sample, .day-notice) { display: none }
 }

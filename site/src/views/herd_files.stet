@@ -108,18 +108,20 @@ pub view FileHelp() {
 }
 
 // This is printed too, so that nobody takes the sample's sheets to the yard.
-pub view SampleNotice() {
-  live made_up = made_up_head(state.ranch)
-  live count = state.ranch.herd.animals.size
+pub live sample_warning = warning_for(made_up_head(state.ranch), state.ranch.herd.animals.size)
 
-  if @made_up == 0 { return }
+fn warning_for(made_up: Int, count: Int) -> Text? {
+  if made_up == 0 { return none }
+  if made_up == count { return "This herd is made up." }
+  "{made_up} of these {head(count)} {if made_up == 1 { "is" } else { "are" }} made up."
+}
+
+pub view SampleNotice() {
+  warning = @sample_warning else return
+
   <p class="sample muted">
     <span class="badge">"Sample"</span>
-    if @made_up == @count {
-      " This herd is made up. "
-    } else {
-      " {@made_up} of these {head(@count)} {if @made_up == 1 { "is" } else { "are" }} made up. "
-    }
+    " {warning} "
     <span class="screen-only">
       "Try the rules on it, or bring in your own under " <a href="/herd">"Herd"</a> "."
     </span>

@@ -1,11 +1,11 @@
 .sheet { display: grid; gap: 0.9rem }
 .sheet > *, .lane { margin-block: 0 }
-.sheet > header { display: flex; flex-wrap: wrap; gap: 0 1rem; justify-content: space-between }
+.heading { display: flex; flex-wrap: wrap; gap: 0 1rem; justify-content: space-between }
 h2 { font-size: 1.4rem }
 .stamp, .key { font-size: 0.82rem; color: var(--muted-foreground) }
-.key { display: none }
+.key, .caution { display: none }
 .sheet:has(.calf) .key { display: block }
-.shut { font-weight: 600 }
+.shut, .caution { flex-basis: 100%; max-width: none; font-weight: 600 }
 
 .lanes { display: flex; gap: 0.75rem }
 .lane { flex-basis: 0; min-width: 23% }
@@ -35,13 +35,17 @@ h3 small { margin-inline-start: auto; font-size: 0.85rem; font-weight: 400 }
 }
 
 @media print {
-  .sheet { display: block; padding: 0; border: 0 }
-  .sheet > * + * { margin-top: 0.9rem }
+  /* A browser repeats a table's header on each page. */
+  .sheet { display: table; table-layout: fixed; width: 100%; padding: 0; border: 0 }
+  .sheet > header { display: table-header-group; break-inside: avoid }
+  .heading { padding-bottom: 0.9rem }
+  .caution { display: block }
+  .lanes + .tags, .key { margin-top: 0.9rem }
   .sheet + .sheet { break-before: page }
   .tags { font-size: 10pt; line-height: 1.45; column-gap: 0.25rem }
   .tags li { gap: 0.25em; break-inside: avoid }
 
-  /* A long list runs on to a page that has no headings, so each tag has its own arrow. */
+  /* A long list runs on to a page without the sides' headings, so each tag has its own arrow. */
   .left li::after { content: "←" }
   .straight li::after { content: "↑" }
   .right li::after { content: "→" }

@@ -3,7 +3,9 @@ import locale
 import ../rules/animal { tag_order }
 import ../rules/passes { Pass, Side }
 import ../state
+import ./herd_files
 import ./marks { Arrow, Destination, head, kilos, place_hue }
+import ./sorting_day
 
 pub table Listing | label: Str {
   by_side         | "By side"
@@ -20,6 +22,7 @@ pub view PassSheet(pass: Pass, listing: Listing) {
   <Sheet
     title="Pass {pass.pen} of {state.sorting.plan.passes.size}"
     detail="Run {@source}, {head(@tags.size)}"
+    is_right_shut={pass.exits.right is none}
   >
     <div class="lanes">
       for side in Side.all {
@@ -38,7 +41,6 @@ pub view PassSheet(pass: Pass, listing: Listing) {
       }
     </div>
     if listing == :by_tag { <TagsWithSides tags={@tags} pass={pass}/> }
-    if pass.exits.right is none { <p class="shut">"Keep the right side shut."</p> }
   </Sheet>
 }
 
@@ -58,11 +60,17 @@ pub view LoadingLists() {
   }
 }
 
-view Sheet(title: Str, detail: Str, children: view(), ...article) {
+// On paper the header is on every page of a long list, since a page may be picked up by itself.
+view Sheet(title: Str, detail: Str, is_right_shut: Bool = false, children: view(), ...article) {
   <article class="sheet panel" ...>
     <header>
-      <hgroup><h2>{title}</h2><p>{detail}</p></hgroup>
-      <p class="stamp">"For {locale.date(state.ranch.day)} · Plan {state.plan_code}"</p>
+      <div class="heading">
+        <hgroup><h2>{title}</h2><p>{detail}</p></hgroup>
+        <p class="stamp">"For {locale.date(state.ranch.day)} · Plan {state.plan_code}"</p>
+        if herd_files.sample_warning is some(warning) { <p class="caution">{warning}</p> }
+        if sorting_day.day_warning is some(warning) { <p class="caution">{warning}</p> }
+        if is_right_shut { <p class="shut">"Keep the right side shut."</p> }
+      </div>
     </header>
     children()
     <p class="key">"A round box marks an unweaned calf."</p>

@@ -29,19 +29,23 @@ pub view DayField() {
 }
 
 // A plan for a later day may sell an animal that's still waiting today, so it's never left unsaid.
-pub view DayNotice() {
-  live day = state.ranch.day
+pub live day_warning = warning_for(state.ranch.day, state.today)
 
-  if @day == state.today { return }
+fn warning_for(day: Date, today: Date) -> Text? {
+  if day == today { return none }
+  if day < today {
+    return "This plan is for {locale.date(day)}, which has passed."
+  }
+
+  "This plan is for {locale.date(day)}. "
+    + "Don't sell from it before then, since some animals may still be waiting."
+}
+
+pub view DayNotice() {
+  warning = @day_warning else return
+
   <div class="alert warning notice day-notice">
-    <p>
-      if @day > state.today {
-        "This plan is for {locale.date(@day)}. "
-        "Don't sell from it before then, since some animals may still be waiting."
-      } else {
-        "This plan is for {locale.date(@day)}, which has passed."
-      }
-    </p>
+    <p>{warning}</p>
     <button class="small screen-only" on.click={set_day(state.today)}>"Sort today"</button>
   </div>
 }
