@@ -70,3 +70,11 @@ test "no loading list is empty" (seed: u64) {
 }
 
 expect [letter_for(25), letter_for(26)] == ["Z", "A2"]
+
+test "9 comes before 10 wherever the number is in a tag, and however it's padded" {
+  (nine, ten) = each(("9A", "10A"), ("9/24", "10/24"), ("009", "10"), ("UY 9 B1", "UY 10 B1"))
+  herd = herd_of([steer(ten, 500), steer(nine, 500)])
+  expect tags(sort_herd(Ranch { day: today, herd }).mobs[0].animals) == "{nine} {ten}"
+  groups: List<Group> = [Group { id: 0, name: "Export", trucks: Trucks { head: 1 } }]
+  expect tags(sort_herd(Ranch { day: today, herd, groups }).mobs[0].animals) == nine
+}
