@@ -2,6 +2,7 @@
 import json { Json }
 import time { Date }
 import unicode
+import extra/text_order
 
 pub type Tag = Text where not it.is_empty(), "An animal needs an ear tag."
 pub type Kilos = Int where 1 <= it <= 2000, "Enter a whole number from 1 to 2000."
@@ -53,13 +54,11 @@ fn is_unseen(char: Char) -> Bool {
 }
 
 // A key that puts tags in the order that people count in, with A9 before A10.
-pub fn tag_order(tag: Str) -> (Text, Int, Text) {
+pub fn tag_order(tag: Str) -> (Text, Text) {
   // No two tags have one key.
-  claim result.0 + result.2 == tag
+  claim result.1 == tag
 
-  var start = tag.size
-  while start > 0 and tag[start - 1].is_digit() { start -= 1 }
-  (tag[..start], tag.size - start, tag[start..])
+  (text_order.sort_key(tag), tag)
 }
 
 // The waiting days are counted from the day after the dose. A dose that's dated after `day` holds

@@ -56,7 +56,7 @@ pub fn Group.accepts(self, family: Family, day: Date) -> Bool {
 
 // A family with a lower rank boards first. The ear tag settles a tie, so that the plan doesn't
 // depend on the order of the records.
-pub fn Priority.rank(self, family: Family) -> (Int, (Text, Int, Text)) {
+pub fn Priority.rank(self, family: Family) -> (Int, (Text, Text)) {
   measure = match self {
     :heaviest => -family.leader.kg
     :lightest => family.leader.kg
