@@ -1,4 +1,4 @@
-import test_tabs { BrowserTab, css, open_tab }
+import test_tabs { BrowserTab, css, open_tab, wait }
 import ../rules/fixtures { small_ranch }
 import ../rules/group { Trucks }
 import ../rules/herd { Herd }
@@ -109,4 +109,12 @@ test "each truck has a loading list of its own" {
     "Export steers, truck 2 of 2 Load 1 head, 460 kg",
   ]
   expect tab.texts(css(".loading:last-child li")) == ["104"]
+}
+
+test "the keyboard can find out what the saving is measured against" {
+  tab = open_ranch("/passes")
+  tab.focus("By side")
+  tab.press("shift+tab")
+  wait(1s)
+  expect tab.has_text(css("body"), "Against letting two groups out at each pass")
 }
