@@ -18,6 +18,12 @@ test "every screen fits a phone" {
   }
 }
 
+// The chart's dots are left out, since the Herd screen has all that they say.
+test "every tooltip is on something that the keyboard can reach" {
+  tab = open_ranch(each("/", "/herd", "/passes", "/gate"))
+  expect tab.texts(css("[data-tip]:not(.dot, button, a, [tabindex='0'])")) == []
+}
+
 test "clicking and typing at random breaks nothing" {
   set_time_limit(5m)
   tab = open_ranch(each("/", "/herd", "/passes", "/gate"))
