@@ -58,6 +58,7 @@ view Handling() {
       if @unplanned > @trips {
         <dd
           class="success"
+          tabindex="0"
           data-tip="Against letting two groups out at each pass, from the top of the list"
         >
           "{(@unplanned - @trips).with_commas()} fewer than in listed order"
