@@ -12,6 +12,23 @@ are experimental, and it has only been tried in Chromium.
 
 A host has to serve the site at its top, and answer /herd, /passes and /gate with index.html.
 
+## Open questions
+
+These are for the owner. Each says what the page does today.
+
+1. **Should the plan be locked once the sorting has begun?** Any change makes a new plan at once.
+   Removing one cow after pass 1 can change who belongs in pen 2, and "At the gate" then follows the
+   new plan, with only its code to show it. So change nothing until the last pass is done.
+2. **Are 007 and 7, or UY 7 and UY7, one animal?** They're two. So a treatment's row with the other
+   spelling makes a second animal, and leaves the first free to be sold.
+3. **Should a calf wait because its mother was treated?** It's held while it's unweaned, and is free
+   on the day that it's weaned, even if it drank her milk the day before.
+4. **Should the trucks be packed more tightly?** Two trucks of 1,400 kg could take steers of 600,
+   550, 450, 450, 400 and 350 kg, but heaviest first leaves the last one off.
+5. **Is the browser enough to keep the records?** The download doesn't have the groups' rules. The
+   browser holds about 5 MB, or 3,000 head with 24 treatments each, and past that the page says that
+   it can't save. A save that can't be read is set aside, but the page has no way to get it back.
+
 ## Using it
 
 It opens on a made-up herd, so you can try everything first. Every change is saved, and Undo takes
@@ -21,8 +38,8 @@ back the last 50. Once you've changed the herd, the page asks before it replaces
 2. **Groups.** Build each group from clauses about sex, weight, age, pregnancy, calves and
    treatments. Mark it for sale, limit it to truckloads, and drag it up or down the order.
 3. **Passes.** Rehearse the day in a drawing of the yard. Then print a left, straight and right list
-   by ear tag for each pass, and a loading list for each truck. Every sheet has the plan's code, so
-   sheets whose codes differ don't belong together.
+   by ear tag for each pass, and a loading list for each truck. Every page has the plan's code, so
+   pages whose codes differ don't belong together.
 4. **At the gate.** Type the last digits of a tag, and see which way it goes.
 
 A herd file needs all nine headings, in any order. Repeat an animal's row for each treatment. A date
@@ -97,8 +114,8 @@ The herd's records:
 
 - Adding, editing, removing, treating or weaning changes what it says and nothing else. No other
   treatment or mother is lost, and a cow with a new tag keeps her calves.
-- Treating and weaning are never refused. The other edits are only refused if they'd repeat a tag,
-  or leave a calf without a weaned female for its mother.
+- The herd takes every treatment and weaning, and any other edit that doesn't repeat a tag, or leave
+  a calf without a weaned female for its mother. The forms refuse more, which is only tested.
 - A herd never has two animals with one tag, or an unweaned calf whose mother isn't in it. That rule
   is **checked** on every edit, and whenever a file or a save is opened. What's proved is that no
   herd gets round the check.
@@ -111,10 +128,13 @@ These are only **tested**:
 - All that's drawn or printed. A simulated crew sorts 31 small ranches by nothing but the words on
   the page: by the lists by side, by the lists by ear tag, and by typing every tag at the gate in
   every pass. It checks each loading list too, and does the sample on paper. Other page tests read
-  back the totals, dates, chart and yard.
+  back the totals, dates, chart and yard. test/paper.py prints 700 head to a PDF, and checks that
+  every page has its title, code and warnings.
 - The forms, including that each choice saves the clause or the order that its words say, and that
-  they refuse a record that can't be true, such as a dose before birth.
-- Reading and writing CSV files, saving and Undo.
+  they refuse a record that can't be true, such as a dose before birth or a calf older than its
+  mother.
+- Reading and writing CSV files, saving and Undo, and that one tab doesn't erase another's records.
+- That tags which look the same are read as one. The proofs take any two spellings for two animals.
 - That tags are in counting order, that no loading list is empty, that the order of the records
   changes nothing, and that the plan's code changes with the plan. The code has six characters, so
   two plans could share one by a chance of about one in 17 million.
