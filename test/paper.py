@@ -13,7 +13,8 @@ def ranch_on(day, is_sample):
     """700 steers in four groups, which take two passes and three trucks."""
     tags = [f"{858000012340000 + number}" for number in range(699)]
     steers = {tag: {"tag": tag, "sex": "steer", "born": "2024-01-01", "kg": 300} for tag in tags}
-    steers["4373"] = {"tag": "4373", "sex": "steer", "born": "2024-01-01", "kg": 545}  # The sample's.
+    # This one is from the sample.
+    steers["4373"] = {"tag": "4373", "sex": "steer", "born": "2024-01-01", "kg": 545}
     groups = [
         {"id": id, "name": f"Lot {id}", "is_sale": True, "trucks": {"head": head, "kg": 99999}}
         for id, head in enumerate([300, 150, 100])
@@ -71,7 +72,8 @@ def pages_of(pdf):
         return letters
 
     for page in (body for body in objects.values() if re.search(r"/Type /Page\b", body)):
-        fonts = {name: letters_of(objects[at]) for name, at in re.findall(r"/(F\d+) (\d+) 0 R", page)}
+        named = re.findall(r"/(F\d+) (\d+) 0 R", page)
+        fonts = {name: letters_of(objects[at]) for name, at in named}
         text = ""
         for font, glyphs in re.findall(r"/(F\d+) [\d.]+ Tf|<(\w+)> Tj", stream(page, "Contents")):
             if font:
@@ -108,4 +110,6 @@ def check_pages(address, day, is_sample, warnings):
 
 today, week = datetime.date.today(), datetime.timedelta(days=7)
 check_pages("/passes", today + week, is_sample=False, warnings=["Don'tsell"])
-check_pages("/passes?listing=by_tag", today - week, is_sample=True, warnings=["haspassed", "madeup"])
+check_pages(
+    "/passes?listing=by_tag", today - week, is_sample=True, warnings=["haspassed", "madeup"]
+)
