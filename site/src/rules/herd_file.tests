@@ -115,3 +115,9 @@ test "a cow can't be her own calf's calf" {
   rows = "201,female,2020-10-01,430,,301,,,\n301,female,2026-09-20,90,,,,,"
   expect problems(top + rows) == ["Calf 201 has to be younger than its mother, 301."]
 }
+
+test "a treated steer isn't read as a second, untreated one under another spelling" {
+  rows = "007,steer,2024-10-01,480,,,,,\n7,steer,2024-10-01,480,,,Ivermectin,2027-01-05,42"
+  expect problems(top + rows)
+    == ["The tags 007 and 7 are alike. Spell one animal's tag one way, or retag one of the two."]
+}
