@@ -1,5 +1,6 @@
 // The herd, in which every tag is one animal's and every unweaned calf has its mother.
 import json { Json }
+import ./alike { are_alike }
 import ./animal { Animal, Tag, Treatment }
 
 pub type Problem =
@@ -85,11 +86,24 @@ pub fn Herd.check_births(self, tags: Set<Text>) {
   }
 }
 
+// Whether every pair of alike tags was already in `before`. A Herd may have such a pair, so that an
+// older save still opens, but nothing that's entered may bring one in.
+pub spec fn Herd.has_no_new_alike_tags(self, before: Herd) -> Bool {
+  every one, _ in @animals {
+    every other, _ in @animals {
+      if one != other and are_alike(one, other) {
+        before.animals.has(one) and before.animals.has(other)
+      }
+    }
+  }
+}
+
 // Each edit below claims the whole record that it leaves under every tag, so none of them can lose
 // a treatment or a calf's mother along the way.
 
 pub fn Herd.adding(self, animal: Animal) -> Herd {
   claim succeeds == (not @animals.has(animal.tag) and @has_mother_for(animal))
+  claim if succeeds { result.has_no_new_alike_tags(self) }
   claim if succeeds {
     every tag: Text {
       result.animals.get(tag) == if tag == animal.tag { some(animal) } else { @animals.get(tag) }
@@ -110,6 +124,7 @@ pub fn Herd.replacing(self, tag: Str, replacement: Animal) -> Herd {
     succeeds
   }
 
+  claim if succeeds { result.has_no_new_alike_tags(self) }
   claim if succeeds and @animals.has(tag) { result.animals.get(replacement.tag) == replacement }
   claim if succeeds {
     every other, was in @animals {

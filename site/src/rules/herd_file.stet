@@ -2,6 +2,7 @@
 import csv
 import text_search
 import time { Date }
+import ./alike { are_alike }
 import ./animal { Animal, Days, Kilos, Pregnancy, Sex, Treatment, read_tag }
 import ./herd { Herd }
 
@@ -39,6 +40,12 @@ pub fn write_herd(herd: Herd) -> Text {
 }
 
 pub fn read_herd(text: Str, today: Date) -> Herd {
+  claim if succeeds {
+    every one, _ in result.animals {
+      every other, _ in result.animals { one == other or not are_alike(one, other) }
+    }
+  }
+
   animals = read_rows(text, today) catch csv.ParseError(e) {
     fail refusal("This isn't a CSV file that can be read: {e}")
   }

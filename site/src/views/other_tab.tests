@@ -3,11 +3,9 @@ import json
 import test_tabs { BrowserTab, css, open_tab, role }
 import ../rules/fixtures { dosed, small_ranch, steer }
 import ../rules/ranch { Ranch }
-import ./visit { open_ranch }
+import ./visit { open_ranch, saved }
 
 with test_tabs
-
-fn saved(tab: BrowserTab) -> Ranch { json.decode<Ranch>(tab.stored(:local, "ranch") else "") }
 
 fn treat_101_unheard(tab: BrowserTab) {
   var ranch = saved(tab)

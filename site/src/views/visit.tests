@@ -13,3 +13,5 @@ pub fn open_ranch(path: Str, ranch: Ranch = small_ranch()) -> BrowserTab {
   tab.visit(path)
   tab
 }
+
+pub fn saved(tab: BrowserTab) -> Ranch { json.decode<Ranch>(tab.stored(:local, "ranch") else "") }

@@ -1,0 +1,52 @@
+import test_tabs { BrowserTab, css, role }
+import ../rules/fixtures { calf, cow, dosed, herd_of, small_ranch, steer }
+import ../rules/herd_file { headings }
+import ../rules/ranch { Ranch }
+import ./visit { open_ranch, saved }
+
+with test_tabs
+
+fn choose_csv(tab: BrowserTab, rows: [Text]) {
+  tab.add_file("herd.csv", "text/csv", "{headings.join(",")}\n{rows.join("\n")}".bytes)
+  tab.drop_files(css(".records"), ["herd.csv"])
+}
+
+fn add_steer(tab: BrowserTab, tag: Str) {
+  tab.click("Add an animal")
+  tab.type("Ear tag", tag)
+  tab.type("Sex", "Steer")
+  tab.type("Born", "2024-10-01")
+  tab.type("Weight in kg", "480")
+  tab.click("Save")
+}
+
+fn retag(tab: BrowserTab, tag: Str, new_tag: Str) {
+  tab.click(role(:button, tag))
+  tab.type("Ear tag", new_tag)
+  tab.click("Save")
+}
+
+fn alike(one: Str, other: Str) -> Text {
+  "The tags {one} and {other} are alike. Spell one animal's tag one way, or retag one of the two."
+}
+
+type WayIn = file | new_animal | new_tag
+
+test "no file or form brings in a second spelling of a tag, and the refusal names both" {
+  set_time_limit(120s)
+  (one, other) =
+    each(("007", "7"), ("UY 7", "UY7"), ("UY-7", "UY007"), ("858 000012345678", "858000012345678"))
+  ranch = Ranch { ..small_ranch(), herd: herd_of([steer(one, 480), steer("8", 400)]) }
+  tab = open_ranch("/herd", ranch)
+  match each(WayIn.all) {
+    :file => choose_csv(tab, [
+      "{one},steer,2024-10-01,480,,,,,",
+      "{other},steer,2024-10-01,480,,,Ivermectin,2027-01-05,42",
+    ])
+    :new_animal => add_steer(tab, other)
+    :new_tag => retag(tab, "8", other)
+  }
+
+  expect saved(tab) == ranch
+  expect tab.texts(css("dialog :is(li, .alert)")) == [alike(one, other)]
+}
