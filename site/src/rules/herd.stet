@@ -5,6 +5,7 @@ import ./animal { Animal, Tag, Treatment }
 
 pub type Problem =
   | repeated_tag(tag: Text)
+  | alike_tags(one: Text, other: Text)
   | missing_mother(calf: Text, mother: Text)
   | unfit_mother(calf: Text, mother: Text)
   | younger_mother(calf: Text, mother: Text)
@@ -13,6 +14,8 @@ Problem is Shown {
   fn text(self) -> Text {
     match self {
       :repeated_tag(tag) => "Two animals have the tag {tag}."
+      :alike_tags(one, other) => "The tags {one} and {other} are alike. "
+        + "Spell one animal's tag one way, or retag one of the two."
       :missing_mother(calf, mother) => "The mother of calf {calf}, {mother}, isn't in the herd."
       :unfit_mother(calf, mother) =>
         "{mother} can't be the mother of calf {calf}. A mother has to be a weaned female."
@@ -86,6 +89,14 @@ pub fn Herd.check_births(self, tags: Set<Text>) {
   }
 }
 
+// Fails if `tag` is new to the herd, and is alike to any but `own`, the one that it replaces.
+fn Herd.check_spelling(self, tag: Str, own: Str?) {
+  if @animals.has(tag) { return }
+  for other, _ in @animals {
+    if other != own and are_alike(other, tag) { fail Problem.alike_tags(other, tag) }
+  }
+}
+
 // Whether every pair of alike tags was already in `before`. A Herd may have such a pair, so that an
 // older save still opens, but nothing that's entered may bring one in.
 pub spec fn Herd.has_no_new_alike_tags(self, before: Herd) -> Bool {
@@ -102,7 +113,8 @@ pub spec fn Herd.has_no_new_alike_tags(self, before: Herd) -> Bool {
 // a treatment or a calf's mother along the way.
 
 pub fn Herd.adding(self, animal: Animal) -> Herd {
-  claim succeeds == (not @animals.has(animal.tag) and @has_mother_for(animal))
+  spec is_tag_free = every other, _ in @animals { not are_alike(other, animal.tag) }
+  claim succeeds == (is_tag_free and @has_mother_for(animal))
   claim if succeeds { result.has_no_new_alike_tags(self) }
   claim if succeeds {
     every tag: Text {
@@ -110,12 +122,14 @@ pub fn Herd.adding(self, animal: Animal) -> Herd {
     }
   }
 
+  @check_spelling(animal.tag, none)
   Herd.of(@animals.values() + [animal])
 }
 
 // Replaces the record that has `tag`. If the tag itself has changed, her calves are still hers.
 pub fn Herd.replacing(self, tag: Str, replacement: Animal) -> Herd {
-  spec is_tag_free = replacement.tag == tag or not @animals.has(replacement.tag)
+  spec is_tag_free = replacement.tag == tag
+    or every other, _ in @animals { other == tag or not are_alike(other, replacement.tag) }
   spec has_calves = any _, calf in @animals { calf.mother == tag }
   claim if is_tag_free
       and replacement.mother != tag
@@ -139,6 +153,7 @@ pub fn Herd.replacing(self, tag: Str, replacement: Animal) -> Herd {
     }
   }
 
+  if replacement.tag != tag { @check_spelling(replacement.tag, tag) }
   var list = @animals.values()
   for edit animal in list {
     if animal.tag == tag {

@@ -2,9 +2,9 @@
 import csv
 import text_search
 import time { Date }
-import ./alike { are_alike }
+import ./alike { alike_sets, are_alike }
 import ./animal { Animal, Days, Kilos, Pregnancy, Sex, Treatment, read_tag }
-import ./herd { Herd }
+import ./herd { Herd, Problem }
 
 // Every column has to be there. A misspelled heading would otherwise lose all the treatments.
 pub const headings: List<Text> = [
@@ -51,9 +51,26 @@ pub fn read_herd(text: Str, today: Date) -> Herd {
   }
 
   if animals.is_empty() { fail refusal("The file has no animals in it.") }
+  check_spellings(animals)
   herd = Herd.of(animals) catch problem { fail refusal("{problem}") }
   herd.check_births(Set.of(herd.animals.keys())) catch problem { fail refusal("{problem}") }
   herd
+}
+
+// The mothers' tags count too, so that one who's spelled another way isn't just called missing.
+fn check_spellings(animals: [Animal]) {
+  claim if succeeds {
+    every one in animals {
+      every other in animals { one.tag == other.tag or not are_alike(one.tag, other.tag) }
+    }
+  }
+
+  tags = animals.map(animal => animal.tag) + animals.filter_map(animal => animal.mother)
+  sets = alike_sets(Set.of(tags))
+  if sets.is_empty() { return }
+  fail Unreadable {
+    problems: sets.flat_map(set => set[1..].map(other => "{Problem.alike_tags(set[0], other)}")),
+  }
 }
 
 fn refusal(why: Str) -> Unreadable { Unreadable { problems: [why] } }

@@ -10,8 +10,8 @@ fn problems(text: Str) -> List<Text> {
 
 test "a herd reads back as it was written" (sketches: List<Sketch>) {
   awkward = [
-    dosed(dosed(cow("007", 400), "2026-01-01", 0), "2027-01-01", 9),
-    calf("=A,\"1", 90, "007"),
+    dosed(dosed(cow("00700000", 400), "2026-01-01", 0), "2027-01-01", 9),
+    calf("=A,\"1", 90, "00700000"),
   ]
   sound = herd_from(sketches).animals.values().map(animal => {
     Animal { ..animal, born: date(if animal.mother is none { "2020-02-29" } else { "2024-02-29" }) }
@@ -120,4 +120,26 @@ test "a treated steer isn't read as a second, untreated one under another spelli
   rows = "007,steer,2024-10-01,480,,,,,\n7,steer,2024-10-01,480,,,Ivermectin,2027-01-05,42"
   expect problems(top + rows)
     == ["The tags 007 and 7 are alike. Spell one animal's tag one way, or retag one of the two."]
+}
+
+test "every other spelling is named, even a mother's" {
+  rows = ["UY7", "07", "UY 7", "7", "007"].map(tag => Text("{tag},cow,2020-10-01,480,,,,,"))
+  named = problems(top + rows.join("\n") + "\n301,bull,2026-09-20,90,,UY-7,,,")
+  expect named.map(problem => problem.cut_text(" are alike").0) == [
+    "The tags 007 and 07",
+    "The tags 007 and 7",
+    "The tags UY 7 and UY-7",
+    "The tags UY 7 and UY7",
+  ]
+}
+
+test "tags that aren't alike are kept as they're spelled, and one tag's rows are one animal" {
+  tags: List<Text> = ["007", "70", "107", "A7", "7A", "21-5", "2-15", "215"]
+  rows = tags.map(tag => Text("{tag},steer,2024-10-01,480,,,,,"))
+  expect read_herd(top + rows.join("\n"), today).animals.keys() == tags
+
+  treated = "007,steer,2024-10-01,480,,,Ivermectin,2027-01-05,42\n"
+    + "007,steer,2024-10-01,480,,,Fluazuron,2027-01-06,60"
+  expect read_herd(top + treated, today).animals.map((tag, it) => (tag, it.treatments.size))
+    == [("007", 2)]
 }

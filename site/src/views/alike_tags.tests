@@ -1,14 +1,16 @@
+import json
 import test_tabs { BrowserTab, css, role }
 import ../rules/fixtures { calf, cow, dosed, herd_of, small_ranch, steer }
 import ../rules/herd_file { headings }
 import ../rules/ranch { Ranch }
 import ./visit { open_ranch, saved }
+import ../rules/animal { Animal }
 
 with test_tabs
 
 fn choose_csv(tab: BrowserTab, rows: [Text]) {
   tab.add_file("herd.csv", "text/csv", "{headings.join(",")}\n{rows.join("\n")}".bytes)
-  tab.drop_files(css(".records"), ["herd.csv"])
+  tab.type("Open a CSV file", "herd.csv")
 }
 
 fn add_steer(tab: BrowserTab, tag: Str) {
@@ -49,4 +51,25 @@ test "no file or form brings in a second spelling of a tag, and the refusal name
 
   expect saved(tab) == ranch
   expect tab.texts(css("dialog :is(li, .alert)")) == [alike(one, other)]
+}
+
+test "an animal can take another spelling of its own tag, but not of another's" {
+  mother = dosed(cow("007", 430), "2027-01-05", 42)
+  herd = herd_of([mother, calf("301", 90, "007"), steer("8", 400)])
+  tab = open_ranch("/herd", Ranch { ..small_ranch(), herd })
+  expect tab.texts(css("tbody strong")) == ["007", "8", "301"]
+  retag(tab, "8", "07")
+  expect tab.texts(css("dialog .alert")) == [alike("007", "07")]
+  tab.click("Cancel")
+  retag(tab, "007", "7")
+  expect saved(tab).herd
+    == herd_of([Animal { ..mother, tag: "7" }, calf("301", 90, "7"), steer("8", 400)])
+}
+
+test "a form is refused for a spelling that its tab hasn't heard of" {
+  tab = open_ranch("/herd")
+  ranch = Ranch { ..small_ranch(), herd: herd_of([steer("007", 480)]) }
+  tab.store(:local, "ranch", json.encode(ranch), is_heard: false)
+  add_steer(tab, "7")
+  expect tab.texts(css("dialog .alert")) == [alike("007", "7")] and saved(tab) == ranch
 }
