@@ -16,7 +16,7 @@ body, .shell { background: var(--paper) }
 .brand { font: 700 1.35rem var(--font-heading); color: var(--primary-text) }
 h1 { font-size: clamp(1.6rem, 3vw, 2.2rem) }
 h2 { font: 700 1.2rem/1.3 var(--font-heading) }
-:where(hgroup, .panel, .notice) :is(p, h2) { margin-block: 0 }
+:where(hgroup, .panel, .notice, .alike-notice) :is(p, h2) { margin-block: 0 }
 
 .panel {
   min-width: 0;
@@ -71,5 +71,9 @@ dialog > h2 { margin-block: 0 0.75rem }
   .shell > header, .screen-only { display: none !important }
 
   /* Each sheet has these warnings itself. */
-  main:has(.sheet) > :is(.sample, .day-notice) { display: none }
+  main:has(.sheet) > :is(.sample, .day-notice, .alike-notice) { display: none }
+
+  /* Any other screen has this one as a table's header, which a browser repeats on each page. */
+  main:has(> .alike-notice):not(:has(.sheet)) { display: table; table-layout: fixed; width: 100% }
+  .alike-notice { display: table-header-group; break-inside: avoid }
 }

@@ -8,10 +8,14 @@ if not CHROMIUM:
     open(os.environ["SKIP_FILE"], "w").write("Chromium isn't on the PATH.")
     sys.exit(0)
 
+ALIKE = "0858000012340000and858000012340000arealike"
 
-def ranch_on(day, is_sample):
+
+def ranch_on(day, is_sample, has_alike_tags):
     """700 steers in four groups, which take two passes and three trucks."""
     tags = [f"{858000012340000 + number}" for number in range(699)]
+    if has_alike_tags:
+        tags[1] = f"0{tags[0]}"
     steers = {tag: {"tag": tag, "sex": "steer", "born": "2024-01-01", "kg": 300} for tag in tags}
     # This one is from the sample.
     steers["4373"] = {"tag": "4373", "sex": "steer", "born": "2024-01-01", "kg": 545}
@@ -85,7 +89,8 @@ def pages_of(pdf):
 # A page may be picked up by itself, so it has to say all that's needed to use it safely.
 def check_pages(address, day, is_sample, warnings):
     head, stamps = collections.Counter(), set()
-    pages = list(pages_of(print_to_pdf(ranch_on(day, is_sample), address)))
+    ranch = ranch_on(day, is_sample, has_alike_tags=ALIKE in warnings)
+    pages = list(pages_of(print_to_pdf(ranch, address)))
     for number, page in enumerate(pages, 1):
         where = f"page {number} of {address} for {day}"
         stamp = re.search("Plan[0-9A-F]{6}", page)
@@ -93,8 +98,9 @@ def check_pages(address, day, is_sample, warnings):
         stamps.add(stamp[0])
         titles = re.findall(r"Pass\dof2|Lot\d,truck1of1", page)
         assert len(titles) == 1, f"{where} has the titles {titles}"
-        head[titles[0]] += len(re.findall(r"85800001234\d{4}|4373", page.replace(stamp[0], "")))
-        for warning in ["Don'tsell", "haspassed", "madeup"]:
+        listed = page.replace(stamp[0], "").replace(ALIKE, "")
+        head[titles[0]] += len(re.findall(r"85800001234\d{4}|4373", listed))
+        for warning in ["Don'tsell", "haspassed", "madeup", ALIKE]:
             assert page.count(warning) == (warning in warnings), f"{where} is wrong about {warning}"
         if titles[0].startswith("Pass"):
             is_shut = "Keeptherightsideshut" in page
@@ -113,3 +119,10 @@ check_pages("/passes", today + week, is_sample=False, warnings=["Don'tsell"])
 check_pages(
     "/passes?listing=by_tag", today - week, is_sample=True, warnings=["haspassed", "madeup"]
 )
+check_pages("/passes", today + week, is_sample=False, warnings=["Don'tsell", ALIKE])
+
+# The other screens can be printed too.
+for address in ["/", "/herd"]:
+    pages = list(pages_of(print_to_pdf(ranch_on(today, False, has_alike_tags=True), address)))
+    assert len(pages) > 1, f"{address} didn't run on to a second page"
+    assert all(page.count(ALIKE) == 1 for page in pages), f"a page of {address} has no warning"

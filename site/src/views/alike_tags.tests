@@ -73,3 +73,73 @@ test "a form is refused for a spelling that its tab hasn't heard of" {
   add_steer(tab, "7")
   expect tab.texts(css("dialog .alert")) == [alike("007", "7")] and saved(tab) == ranch
 }
+
+// The page wrote this before it knew of alike tags.
+const older_save = """
+  \{"day":"2027-01-08","herd":\{"animals":\{
+  "007":\{"tag":"007","sex":"steer","born":"2024-10-01","kg":480,"pregnancy":"untested",
+  "treatments":[]},
+  "7":\{"tag":"7","sex":"steer","born":"2024-10-01","kg":480,"pregnancy":"untested",
+  "treatments":[\{"medicine":"Ivermectin","given":"2027-01-05","waiting_days":42}]}}},
+  "groups":[\{"id":0,"name":"Sale steers","is_sale":true,"clauses":[\{"sex":"steer"}],
+  "trucks":\{"count":1,"head":36,"kg":17000,"priority":"heaviest"}}],
+  "rest_name":"The rest","is_sample":false}
+  """
+
+const warning =
+  "The tags 007 and 7 are alike. If they're one animal, it could be sold while it's waiting."
+
+fn open_older_save(path: Str) -> BrowserTab {
+  tab = open_ranch(path)
+  tab.store(:local, "ranch", older_save)
+  tab.reload()
+  tab
+}
+
+test "an older save with alike tags opens, and warns on every screen until one is removed" {
+  tab = open_older_save("/")
+  expect tab.texts(css("h1")) == ["2 head in 2 groups"]
+  for screen in ["Groups", "Passes", "At the gate", "Herd"] {
+    tab.click(css("nav a", text: screen))
+    expect tab.has_text(css(".alike-notice"), warning)
+  }
+
+  for target in ["Select 007", "Remove", "Groups"] { tab.click(target) }
+  expect tab.count(css(".alike-notice")) == 0
+  expect tab.texts(css(".panel li strong")) == ["7"]
+  expect tab.texts(css(".reason")) == ["Waiting through Feb 16, 2027"]
+}
+
+test "the pass's sheet and the loading list are printed with the warning" {
+  tab = open_older_save("/passes")
+  tab.set_printing(true)
+  expect tab.count(css(".sheet")) == 2 and tab.texts(css(".caution")) == [warning, warning]
+}
+
+test "animals with alike tags can be treated and retagged, but not given a third spelling" {
+  tab = open_older_save("/herd")
+  for target in each(["Select 007", "Treat"], [role(:button, "007"), "Add a treatment"]) {
+    tab.click(target)
+  }
+
+  tab.type("Medicine", "Fluazuron")
+  tab.type("Waiting days", "60")
+  tab.press("enter")
+  expect saved(tab).herd.animals["007"].treatments.size == 1
+  retag(tab, "007", "07")
+  expect tab.texts(css("dialog .alert")) == [alike("7", "07")]
+  tab.click("Cancel")
+  retag(tab, "007", "8")
+  expect saved(tab).herd.animals.keys() == ["8", "7"] and tab.count(css(".alike-notice")) == 0
+}
+
+test "with many pairs, the first is named and the others are counted" {
+  (others, counted): (List<Text>, Text) = each(
+    (["A-1", "B1"], ""),
+    (["A-1", "A1"], " 1 other pair is alike too."),
+    (["A-1", "A1", "A 01"], " 3 other pairs are alike too."),
+  )
+  herd = herd_of((others + ["7", "007"]).map(tag => steer(tag, 400)))
+  tab = open_ranch("/", Ranch { ..small_ranch(), herd })
+  expect tab.texts(css(".alike-notice"))[0].cut_text(" Under Herd").0 == "{warning}{counted}"
+}

@@ -6,6 +6,7 @@ import widgets/shortcuts
 import widgets/toasts
 import widgets/tooltips
 import ../state
+import ./alike_tags { AlikeNotice }
 import ./animal_dialog { AnimalDialog }
 import ./herd_files { SampleNotice }
 import ./sorting_day { DayNotice }
@@ -63,6 +64,7 @@ pub view Layout(children: view()) {
           "What was saved in this browser couldn't be read, so this is the sample herd."
         </p>
       }
+      <AlikeNotice/>
       <SampleNotice/>
       <DayNotice/>
       children()

@@ -3,6 +3,7 @@ import locale
 import ../rules/animal { tag_order }
 import ../rules/passes { Pass, Side }
 import ../state
+import ./alike_tags
 import ./herd_files
 import ./marks { Arrow, Destination, head, kilos, place_hue }
 import ./sorting_day
@@ -67,6 +68,7 @@ view Sheet(title: Str, detail: Str, is_right_shut: Bool = false, children: view(
       <div class="heading">
         <hgroup><h2>{title}</h2><p>{detail}</p></hgroup>
         <p class="stamp">"For {locale.date(state.ranch.day)} · Plan {state.plan_code}"</p>
+        if alike_tags.alike_warning is some(warning) { <p class="caution">{warning}</p> }
         if herd_files.sample_warning is some(warning) { <p class="caution">{warning}</p> }
         if sorting_day.day_warning is some(warning) { <p class="caution">{warning}</p> }
         if is_right_shut { <p class="shut">"Keep the right side shut."</p> }
