@@ -12,23 +12,6 @@ are experimental, and it has only been tried in Chromium.
 
 A host has to serve the site at its top, and answer /herd, /passes and /gate with index.html.
 
-## Open questions
-
-These are for the owner. Each says what the page does today.
-
-1. **Should the plan be locked once the sorting has begun?** Any change makes a new plan at once.
-   Removing one cow after pass 1 can change who belongs in pen 2, and "At the gate" then follows the
-   new plan, with only its code to show it. So change nothing until the last pass is done.
-2. **Are 007 and 7, or UY 7 and UY7, one animal?** They're two. So a treatment's row with the other
-   spelling makes a second animal, and leaves the first free to be sold.
-3. **Should a calf wait because its mother was treated?** It's held while it's unweaned, and is free
-   on the day that it's weaned, even if it drank her milk the day before.
-4. **Should the trucks be packed more tightly?** Two trucks of 1,400 kg could take steers of 600,
-   550, 450, 450, 400 and 350 kg, but heaviest first leaves the last one off.
-5. **Is the browser enough to keep the records?** The download doesn't have the groups' rules. The
-   browser holds about 5 MB, or 3,000 head with 24 treatments each, and past that the page says that
-   it can't save. A save that can't be read is set aside, but the page has no way to get it back.
-
 ## Using it
 
 It opens on a made-up herd, so you can try everything first. Every change is saved, and Undo takes
@@ -51,10 +34,16 @@ with slashes has its day first. A file with any mistake in it is refused whole.
 
 ## How it decides
 
-The brief leaves these open.
+The brief leaves these open, and the owner has settled them.
 
 - Tags that differ only in case, in the kind or number of spaces, or in marks that don't show are
   one animal's.
+- Two tags are *alike* if they match once you take out every space, then every hyphen that isn't
+  between two digits, and read each run of digits as a number. So 007 and 7 are, and so are UY-7 and
+  UY007, but 21-5 and 215 aren't. Alike tags are never merged or respelled. A file that has two is
+  refused, even if one is in the mother's column, and so is a form that would bring one in.
+- An older save or its backup may have alike tags. It opens, and every screen and printed page warns
+  of the first pair in counting order, and counts the others. Three alike tags make three pairs.
 - Groups choose in order, and an animal joins the first that it fits and that has room. Whoever is
   left stays in a last group, which is never for sale.
 - Waiting days count from the day after the dose. So 28 days from January 1 hold an animal through
@@ -71,12 +60,32 @@ The brief leaves these open.
 - A cow and her unweaned calves move as one, and are judged by her. But medicine given to any of
   them counts for all, so a treated calf keeps its mother out of a sale. "Waiting through" is an
   animal's own date, and "Held back from sale" adds its family's if that's later.
+- A weaned calf waits only for its own doses, from the day that it's weaned.
 - Trucks are filled in the order that you choose, such as heaviest first. In a tie the lower ear tag
   boards first, with 9 before 10, so the order of the records never changes the plan. Each takes the
-  first truck with room, and a calf counts as a head. This doesn't search for the tightest packing.
-  A group's trucks share one pen, and are parted at the ramp by their loading lists.
+  first truck with room, and a calf counts as a head. That order stands even where another packing
+  would take more. A group's trucks share one pen, and are parted at the ramp by their loading
+  lists.
 - The plan makes the fewest trips through the gate, and assumes a pen for each lot that's waiting.
   The biggest lot of each pass goes straight. Left and right are the animal's own.
+
+While sorting is under way:
+
+- From "Start sorting" until "Finish sorting", nothing in any tab changes the herd, the groups or
+  the sorting day. Every screen says so, with the plan's code. It lasts through a reload and past
+  midnight. Looking up, rehearsing, printing and downloading go on as before.
+- Starting and finishing change neither the plan nor its code, and aren't steps for Undo.
+- Sorting can't start in a browser that can't save the plan, since a reload would lose it.
+
+Saves and backups:
+
+- The browser holds about 5 MB, or 3,000 head with 24 treatments each. Past that the page says that
+  it can't save, and a backup still has the changes.
+- A backup is one file with all that the page keeps, except whether sorting is under way. Whatever
+  the page holds can be backed up and opened again, so the forms' other checks aren't made on one.
+- Opening one asks first, unless the page has only the untouched sample, and Undo takes it back. A
+  file that isn't a whole backup, or whose herd repeats a tag or lacks a calf's mother, is refused.
+- When a save can't be read, the notice offers its text to download, until the page next saves.
 
 ## The rules that it keeps
 
