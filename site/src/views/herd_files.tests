@@ -10,9 +10,14 @@ const top = "tag,sex,born,kg,pregnancy,mother,medicine,treated,waiting_days\n"
 const two_steers =
   "{top}7,steer,2024-01-01,500,,,,,\n8,steer,2024-01-01,510,,,Ivermectin,2027-01-02,90"
 
-fn drop(tab: BrowserTab, contents: [u8]) {
+type Way = drop | button
+
+fn bring(tab: BrowserTab, way: Way, contents: [u8]) {
   tab.add_file("herd.csv", "text/csv", contents)
-  tab.drop_files(css(".records"), ["herd.csv"])
+  match way {
+    :drop => tab.drop_files(css(".records"), ["herd.csv"])
+    :button => tab.type("Open a CSV file", "herd.csv")
+  }
 }
 
 fn title(tab: BrowserTab) -> Text { tab.texts(css("h1")).join("") }
@@ -20,17 +25,18 @@ fn title(tab: BrowserTab) -> Text { tab.texts(css("h1")).join("") }
 test "a file takes the sample's place without a question, and the rules stay" {
   tab = open_tab("/herd")
   expect tab.count(css(".sample")) == 1
-  drop(tab, two_steers)
+  bring(tab, each(Way.all), two_steers)
   expect title(tab) == "2 head, 1,010 kg" and tab.count(css(".sample")) == 0
   expect tab.texts(css("tbody .destination")) == ["A Export steers", "F Growing steers"]
 }
 
 test "a herd of one's own is only replaced after asking, and Undo brings it back" {
+  way = each(Way.all)
   tab = open_ranch("/herd")
-  drop(tab, two_steers)
+  bring(tab, way, two_steers)
   tab.click("Cancel")
   expect title(tab) == "10 head, 3,860 kg"
-  drop(tab, two_steers)
+  bring(tab, way, two_steers)
   tab.click("Replace")
   expect title(tab) == "2 head, 1,010 kg"
   tab.click("Undo")
@@ -38,13 +44,14 @@ test "a herd of one's own is only replaced after asking, and Undo brings it back
 }
 
 test "a bad file changes nothing, and says what's wrong" {
+  way = each(Way.all)
   tab = open_ranch("/herd")
-  drop(tab, "{two_steers}\n" + "9,steer,2024-01-01,,,,,,\n".repeat(10))
+  bring(tab, way, "{two_steers}\n" + "9,steer,2024-01-01,,,,,,\n".repeat(10))
   listed = tab.texts(css("dialog li"))
   expect listed[0] == "Row 4: kg should be a weight from 1 to 2000, but is blank."
   expect listed[8..] == ["…and 2 more."]
   tab.click("Close")
-  drop(tab, [0xff, 0xfe])
+  bring(tab, way, [0xff, 0xfe])
   expect tab.has_text(css("dialog li"), "UTF-8") and title(tab) == "10 head, 3,860 kg"
 }
 
@@ -60,7 +67,7 @@ test "a download has every record, and restores an emptied herd" {
   tab.click("Start an empty herd")
   tab.click(role(:button, "Remove"))
   expect title(tab) == "0 head, 0 kg" and tab.has_text(css(".records"), "no animals yet")
-  drop(tab, files[0].body)
+  bring(tab, each(Way.all), files[0].body)
   expect tab.texts(css("tbody tr")) == before
 }
 
@@ -75,7 +82,7 @@ fn add_own_cow(tab: BrowserTab) {
 test "an animal that was added to the sample isn't lost to a file without a question" {
   tab = open_tab("/herd")
   add_own_cow(tab)
-  drop(tab, two_steers)
+  bring(tab, each(Way.all), two_steers)
   expect tab.is_visible("Replace the 240 head you have now?")
 }
 
@@ -119,7 +126,7 @@ test "no work on the herd is replaced without a question, even after a reload" {
   tab.reload()
   saved = tab.stored(:local, "ranch")
   if each(true, false) {
-    drop(tab, two_steers)
+    bring(tab, each(Way.all), two_steers)
   } else {
     tab.click("More")
     tab.click("Start an empty herd")
