@@ -56,7 +56,7 @@ view Cattle(
   </header>
   <uploads.DropZone
     class="panel records"
-    on.files={for file in value { herd_files.open_file(file) }}
+    on.files={herd_files.choose_csv(value)}
   >
     <DataTable
       table={@table}

@@ -16,9 +16,19 @@ const problems_shown = 8
 // What was wrong with the latest file.
 var problems = List<Text>()
 
-pub action open_file(file: File) {
-  skip if running
+var chosen: File? = none
 
+pub fn choose_csv(files: [File]) { @chosen = files.first() }
+
+// A FileButton replaces its field after each choice, which withdraws any question that its handler
+// asks. So the file is opened from here.
+task open_the_chosen_file {
+  restart on @chosen
+
+  await open_csv(@chosen else return)
+}
+
+fn open_csv(file: File) {
   text = await Files.read_text(file) else {
     @problems = ["This isn't UTF-8 text. In your spreadsheet, save it as “CSV UTF-8”."]
     return
@@ -58,11 +68,7 @@ fn replace_herd(herd: Herd, verb: Str) -> Bool {
 }
 
 pub view FileButtons() {
-  <uploads.FileButton
-    accept=".csv,text/csv"
-    multiple={false}
-    on.files={for file in value { open_file(file) }}
-  >
+  <uploads.FileButton accept=".csv,text/csv" multiple={false} on.files={choose_csv(value)}>
     <Icon name={icons.folder_open}/>"Open a CSV file"
   </uploads.FileButton>
   <menus.Menu aria-label="More" class="icon">
