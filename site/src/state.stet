@@ -1,5 +1,5 @@
 // What the page keeps, and what follows from it. Every change comes through `change`, which saves
-// it and makes it a step for Undo.
+// it and makes it a step for Undo, or refuses it while sorting is under way.
 import locale
 import storage
 import time { Date }
@@ -7,6 +7,16 @@ import extra/undo
 import ./rules/ranch { Ranch }
 import ./rules/sample { sample_ranch }
 import ./rules/sorting { sort_herd }
+
+const hold_key = "sorting"
+
+pub data UnderWay {}
+
+UnderWay is Shown {
+  fn text(self) -> Text {
+    "Sorting is under way, so nothing can change until it's finished."
+  }
+}
 
 pub var today = local_today()
 
@@ -16,12 +26,18 @@ var history = undo.History<Ranch>.new(max_steps: 50)
 // After another tab's change, Undo would erase that tab's work.
 live saved = storage.slot("ranch", @sample, on.outside_change: @history.clear())
 
+// The code of the plan that's being sorted. It's kept apart from the ranch, so that no backup or
+// step for Undo has it, and so that a tab whose own saves are failing still hears of it.
+pub var held_code = Storage.get(:local, hold_key)
+live other_tabs = storage.watch(hold_key, on.outside_change: _ = is_held_now())
+
+pub live is_under_way = @held_code is not none
 pub live ranch = @saved.value
 pub live sorting = sort_herd(@ranch)
 pub live plan_code = @sorting.code()
 pub live is_unreadable = @saved.is_unreadable
-pub live can_undo = @history.can_undo()
-pub live can_redo = @history.can_redo()
+pub live can_undo = @history.can_undo() and not @is_under_way
+pub live can_redo = @history.can_redo() and not @is_under_way
 
 fn local_today() -> Date { locale.local_date(Clock.now()) else time.date(Clock.now()) }
 
@@ -39,19 +55,38 @@ pub fn newest() -> Ranch {
   @ranch
 }
 
+// `is_under_way` may be behind too.
+pub fn is_held_now() -> Bool {
+  @held_code = Storage.get(:local, hold_key)
+  @held_code is not none
+}
+
+// Returns false, and doesn't start, if the browser can't keep the plan through a reload.
+pub fn start_sorting() -> Bool {
+  if is_held_now() { return true }
+
+  // Until it's saved, the sample is made afresh for each day.
+  @saved.change(_ => {})
+  not @saved.has_failed and Storage.set(:local, hold_key, @plan_code) and is_held_now()
+}
+
+pub fn finish_sorting() {
+  _ = Storage.set(:local, hold_key, none)
+  _ = is_held_now()
+}
+
 // If `make_change` fails, nothing changes.
-pub fn change<E>(make_change: fn(edit Ranch) fails E) fails E {
+pub fn change<E>(make_change: fn(edit Ranch) fails E) fails E | UnderWay {
+  revise(next => @history.change(edit next, it => make_change(edit it)))
+}
+
+pub fn step_back() { revise(next => @history.undo(edit next)) }
+
+pub fn step_forward() { revise(next => @history.redo(edit next)) }
+
+fn revise<E>(make_change: fn(edit Ranch) fails E) fails E | UnderWay {
   var next = newest()
-  @history.change(edit next, it => make_change(edit it))
+  if is_held_now() { fail UnderWay {} }
+  make_change(edit next)
   if next != @ranch { @saved.set(next) }
-}
-
-pub fn step_back() {
-  var next = newest()
-  if @history.undo(edit next) { @saved.set(next) }
-}
-
-pub fn step_forward() {
-  var next = newest()
-  if @history.redo(edit next) { @saved.set(next) }
 }

@@ -3,7 +3,7 @@ import test_tabs { BrowserTab, css, role }
 import ../rules/fixtures { calf, cow, dosed, herd_of, small_ranch, steer }
 import ../rules/herd_file { headings }
 import ../rules/ranch { Ranch }
-import ./visit { open_ranch, saved }
+import ./visit { go_to, open_ranch, saved }
 import ../rules/animal { Animal }
 
 with test_tabs
@@ -100,7 +100,7 @@ test "an older save with alike tags opens, and warns on every screen until one i
   tab = open_older_save("/")
   expect tab.texts(css("h1")) == ["2 head in 2 groups"]
   for screen in ["Groups", "Passes", "At the gate", "Herd"] {
-    tab.click(css("nav a", text: screen))
+    go_to(tab, screen)
     expect tab.has_text(css(".alike-notice"), warning)
   }
 

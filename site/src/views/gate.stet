@@ -4,6 +4,7 @@ import widgets/tabs
 import ../rules/animal { read_tag, tag_order }
 import ../rules/passes { Pass, Place, Side }
 import ../state
+import ./hold { StartButton }
 import ./layout { Layout }
 import ./marks { Arrow, Destination, place_hue }
 
@@ -24,6 +25,7 @@ view Gate(edit pass: Int = 1) at "/gate" in Layout {
         <p>"Plan {state.plan_code}. Type the last digits of a tag to see which way it goes."</p>
       }
     </hgroup>
+    <StartButton/>
     // An address may name a pass that the plan no longer has.
     working = @passes.first_where(it => it.pen == @pass) else (@passes.first() else return)
     <tabs.Tabs

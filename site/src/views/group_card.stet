@@ -4,6 +4,7 @@ import ../rules/group { Group, Trucks }
 import ../rules/sorting { Mob }
 import ../state
 import ./group_editor { GroupEditor, NameField }
+import ./hold { try_change }
 import ./marks { EarTag, head, hue, kilos }
 
 pub view GroupCard(group: Group, mob: Mob, is_open: Bool, on.toggle) {
@@ -24,7 +25,7 @@ pub view RestCard(mob: Mob, is_open: Bool, on.toggle) {
       <span class="muted">"Whoever has no group above. Never for sale."</span>
     </Heading>
     if is_open {
-      <NameField name={mob.name} on.rename={state.change(ranch => ranch.rest_name = copy value)}/>
+      <NameField name={mob.name} on.rename={try_change(ranch => ranch.rest_name = copy value)}/>
     }
   </article>
 }

@@ -2,12 +2,12 @@
 import icons { Icon }
 import ../rules/clause { Clause }
 import ../rules/group { Group, Priority, Trucks }
-import ../state
 import ./clause_editor { AddClause, ClauseFields, topic }
+import ./hold { try_change }
 
 pub view GroupEditor(group: Group, on.close) {
   fn change(make_change: fn(edit Group)) {
-    state.change(ranch => ranch.change_group(group.id, it => make_change(edit it)))
+    try_change(ranch => ranch.change_group(group.id, it => make_change(edit it)))
   }
 
   <div class="editor">
@@ -45,8 +45,7 @@ pub view GroupEditor(group: Group, on.close) {
       <button
         class="ghost danger small"
         on.click={
-          on.close()
-          state.change(ranch => ranch.groups.retain(other => other.id != group.id))
+          if try_change(ranch => ranch.groups.retain(other => other.id != group.id)) { on.close() }
         }
       >
         <Icon name={icons.trash_2}/>"Delete group"

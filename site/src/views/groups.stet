@@ -6,6 +6,7 @@ import ../state
 import ./group_card { GroupCard, RestCard }
 import ./held_back { HeldBack }
 import ./herd_chart { HerdChart }
+import ./hold { try_change }
 import ./layout { Layout }
 import ./marks { head }
 import ./sorting_day { DayField }
@@ -24,8 +25,9 @@ view Groups() at "/" in Layout {
 
   fn add_group() {
     id = state.ranch.free_group_id()
-    state.change(ranch => ranch.groups.push(Group { id, name: "New group" }))
-    @opened = :group(id)
+    if try_change(ranch => ranch.groups.push(Group { id, name: "New group" })) {
+      @opened = :group(id)
+    }
   }
 
   <title>"Groups · Aparte"</title>
@@ -52,7 +54,7 @@ view Groups() at "/" in Layout {
         label="Groups, in the order that they choose"
         class="rule-list"
         by_handle_only
-        on.move={state.change(ranch => value.apply(edit ranch.groups, group => group.id))}
+        on.move={try_change(ranch => value.apply(edit ranch.groups, group => group.id))}
       >
         view row(group) {
           mob = @mobs.first_where(it => it.id == group.id) else return

@@ -9,6 +9,7 @@ import ../rules/herd { Herd }
 import ../rules/herd_file { headings, read_herd, write_herd }
 import ../rules/sample { is_untouched_sample, made_up_head }
 import ../state
+import ./hold { refuse, try_change }
 import ./marks { head }
 
 const problems_shown = 8
@@ -46,6 +47,11 @@ fn open_csv(file: File) {
 
 // Asks first if that would lose the person's own records, and returns whether it went ahead.
 fn replace_herd(herd: Herd, verb: Str) -> Bool {
+  if state.is_held_now() {
+    refuse()
+    return false
+  }
+
   before = state.newest()
   count = before.herd.animals.size
   if count > 0 and not is_untouched_sample(before) {
@@ -59,12 +65,10 @@ fn replace_herd(herd: Herd, verb: Str) -> Bool {
     if not is_sure { return false }
   }
 
-  state.change(ranch => {
+  try_change(ranch => {
     ranch.herd = copy herd
     ranch.is_sample = false
   })
-
-  true
 }
 
 pub view FileButtons() {

@@ -9,6 +9,7 @@ import ../state
 import ./alike_tags { AlikeNotice }
 import ./animal_dialog { AnimalDialog }
 import ./herd_files { SampleNotice }
+import ./hold { HoldNotice, refuse }
 import ./sorting_day { DayNotice }
 
 type Command = undo | redo
@@ -18,19 +19,17 @@ const commands = [
   shortcuts.Command { id: Command.redo, label: "Redo", keys: "mod+shift+z" },
 ]
 
+fn run(command: Command) {
+  match command {
+    :undo => state.step_back() catch _ { refuse() }
+    :redo => state.step_forward() catch _ { refuse() }
+  }
+}
+
 pub view Layout(children: view()) {
   var listener = shortcuts.Listener()
 
-  <div
-    class="shell"
-    on.keydown={
-      command = @listener.press(event, commands) else return
-      match command {
-        :undo => state.step_back()
-        :redo => state.step_forward()
-      }
-    }
-  >
+  <div class="shell" on.keydown={run(@listener.press(event, commands) else return)}>
     <header>
       <a class="brand" href="/"><Icon name={icons.fence}/>"Aparte"</a>
       <nav>
@@ -44,7 +43,7 @@ pub view Layout(children: view()) {
           class="ghost icon"
           aria-label="Undo"
           disabled={not state.can_undo}
-          on.click={state.step_back()}
+          on.click={run(:undo)}
         >
           <Icon name={icons.undo_2}/>
         </button>
@@ -52,7 +51,7 @@ pub view Layout(children: view()) {
           class="ghost icon"
           aria-label="Redo"
           disabled={not state.can_redo}
-          on.click={state.step_forward()}
+          on.click={run(:redo)}
         >
           <Icon name={icons.redo_2}/>
         </button>
@@ -64,6 +63,7 @@ pub view Layout(children: view()) {
           "What was saved in this browser couldn't be read, so this is the sample herd."
         </p>
       }
+      <HoldNotice/>
       <AlikeNotice/>
       <SampleNotice/>
       <DayNotice/>

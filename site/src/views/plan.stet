@@ -3,6 +3,7 @@ import icons { Icon }
 import ../rules/handling { head_by_trips, trips_in_listed_order }
 import ../state
 import ../yard/yard { Yard }
+import ./hold { StartButton }
 import ./layout { Layout }
 import ./marks { head }
 import ./sheets { Listing, LoadingLists, PassSheet }
@@ -23,9 +24,12 @@ view Passes(edit listing: Listing = :by_side) at "/passes" in Layout {
         <p>"The biggest groups leave first, and the others wait in a pen for a later pass."</p>
       }
     </hgroup>
-    <button class="primary" disabled={state.sorting.seats.is_empty()} on.click={Window.print()}>
-      <Icon name={icons.printer}/>"Print the sheets"
-    </button>
+    <div class="row">
+      <StartButton/>
+      <button class="primary" disabled={state.sorting.seats.is_empty()} on.click={Window.print()}>
+        <Icon name={icons.printer}/>"Print the sheets"
+      </button>
+    </div>
   </header>
   if not @passes.is_empty() {
     <Yard key={state.plan_code}/>

@@ -4,6 +4,7 @@ import widgets/dialog
 import widgets/toasts
 import ../state
 import ./dose_fields { Dose, DoseFields }
+import ./hold { try_change }
 
 // `on.done` comes once the herd has been changed.
 pub view SelectionButtons(tags: Set<Text>, on.done) {
@@ -12,13 +13,14 @@ pub view SelectionButtons(tags: Set<Text>, on.done) {
     state.ranch.herd.animals.count((tag, animal) => tags.has(tag) and animal.mother is not none)
 
   fn wean() {
-    toasts.show("Weaned {@calves.with_noun("calf", "calves")}.")
-    state.change(ranch => ranch.herd = ranch.herd.weaning(tags))
+    weaned = @calves.with_noun("calf", "calves")
+    if not try_change(ranch => ranch.herd = ranch.herd.weaning(tags)) { return }
+    toasts.show("Weaned {weaned}.")
     on.done()
   }
 
   fn remove() {
-    state.change(ranch => ranch.herd = ranch.herd.without(tags)) catch _ {
+    is_done = try_change(ranch => ranch.herd = ranch.herd.without(tags)) catch _ {
       toasts.show(
         "That would leave a calf without its mother. Wean it first, or remove both.",
         kind: :error,
@@ -26,6 +28,7 @@ pub view SelectionButtons(tags: Set<Text>, on.done) {
       return
     }
 
+    if not is_done { return }
     toasts.show("Removed {animals(tags.size)}.")
     on.done()
   }
@@ -53,7 +56,11 @@ view TreatDialog(tags: Set<Text>, on.close, on.done) {
       .filter_map((tag, animal) => if tags.has(tag) { animal.mistake(state.today) } else { none })
       .first()
     if @problem is not none { return }
-    state.change(ranch => ranch.herd = ranch.herd.treating(tags, treatment))
+    state.change(ranch => ranch.herd = ranch.herd.treating(tags, treatment)) catch refusal {
+      @problem = "{refusal}"
+      return
+    }
+
     toasts.show("Recorded {treatment.medicine} for {animals(tags.size)}.")
     on.done()
   }

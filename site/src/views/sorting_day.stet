@@ -2,8 +2,9 @@
 import locale
 import time { Date }
 import ../state
+import ./hold { try_change }
 
-fn set_day(day: Date) { state.change(ranch => ranch.day = day) }
+fn set_day(day: Date) -> ignorable Bool { try_change(ranch => ranch.day = day) }
 
 pub view DayField() {
   var typed: Date? = state.ranch.day
@@ -18,10 +19,13 @@ pub view DayField() {
     "Sorting day"
     <input
       type="date"
+      disabled={state.is_under_way}
       value={edit @typed}
       on.change={
         // A year that's being typed goes through 2, 20 and 202 on its way.
-        if @typed is some(day) and day.year >= 1000 { set_day(day) }
+        if @typed is some(day) and day.year >= 1000 and not set_day(day) {
+          @typed = state.ranch.day
+        }
       }
       on.blur={@typed = state.ranch.day}
     />

@@ -1,7 +1,7 @@
 // Opens the page on a ranch whose answers are known.
 import clock { FakeClock }
 import json
-import test_tabs { BrowserTab, open_blank_tab }
+import test_tabs { BrowserTab, css, open_blank_tab }
 import ../rules/fixtures { small_ranch, today }
 import ../rules/ranch { Ranch }
 
@@ -15,3 +15,5 @@ pub fn open_ranch(path: Str, ranch: Ranch = small_ranch()) -> BrowserTab {
 }
 
 pub fn saved(tab: BrowserTab) -> Ranch { json.decode<Ranch>(tab.stored(:local, "ranch") else "") }
+
+pub fn go_to(tab: BrowserTab, screen: Str) { tab.click(css("nav a", text: screen)) }

@@ -1,0 +1,47 @@
+// Holding the plan still while the herd is sorted.
+import icons { Icon }
+import widgets/toasts
+import ../rules/ranch { Ranch }
+import ../state { UnderWay }
+
+// Makes a change, or else says that sorting is under way. Returns whether it was made.
+pub fn try_change<E>(make_change: fn(edit Ranch) fails E) -> ignorable Bool fails E {
+  state.change(ranch => make_change(edit ranch)) catch UnderWay(_) {
+    refuse()
+    return false
+  }
+
+  true
+}
+
+pub fn refuse() { toasts.show("{UnderWay {}}", kind: :error) }
+
+pub view StartButton() {
+  fn start() {
+    if state.start_sorting() { return }
+    toasts.show(
+      "Sorting hasn't started. This browser can't save the plan, so a reload would lose it.",
+      kind: :error,
+    )
+  }
+
+  if not state.is_under_way {
+    <button on.click={start()}><Icon name={icons.lock}/>"Start sorting"</button>
+  }
+}
+
+pub view HoldNotice() {
+  code = state.held_code else return
+
+  <div class="alert notice hold-notice screen-only" role="status">
+    <p><strong>"Sorting is under way."</strong>" Plan {code} can't be changed."</p>
+    <button class="small" on.click={state.finish_sorting()}>"Finish sorting"</button>
+  </div>
+
+  // This tab has changes that it couldn't save, or the save has been lost.
+  if state.plan_code != code {
+    <p class="alert danger" role="alert">
+      "This tab shows plan {state.plan_code}, which isn't the one being sorted. Don't sort by it."
+    </p>
+  }
+}

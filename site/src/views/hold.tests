@@ -1,0 +1,219 @@
+import json
+import test_tabs { BrowserTab, css, open_tab, role, wait }
+import ../rules/fixtures { small_ranch }
+import ../rules/herd_file { headings }
+import ../rules/ranch { Ranch }
+import ./visit { go_to, open_ranch, saved }
+
+with test_tabs
+
+const reason = "Sorting is under way, so nothing can change until it's finished."
+
+fn sheets(tab: BrowserTab) -> List<Text> {
+  go_to(tab, "Passes")
+  tab.texts(css(".sheet"))
+}
+
+fn code(tab: BrowserTab) -> Text {
+  go_to(tab, "Passes")
+  tab.texts(css(".stamp"))[0].cut_text("Plan ").1 else ""
+}
+
+fn notices(tab: BrowserTab) -> List<Text> { tab.texts(css(".hold-notice")) }
+
+fn notice_for(plan: Str) -> Text {
+  "Sorting is under way. Plan {plan} can't be changed. Finish sorting"
+}
+
+fn start(tab: BrowserTab) {
+  go_to(tab, "Passes")
+  tab.click("Start sorting")
+}
+
+fn rename_the_rest(tab: BrowserTab) {
+  tab.click("Edit The rest")
+  tab.type("Name", "Home paddock")
+  tab.press("enter")
+}
+
+test "every screen gives the code while sorting, and starting and finishing change nothing" {
+  set_time_limit(120s)
+  tab = open_ranch("/")
+  (plan, before) = (code(tab), sheets(tab))
+  go_to(tab, each("Passes", "At the gate"))
+  expect notices(tab) == []
+  tab.click("Start sorting")
+  for screen in ["Groups", "Herd", "Passes", "At the gate"] {
+    go_to(tab, screen)
+    expect notices(tab) == [notice_for(plan)] and not tab.is_visible("Start sorting")
+  }
+
+  expect sheets(tab) == before
+  tab.click("Finish sorting")
+  expect notices(tab) == [] and sheets(tab) == before and saved(tab) == small_ranch()
+  expect tab.is_disabled("Undo") and tab.is_disabled("Redo")
+}
+
+test "Undo and Redo wait for the sorting, and then take the steps from before it" {
+  set_time_limit(120s)
+  tab = open_ranch("/")
+  rename_the_rest(tab)
+  for target in ["Add a group", "Undo"] { tab.click(target) }
+  before = saved(tab)
+  start(tab)
+  expect tab.is_disabled("Undo") and tab.is_disabled("Redo")
+  tab.press_in("Finish sorting", each("control+z", "control+shift+z"))
+  expect saved(tab) == before and tab.is_visible(reason)
+  tab.click("Finish sorting")
+  tab.click("Redo")
+  expect saved(tab).groups.size == 4
+  tab.click("Undo")
+  tab.click("Undo")
+  expect saved(tab) == small_ranch()
+}
+
+// The sample's dates follow the calendar until it's saved.
+test "even the untouched sample holds still past midnight and through a reload" {
+  tab = open_tab("/")
+  (plan, tags) = (code(tab), tab.texts(css(".sheet :is(.stamp, .lane)")))
+  start(tab)
+  wait(24h)
+  tab.reload()
+  expect notices(tab) == [notice_for(plan)] and tab.texts(css(".sheet :is(.stamp, .lane)")) == tags
+  expect tab.has_text(css(".day-notice"), "which has passed")
+}
+
+test "a form that was open when another tab started sorting is refused" {
+  first = open_ranch("/herd")
+  first.click(role(:button, "101"))
+  first.type("Weight in kg", "300")
+  second = open_tab("/passes")
+  second.click("Start sorting")
+  first.click("Save")
+  expect first.texts(css("dialog .alert")) == [reason]
+  first.click("Cancel")
+  go_to(second, "Herd")
+  for tab in [first, second] {
+    expect tab.texts(css("tbody tr"))[0] == "101 Steer 28 520 A Export steers"
+  }
+
+  first.click("Finish sorting")
+  expect notices(second) == []
+}
+
+type Step = click(Text) | enter(Text, Text) | pick(Text, Text) | press(Text) | focus(Text)
+
+fn take_step(tab: BrowserTab, step: Step) {
+  match step {
+    :click(target) => tab.click(target)
+    :enter(field, text) => {
+      tab.type(field, text)
+      tab.press("enter")
+    }
+    :pick(field, text) => tab.type(field, text)
+    :press(key) => tab.press(key)
+    :focus(target) => tab.focus(target)
+  }
+}
+
+// Every way to change the ranch, from its screen. The last step of each makes the change.
+fn changes() -> List<(Text, List<Step>)> {
+  edit_group = Step.click("Edit Export steers")
+  handle = css(".rule-list > li:nth-child(3) > button")
+  [
+    ("/herd", [:click("Select 105"), :click("Remove")]),
+    ("/herd", [:click("Select 301"), :click("Wean")]),
+    (
+      "/herd",
+      [
+        :click("Select 101"), :click("Treat"), :pick("Medicine", "Fluazuron"),
+        :enter("Waiting days", "60"),
+      ],
+    ),
+    (
+      "/herd",
+      [
+        :click("Add an animal"), :pick("Ear tag", "9"), :pick("Born", "2024-10-01"),
+        :enter("Weight in kg", "480"),
+      ],
+    ),
+    ("/herd", [:click(role(:button, "101")), :enter("Weight in kg", "300")]),
+    ("/herd", [:pick("Open a CSV file", "herd.csv"), :click("Replace")]),
+    ("/herd", [:click("More"), :click("Start an empty herd"), :click(role(:button, "Remove"))]),
+    ("/herd", [:click("Select 105"), :click("Remove"), :click("Undo")]),
+    ("/herd", [:click("Select 105"), :click("Remove"), :click("Undo"), :click("Redo")]),
+    ("/", [:click("Add a group")]),
+    ("/", [edit_group, :enter("Name", "Fat steers")]),
+    ("/", [edit_group, :enter("Kilos", "510")]),
+    ("/", [edit_group, :enter("Trucks", "2")]),
+    ("/", [edit_group, :click(role(:switch, "For sale"))]),
+    ("/", [edit_group, :click("Remove Steer")]),
+    ("/", [edit_group, :click("Delete group")]),
+    ("/", [:click("Edit The rest"), :enter("Name", "Home paddock")]),
+    ("/", [:focus(handle), :press("space"), :press("up"), :press("space")]),
+    ("/", [:focus("Sorting day"), :press("up")]),
+    ("/", [:enter("Sorting day", "2027-01-15"), :click("Sort today")]),
+  ]
+}
+
+test "no change gets in at the last moment, or is reported as done, though the tab hasn't heard" {
+  set_time_limit(120s)
+  (path, steps) = changes()[each(0..changes().size)]
+  tab = open_ranch(path)
+  tab.add_file("herd.csv", "text/csv", "{headings.join(",")}\n7,steer,2024-01-01,500,,,,,".bytes)
+  for step in steps[..steps.size - 1] { take_step(tab, step) }
+  (before, said) = (saved(tab), tab.texts(css(".toast")))
+
+  // Without the hold, the same steps do make a change.
+  is_held = each(true, false)
+  if is_held { tab.store(:local, "sorting", "C0DE00", is_heard: false) }
+  take_step(tab, steps[steps.size - 1])
+  expect (saved(tab) == before) == is_held
+  if is_held {
+    news = tab.texts(css(".toast, dialog .alert")).filter(text => not said.has(text))
+    expect news.map(text => text.replace(" ×", "")) == [reason]
+    if path == "/" { expect tab.value("Sorting day") == "{before.day}" }
+  }
+}
+
+test "sorting starts on the newest plan, though the tab hasn't heard of it" {
+  tab = open_ranch("/passes")
+  newer = Ranch { ..small_ranch(), rest_name: "Home paddock" }
+  tab.store(:local, "ranch", json.encode(newer), is_heard: false)
+  tab.click("Start sorting")
+  expect saved(tab) == newer and notices(tab) == [notice_for(code(open_tab("/")))]
+}
+
+test "sorting doesn't start on a plan that a reload would lose" {
+  set_time_limit(120s)
+  tab = open_ranch("/")
+  tab.set_storage_full(true)
+  if each(true, false) { rename_the_rest(tab) }
+  start(tab)
+  expect notices(tab) == [] and tab.has_text(css(".toast"), "Sorting hasn't started")
+
+  // Once there's room it starts, and it can be finished even if there's none again.
+  before = sheets(tab)
+  tab.set_storage_full(false)
+  tab.click("Start sorting")
+  tab.reload()
+  expect notices(tab).size == 1 and sheets(tab) == before
+  tab.set_storage_full(true)
+  tab.click("Finish sorting")
+  tab.reload()
+  expect notices(tab) == []
+}
+
+test "a tab with changes that it couldn't save is held too, and says that its plan is another" {
+  first = open_ranch("/")
+  first.set_storage_full(true)
+  rename_the_rest(first)
+  first.set_storage_full(false)
+  second = open_tab("/")
+  start(second)
+  first.press_in("Finish sorting", "control+z")
+  expect saved(first) == small_ranch() and notices(first) == [notice_for(code(second))]
+  expect first.texts(css("main > .alert.danger"))
+    == ["This tab shows plan {code(first)}, which isn't the one being sorted. Don't sort by it."]
+  expect second.count(css("main > .alert.danger")) == 0
+}
