@@ -49,15 +49,12 @@ view Cattle(
     </hgroup>
     <div class="row">
       <FileButtons/>
-      <button class="primary" on.click={open_new_animal()}>
+      <button class="primary" disabled={state.is_under_way} on.click={open_new_animal()}>
         <Icon name={icons.plus}/>"Add an animal"
       </button>
     </div>
   </header>
-  <uploads.DropZone
-    class="panel records"
-    on.files={herd_files.choose_csv(value)}
-  >
+  <uploads.DropZone class="panel records" on.files={herd_files.choose_csv(value)}>
     <DataTable
       table={@table}
       label="The herd"

@@ -2,6 +2,7 @@
 import icons { Icon }
 import ../rules/clause { Clause }
 import ../rules/group { Group, Priority, Trucks }
+import ../state
 import ./clause_editor { AddClause, ClauseFields, topic }
 import ./hold { try_change }
 
@@ -10,7 +11,7 @@ pub view GroupEditor(group: Group, on.close) {
     try_change(ranch => ranch.change_group(group.id, it => make_change(edit it)))
   }
 
-  <div class="editor">
+  <fieldset class="editor" disabled={state.is_under_way}>
     <div class="naming">
       <NameField name={group.name} on.rename={change(it => it.name = copy value)}/>
       <label>
@@ -41,6 +42,7 @@ pub view GroupEditor(group: Group, on.close) {
     if group.trucks is some(trucks) {
       <TruckFields trucks={trucks} on.set={change(it => it.trucks = value)}/>
     }
+    if state.is_under_way { return }
     <footer>
       <button
         class="ghost danger small"
@@ -52,14 +54,19 @@ pub view GroupEditor(group: Group, on.close) {
       </button>
       <button class="small" on.click={on.close()}>"Done"</button>
     </footer>
-  </div>
+  </fieldset>
 }
 
 // A blank name is turned down, since the sheets would have nothing to call the group.
 pub view NameField(name: Str, on.rename: Text) {
   <label class="name">
     "Name"
-    <input autofocus value={name} on.change={if not value.is_blank() { on.rename(value.trim()) }}/>
+    <input
+      autofocus
+      disabled={state.is_under_way}
+      value={name}
+      on.change={if not value.is_blank() { on.rename(value.trim()) }}
+    />
   </label>
 }
 

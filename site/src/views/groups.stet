@@ -47,27 +47,32 @@ view Groups() at "/" in Layout {
   </header>
   <div class="workbench">
     <section class="rules" aria-label="Rules">
-      <Sortable
-        items={state.ranch.groups}
-        id={group => group.id}
-        name={group => group.name}
-        label="Groups, in the order that they choose"
-        class="rule-list"
-        by_handle_only
-        on.move={try_change(ranch => value.apply(edit ranch.groups, group => group.id))}
-      >
-        view row(group) {
-          mob = @mobs.first_where(it => it.id == group.id) else return
-          <GroupCard
-            group={group}
-            mob={mob}
-            is_open={@opened == :group(group.id)}
-            on.toggle={toggle(:group(group.id))}
-          />
-        }
-      </Sortable>
+      // A Sortable would announce a move that had been refused.
+      if state.is_under_way {
+        <div class="unordered">
+          for group in state.ranch.groups {
+            <Card group={group} opened={@opened} on.toggle={toggle(value)}/>
+          }
+        </div>
+      } else {
+        <Sortable
+          items={state.ranch.groups}
+          id={group => group.id}
+          name={group => group.name}
+          label="Groups, in the order that they choose"
+          class="rule-list"
+          by_handle_only
+          on.move={try_change(ranch => value.apply(edit ranch.groups, group => group.id))}
+        >
+          view row(group) {
+            <Card group={group} opened={@opened} on.toggle={toggle(value)}/>
+          }
+        </Sortable>
+      }
       <div class="unordered">
-        <button class="add" on.click={add_group()}><Icon name={icons.plus}/>"Add a group"</button>
+        <button class="add" disabled={state.is_under_way} on.click={add_group()}>
+          <Icon name={icons.plus}/>"Add a group"
+        </button>
         <RestCard mob={@mobs[@mobs.size - 1]} is_open={@opened == :rest} on.toggle={toggle(:rest)}/>
       </div>
     </section>
@@ -80,4 +85,15 @@ view Groups() at "/" in Layout {
       <HeldBack/>
     </div>
   </div>
+}
+
+view Card(group: Group, opened: Opened, on.toggle: Opened) {
+  mob = state.sorting.mobs.first_where(it => it.id == group.id) else return
+
+  <GroupCard
+    group={group}
+    mob={mob}
+    is_open={opened == :group(group.id)}
+    on.toggle={on.toggle(:group(group.id))}
+  />
 }

@@ -72,7 +72,12 @@ fn replace_herd(herd: Herd, verb: Str) -> Bool {
 }
 
 pub view FileButtons() {
-  <uploads.FileButton accept=".csv,text/csv" multiple={false} on.files={choose_csv(value)}>
+  <uploads.FileButton
+    accept=".csv,text/csv"
+    multiple={false}
+    disabled={state.is_under_way}
+    on.files={choose_csv(value)}
+  >
     <Icon name={icons.folder_open}/>"Open a CSV file"
   </uploads.FileButton>
   <menus.Menu aria-label="More" class="icon">
@@ -82,7 +87,9 @@ pub view FileButtons() {
     >
       "Download as CSV"
     </menus.MenuItem>
-    <menus.MenuItem on.click={empty_herd()}>"Start an empty herd"</menus.MenuItem>
+    <menus.MenuItem disabled={state.is_under_way} on.click={empty_herd()}>
+      "Start an empty herd"
+    </menus.MenuItem>
   </menus.Menu>
   if not @problems.is_empty() { <Problems/> }
 }

@@ -33,9 +33,9 @@ pub view StartButton() {
 pub view HoldNotice() {
   code = state.held_code else return
 
-  <div class="alert notice hold-notice screen-only" role="status">
+  <div class="alert primary notice hold-notice screen-only" role="status">
     <p><strong>"Sorting is under way."</strong>" Plan {code} can't be changed."</p>
-    <button class="small" on.click={state.finish_sorting()}>"Finish sorting"</button>
+    <button class="small end" on.click={state.finish_sorting()}>"Finish sorting"</button>
   </div>
 
   // This tab has changes that it couldn't save, or the save has been lost.

@@ -1,8 +1,9 @@
 import json
 import test_tabs { BrowserTab, css, open_tab, role, wait }
-import ../rules/fixtures { small_ranch }
+import ../rules/fixtures { small_ranch, today }
 import ../rules/herd_file { headings }
 import ../rules/ranch { Ranch }
+import ../rules/sample { sample_ranch }
 import ./visit { go_to, open_ranch, saved }
 
 with test_tabs
@@ -216,4 +217,71 @@ test "a tab with changes that it couldn't save is held too, and says that its pl
   expect first.texts(css("main > .alert.danger"))
     == ["This tab shows plan {code(first)}, which isn't the one being sorted. Don't sort by it."]
   expect second.count(css("main > .alert.danger")) == 0
+}
+
+test "the controls that would change the plan are disabled, and a dropped file is refused" {
+  set_time_limit(120s)
+  tab = open_ranch("/")
+  tab.type("Sorting day", "2027-01-15")
+  start(tab)
+  before = saved(tab)
+  go_to(tab, "Groups")
+  expect ["Sorting day", "Sort today", "Add a group"].all(target => tab.is_disabled(target))
+  expect tab.count(css(".rule-list")) == 0 and tab.count(css(".group")) == 4
+  tab.click("Edit Export steers")
+  expect tab.value("Who boards") == "heaviest" and not tab.is_visible("Delete group")
+  expect tab.count(css(".editor :is(input, select, button):enabled")) == 0
+  tab.click("Edit The rest")
+  expect tab.is_disabled("Name")
+
+  go_to(tab, "Herd")
+  tab.add_file("herd.csv", "text/csv", "{headings.join(",")}\n7,steer,2024-01-01,500,,,,,".bytes)
+  tab.drop_files(css(".records"), ["herd.csv"])
+  expect tab.is_visible(reason) and not tab.is_visible("Replace")
+  for target in ["Select 301", "More"] { tab.click(target) }
+  for target in [
+    "Treat",
+    "Wean",
+    "Remove",
+    "Add an animal",
+    "Open a CSV file",
+    "Start an empty herd",
+  ] {
+    expect tab.is_disabled(target)
+  }
+
+  expect saved(tab) == before
+}
+
+test "looking up, rehearsing, printing and downloading go on" {
+  tab = open_ranch("/gate")
+  tab.click("Start sorting")
+  tab.type("Ear tag", "103")
+  expect tab.texts(css(".call")) == ["103 Left C Steers"]
+  go_to(tab, "Herd")
+  tab.click(role(:button, "103"))
+  expect tab.texts(css(".story p")).has("Goes left in pass 1.")
+  for target in ["Cancel", "More", "Download as CSV"] { tab.click(target) }
+  expect tab.downloads().size == 1
+  go_to(tab, "Passes")
+  tab.click("Rehearse")
+  expect tab.is_visible("Pause") and tab.is_enabled("Print the sheets")
+  tab.set_printing(true)
+  expect tab.is_visible("Pass 1 of 2") and notices(tab) == []
+}
+
+test "the sample is sorted by one plan from start to finish, and can be changed afterward" {
+  set_time_limit(120s)
+  tab = open_ranch("/", sample_ranch(today))
+  rename_the_rest(tab)
+  (plan, before) = (code(tab), sheets(tab))
+  start(tab)
+  tab.press_in("Finish sorting", "control+z")
+  tab.reload()
+  expect notices(tab) == [notice_for(plan)] and sheets(tab) == before
+  tab.click("Finish sorting")
+  expect code(tab) == plan
+  tab.visit("/herd?search=4373")
+  for target in ["Select 4373", "Remove"] { tab.click(target) }
+  expect tab.texts(css("h1"))[0].starts_with("238 head")
 }

@@ -33,11 +33,13 @@ pub view SelectionButtons(tags: Set<Text>, on.done) {
     on.done()
   }
 
-  <button class="small" on.click={@is_treating = true}><Icon name={icons.syringe}/>"Treat"</button>
-  <button class="small" disabled={@calves == 0} on.click={wean()}>
+  <button class="small" disabled={state.is_under_way} on.click={@is_treating = true}>
+    <Icon name={icons.syringe}/>"Treat"
+  </button>
+  <button class="small" disabled={@calves == 0 or state.is_under_way} on.click={wean()}>
     <Icon name={icons.milk_off}/>"Wean"
   </button>
-  <button class="small ghost danger" on.click={remove()}>
+  <button class="small ghost danger" disabled={state.is_under_way} on.click={remove()}>
     <Icon name={icons.trash_2}/>"Remove"
   </button>
   if @is_treating {

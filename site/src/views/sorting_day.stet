@@ -50,6 +50,8 @@ pub view DayNotice() {
 
   <div class="alert warning notice day-notice">
     <p>{warning}</p>
-    <button class="small screen-only" on.click={set_day(state.today)}>"Sort today"</button>
+    <button class="small screen-only" disabled={state.is_under_way} on.click={set_day(state.today)}>
+      "Sort today"
+    </button>
   </div>
 }
