@@ -2,7 +2,7 @@
 import json
 import test_tabs { BrowserTab, css, open_tab, role }
 import ../rules/fixtures { dosed, small_ranch, steer }
-import ../rules/ranch { Ranch }
+import ../rules/group { Group }
 import ./visit { open_ranch, saved }
 
 with test_tabs
@@ -48,4 +48,13 @@ test "a herd that the tab hasn't heard of isn't taken for the sample" {
   tab.store(:local, "ranch", json.encode(small_ranch()), is_heard: false)
   tab.click("Start an empty herd")
   expect tab.is_visible("Remove the 10 head you have now?") and saved(tab) == small_ranch()
+}
+
+test "a new group doesn't share its id with one that the tab hasn't heard of" {
+  tab = open_ranch("/")
+  var ranch = small_ranch()
+  ranch.groups.push(Group { id: ranch.free_group_id(), name: "Bulls" })
+  tab.store(:local, "ranch", json.encode(ranch), is_heard: false)
+  tab.click("Add a group")
+  expect saved(tab).groups.map(group => group.id) == [0, 1, 2, 3, 4]
 }
