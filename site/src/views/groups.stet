@@ -24,7 +24,7 @@ view Groups() at "/" in Layout {
   }
 
   fn add_group() {
-    id = state.ranch.free_group_id()
+    id = state.newest().free_group_id()
     if try_change(ranch => ranch.groups.push(Group { id, name: "New group" })) {
       @opened = :group(id)
     }
