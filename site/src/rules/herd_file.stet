@@ -73,7 +73,7 @@ fn check_spellings(animals: [Animal]) {
   }
 }
 
-fn refusal(why: Str) -> Unreadable { Unreadable { problems: [why] } }
+pub fn refusal(why: Str) -> Unreadable { Unreadable { problems: [why] } }
 
 fn read_rows(text: Str, today: Date) -> List<Animal> {
   separator = csv.guess_separator(text)
