@@ -54,7 +54,10 @@ view Cattle(
       </button>
     </div>
   </header>
-  <uploads.DropZone class="panel records" on.files={herd_files.choose_csv(value)}>
+  <uploads.DropZone
+    class="panel records"
+    on.files={if value.first() is some(file) { herd_files.choose(:csv(file)) }}
+  >
     <DataTable
       table={@table}
       label="The herd"

@@ -1,13 +1,15 @@
-// Bringing a herd in from a file, and taking it out again.
+// Bringing a herd or a backup in from a file, and taking it out again.
 import browser
 import icons { Icon }
 import uploads
 import widgets/dialog
 import widgets/menus
 import widgets/toasts
+import ../rules/backup { read_backup, write_backup }
 import ../rules/herd { Herd }
 import ../rules/herd_file { headings, read_herd, write_herd }
-import ../rules/sample { is_untouched_sample, made_up_head }
+import ../rules/ranch { Ranch }
+import ../rules/sample { is_untouched_sample, made_up_head, sample_ranch }
 import ../state
 import ./hold { refuse, try_change }
 import ./marks { head }
@@ -17,16 +19,23 @@ const problems_shown = 8
 // What was wrong with the latest file.
 var problems = List<Text>()
 
-var chosen: File? = none
+pub type Chosen = csv(File) | backup(File)
 
-pub fn choose_csv(files: [File]) { @chosen = files.first() }
+var chosen: Chosen? = none
+
+pub fn choose(file: Chosen) {
+  if state.is_held_now() { refuse() } else { @chosen = file }
+}
 
 // A FileButton replaces its field after each choice, which withdraws any question that its handler
 // asks. So the file is opened from here.
 task open_the_chosen_file {
   restart on @chosen
 
-  await open_csv(@chosen else return)
+  match (@chosen else return) {
+    :csv(file) => await open_csv(file)
+    :backup(file) => await open_backup(file)
+  }
 }
 
 fn open_csv(file: File) {
@@ -47,11 +56,6 @@ fn open_csv(file: File) {
 
 // Asks first if that would lose the person's own records, and returns whether it went ahead.
 fn replace_herd(herd: Herd, verb: Str) -> Bool {
-  if state.is_held_now() {
-    refuse()
-    return false
-  }
-
   before = state.newest()
   count = before.herd.animals.size
   if count > 0 and not is_untouched_sample(before) {
@@ -71,12 +75,57 @@ fn replace_herd(herd: Herd, verb: Str) -> Bool {
   })
 }
 
+fn open_backup(file: File) {
+  text = await Files.read_text(file) else {
+    @problems = ["This isn't a whole backup: it can't be read as text."]
+    return
+  }
+
+  opened = read_backup(text) catch unreadable {
+    @problems = unreadable.problems
+    return
+  }
+
+  if await replace_ranch(opened) {
+    toasts.show("Opened a backup of {head(opened.herd.animals.size)}.", kind: :success)
+  }
+}
+
+// Asks first unless there's only the untouched sample, and returns whether it went ahead.
+fn replace_ranch(opened: Ranch) -> Bool {
+  before = state.newest()
+  if before != sample_ranch(before.day) {
+    is_sure = await dialog.confirm(
+      "Replace everything with this backup?",
+      "Your {head(before.herd.animals.size)}, your groups and the sorting day are all replaced.",
+      accept: "Replace",
+      is_destructive: true,
+    )
+    if not is_sure { return false }
+  }
+
+  try_change(ranch => ranch = copy opened)
+}
+
+fn download_backup() {
+  Files.download(File([write_backup(state.newest())], "aparte-backup-{state.today}.json"))
+}
+
 pub view FileButtons() {
+  <button on.click={download_backup()}><Icon name={icons.download}/>"Download a backup"</button>
+  <uploads.FileButton
+    accept=".json,application/json"
+    multiple={false}
+    disabled={state.is_under_way}
+    on.files={if value.first() is some(file) { choose(:backup(file)) }}
+  >
+    <Icon name={icons.archive_restore}/>"Open a backup"
+  </uploads.FileButton>
   <uploads.FileButton
     accept=".csv,text/csv"
     multiple={false}
     disabled={state.is_under_way}
-    on.files={choose_csv(value)}
+    on.files={if value.first() is some(file) { choose(:csv(file)) }}
   >
     <Icon name={icons.folder_open}/>"Open a CSV file"
   </uploads.FileButton>
@@ -109,7 +158,7 @@ view Problems() {
       }
       if @problems.size > problems_shown { <li>"…and {@problems.size - problems_shown} more."</li> }
     </ul>
-    <FileHelp/>
+    if @chosen is some(:csv(_)) { <FileHelp/> }
     <footer><button on.click={@problems = []}>"Close"</button></footer>
   </dialog.Dialog>
 }

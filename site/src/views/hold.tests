@@ -1,5 +1,6 @@
 import json
 import test_tabs { BrowserTab, css, open_tab, role, wait }
+import ../rules/backup { write_backup }
 import ../rules/fixtures { small_ranch, today }
 import ../rules/herd_file { headings }
 import ../rules/ranch { Ranch }
@@ -140,6 +141,7 @@ fn changes() -> List<(Text, List<Step>)> {
     ),
     ("/herd", [:click(role(:button, "101")), :enter("Weight in kg", "300")]),
     ("/herd", [:pick("Open a CSV file", "herd.csv"), :click("Replace")]),
+    ("/herd", [:pick("Open a backup", "backup.json"), :click("Replace")]),
     ("/herd", [:click("More"), :click("Start an empty herd"), :click(role(:button, "Remove"))]),
     ("/herd", [:click("Select 105"), :click("Remove"), :click("Undo")]),
     ("/herd", [:click("Select 105"), :click("Remove"), :click("Undo"), :click("Redo")]),
@@ -162,6 +164,7 @@ test "no change gets in at the last moment, or is reported as done, though the t
   (path, steps) = changes()[each(0..changes().size)]
   tab = open_ranch(path)
   tab.add_file("herd.csv", "text/csv", "{headings.join(",")}\n7,steer,2024-01-01,500,,,,,".bytes)
+  tab.add_file("backup.json", "application/json", write_backup(Ranch { day: today }).bytes)
   for step in steps[..steps.size - 1] { take_step(tab, step) }
   (before, said) = (saved(tab), tab.texts(css(".toast")))
 
@@ -245,6 +248,7 @@ test "the controls that would change the plan are disabled, and a dropped file i
     "Remove",
     "Add an animal",
     "Open a CSV file",
+    "Open a backup",
     "Start an empty herd",
   ] {
     expect tab.is_disabled(target)
