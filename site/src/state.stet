@@ -8,6 +8,7 @@ import ./rules/ranch { Ranch }
 import ./rules/sample { sample_ranch }
 import ./rules/sorting { sort_herd }
 
+const ranch_key = "ranch"
 const hold_key = "sorting"
 
 pub data UnderWay {}
@@ -24,7 +25,7 @@ var sample = sample_ranch(local_today())
 var history = undo.History<Ranch>.new(max_steps: 50)
 
 // After another tab's change, Undo would erase that tab's work.
-live saved = storage.slot("ranch", @sample, on.outside_change: @history.clear())
+live saved = storage.slot(ranch_key, @sample, on.outside_change: @history.clear())
 
 // The code of the plan that's being sorted. It's kept apart from the ranch, so that no backup or
 // step for Undo has it, and so that a tab whose own saves are failing still hears of it.
@@ -54,6 +55,9 @@ pub fn newest() -> Ranch {
   @saved.read_again()
   @ranch
 }
+
+// The save as the browser has it, whether or not it can be read.
+pub fn saved_text() -> Text? { Storage.get(:local, ranch_key) }
 
 // `is_under_way` may be behind too.
 pub fn is_held_now() -> Bool {

@@ -118,3 +118,14 @@ test "a file that isn't a whole backup is refused with a reason, and nothing cha
   tab.click("Close")
   expect saved(tab) == small_ranch() and tab.is_disabled("Undo")
 }
+
+test "a save that can't be read is downloaded exactly as it is" {
+  text = each("not JSON", "\u{feff} \{\"day\":\r\n\"Ñandú\u{0}\"\n")
+  tab = open_ranch("/")
+  expect not tab.is_visible("Download what was saved")
+  tab.store(:local, "ranch", text)
+  tab.reload()
+  tab.click("Download what was saved")
+  expect tab.downloads().size == 1 and tab.downloads()[0].body == text.bytes
+  expect tab.stored(:local, "ranch") == text
+}

@@ -173,6 +173,23 @@ pub view FileHelp() {
   </p>
 }
 
+pub view UnreadableNotice() {
+  fn download() {
+    text = state.saved_text() else return
+    Files.download(File([text], "aparte-unreadable-{state.today}.txt"))
+  }
+
+  if not state.is_unreadable { return }
+
+  <div class="alert danger notice" role="alert">
+    <p>
+      "What was saved in this browser couldn't be read, so this is the sample herd. "
+      "Download the old save before you change anything or start sorting."
+    </p>
+    <button class="small end screen-only" on.click={download()}>"Download what was saved"</button>
+  </div>
+}
+
 // This is printed too, so that nobody takes the sample's sheets to the yard.
 pub live sample_warning = warning_for(made_up_head(state.ranch), state.ranch.herd.animals.size)
 

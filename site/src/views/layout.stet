@@ -8,7 +8,7 @@ import widgets/tooltips
 import ../state
 import ./alike_tags { AlikeNotice }
 import ./animal_dialog { AnimalDialog }
-import ./herd_files { SampleNotice }
+import ./herd_files { SampleNotice, UnreadableNotice }
 import ./hold { HoldNotice, refuse }
 import ./sorting_day { DayNotice }
 
@@ -58,11 +58,7 @@ pub view Layout(children: view()) {
       </div>
     </header>
     <main class="flow">
-      if state.is_unreadable {
-        <p class="alert danger" role="alert">
-          "What was saved in this browser couldn't be read, so this is the sample herd."
-        </p>
-      }
+      <UnreadableNotice/>
       <HoldNotice/>
       <AlikeNotice/>
       <SampleNotice/>
