@@ -18,12 +18,15 @@ It opens on a made-up herd, so you can try everything first. Every change is sav
 back the last 50. Once you've changed the herd, the page asks before it replaces it.
 
 1. **Herd.** Open a CSV file or add animals by hand. Tick several to treat, wean or remove them.
+   Download a backup, or open one, to keep everything safe or to take it to another browser.
 2. **Groups.** Build each group from clauses about sex, weight, age, pregnancy, calves and
    treatments. Mark it for sale, limit it to truckloads, and drag it up or down the order.
 3. **Passes.** Rehearse the day in a drawing of the yard. Then print a left, straight and right list
    by ear tag for each pass, and a loading list for each truck. Every page has the plan's code, so
    pages whose codes differ don't belong together.
 4. **At the gate.** Type the last digits of a tag, and see which way it goes.
+
+Press "Start sorting", under Passes or At the gate, to hold the plan still until you've finished.
 
 A herd file needs all nine headings, in any order. Repeat an animal's row for each treatment. A date
 with slashes has its day first. A file with any mistake in it is refused whole.
@@ -34,7 +37,7 @@ with slashes has its day first. A file with any mistake in it is refused whole.
 
 ## How it decides
 
-The brief leaves these open, and the owner has settled them.
+The brief leaves these open.
 
 - Tags that differ only in case, in the kind or number of spaces, or in marks that don't show are
   one animal's.
@@ -75,7 +78,9 @@ While sorting is under way:
   the sorting day. Every screen says so, with the plan's code. It lasts through a reload and past
   midnight. Looking up, rehearsing, printing and downloading go on as before.
 - Starting and finishing change neither the plan nor its code, and aren't steps for Undo.
-- Sorting can't start in a browser that can't save the plan, since a reload would lose it.
+- Sorting can't start in a browser that can't save the plan, since a reload would lose it. A tab that
+  shows another plan, because it has changes that it couldn't save, says not to sort by it.
+- It only holds this browser. To hold the phone's copy too, press "Start sorting" there.
 
 Saves and backups:
 
@@ -123,11 +128,19 @@ The herd's records:
 
 - Adding, editing, removing, treating or weaning changes what it says and nothing else. No other
   treatment or mother is lost, and a cow with a new tag keeps her calves.
-- The herd takes every treatment and weaning, and any other edit that doesn't repeat a tag, or leave
-  a calf without a weaned female for its mother. The forms refuse more, which is only tested.
+- The herd takes every treatment and weaning, and any other edit that doesn't give an animal a new
+  tag that's the same as another's or alike to it, or leave a calf without a weaned female for its
+  mother. The forms refuse more, which is only tested.
+- No herd that's read from a CSV file has two alike tags, and adding or editing an animal never
+  brings in a pair. That's **checked** each time, and what's proved is that the check misses no
+  pair. Working out whether two tags are alike is only tested.
+- A backup always opens again, with the same records, groups, day and sample mark.
 - A herd never has two animals with one tag, or an unweaned calf whose mother isn't in it. That rule
   is **checked** on every edit, and whenever a file or a save is opened. What's proved is that no
   herd gets round the check.
+
+That nothing changes while sorting is under way is **checked** on every change. The compiler checks
+that no code can save to the browser except by way of that check, or of Start and Finish sorting.
 
 The proofs begin at the records and groups that the forms or a file hand over, and end at the lists
 of tags, sides and dates. They're about calls that return, so they don't rule out a panic.
@@ -143,21 +156,29 @@ These are only **tested**:
   they refuse a record that can't be true, such as a dose before birth or a calf older than its
   mother.
 - Reading and writing CSV files, saving and Undo, and that one tab doesn't erase another's records.
-- That tags which look the same are read as one. The proofs take any two spellings for two animals.
+- That tags which look the same are read as one, which tags are alike, and the warning about them.
+  The proofs about medicine take two alike tags in an older save for two animals.
+- That each control is disabled or refused while sorting is under way, even in a tab that hasn't yet
+  heard, and that the plan lasts through a reload and past midnight. A browser has no lock between
+  tabs, so a change in the same few milliseconds as another tab's Start could get in. Every screen
+  would then say that its plan isn't the one being sorted.
+- That a backup gives the same sheets and code in another browser, and that a damaged one is
+  refused. A backup has no checksum, so one that's been edited into another valid ranch opens.
 - That tags are in counting order, that no loading list is empty, that the order of the records
   changes nothing, and that the plan's code changes with the plan. The code has six characters, so
   two plans could share one by a chance of about one in 17 million.
 
 It has been tried with 3,000 head, where a change takes about half a second and the rehearsal is
-jerky. The browser holds the only copy of your records, so download the herd now and then. That file
-doesn't have the groups' rules.
+jerky. The browser holds the only copy of your records, so download a backup now and then. The CSV
+file doesn't have the groups' rules.
 
 ## The code
 
 - site/src/rules has the rules and their claims, with no vars or views. Start at sorting.stet.
   Four files there are only for the proofs: loading.stet and turns.stet for the trucks, and
   huffman.stet and fewest.stet for the fewest trips.
-- site/src/state.stet has what's saved, site/src/views the screens, and site/src/yard the rehearsal.
+- site/src/state.stet has what's saved and holds it still, site/src/views the screens, and
+  site/src/yard the rehearsal.
 
 It uses Stet's look, data table, sortable list, zoomable picture, undo, uploads, icons, dialogs,
 toasts, tabs, menus, tooltips, shortcuts and combobox. It leaves these:

@@ -1,4 +1,5 @@
-// The warning for a herd that has alike tags, which only an older save can have brought in.
+// The warning for a herd that has alike tags, which only an older save or its backup can have
+// brought in.
 import ../rules/alike { alike_sets }
 import ../state
 
