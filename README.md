@@ -78,8 +78,8 @@ While sorting is under way:
   the sorting day. Every screen says so, with the plan's code. It lasts through a reload and past
   midnight. Looking up, rehearsing, printing and downloading go on as before.
 - Starting and finishing change neither the plan nor its code, and aren't steps for Undo.
-- Sorting can't start in a browser that can't save the plan, since a reload would lose it. A tab that
-  shows another plan, because it has changes that it couldn't save, says not to sort by it.
+- Sorting can't start in a browser that can't save the plan, since a reload would lose it. A tab
+  that shows another plan, because it has changes that it couldn't save, says not to sort by it.
 - It only holds this browser. To hold the phone's copy too, press "Start sorting" there.
 
 Saves and backups:
@@ -160,8 +160,8 @@ These are only **tested**:
   The proofs about medicine take two alike tags in an older save for two animals.
 - That each control is disabled or refused while sorting is under way, even in a tab that hasn't yet
   heard, and that the plan lasts through a reload and past midnight. A browser has no lock between
-  tabs, so a change in the same few milliseconds as another tab's Start could get in. Every screen
-  would then say that its plan isn't the one being sorted.
+  tabs, so a change in the same few milliseconds as another tab's Start could get in. If that
+  changed the plan, every screen would say not to sort by it.
 - That a backup gives the same sheets and code in another browser, and that a damaged one is
   refused. A backup has no checksum, so one that's been edited into another valid ranch opens.
 - That tags are in counting order, that no loading list is empty, that the order of the records
