@@ -82,6 +82,34 @@ While sorting is under way:
   that shows another plan, because it has changes that it couldn't save, says not to sort by it.
 - It only holds this browser. To hold the phone's copy too, press "Start sorting" there.
 
+The tally:
+
+- While sorting is under way, the tally has each animal in a pen, in a group, held aside or missing.
+  That's where its latest entry put it, or else pen 1. A plan with no passes has no tally.
+- What's typed at the gate matches each tag that ends in it or is alike to it, sorting or not. Next
+  records the way that's shown if just one animal matches or has been picked, and it's on this
+  pass's sheet. Otherwise Next empties the box, and says that nothing was recorded.
+- Any animal can be recorded in any pass, as taking an open side or as held aside, wherever the
+  tally had it. "The rest went as listed" records those in the pen that are on its sheet, and "The
+  rest are missing" all that are in the pen.
+- One press is one entry, even if it moves nobody, but a button with nobody to record makes none.
+  "Take back" undoes the latest entry, whichever tab or pass made it.
+- A *stray* is held aside, or stands off its planned route: in another group, or in a pen whose
+  sheet doesn't list it. Strays and the missing are listed by place and then by tag. The pens come
+  first, and then the groups, held aside and missing. "Put right" records one in its own group.
+- A group is *ready* when the pen whose pass lets it out is empty, each of its animals stands in it
+  or is missing or held aside, no stray stands in it, and no cow or unweaned calf stands in it
+  without the other. It's *short* by its own animals that are missing or held aside.
+- While an animal that's waiting on the sorting day stands in a sale group, every screen warns of
+  the first by tag, with its own date, and counts the others. The printed tally does too. The
+  sheets don't, since no entry changes them.
+- The tally lasts through a reload, and entries from two tabs both count. An entry is refused if the
+  browser can't save it, or the tab shows another plan. Such a tab can't show the tally or its
+  warning either. Entries aren't steps for Undo, and backups leave them out.
+- "Download the tally" gives each animal's tag, its own group and where it stands. Where two groups
+  have one name, the tally adds their letters.
+- If the tally has entries, "Finish sorting" asks first. Finishing clears the tally.
+
 Saves and backups:
 
 - The browser holds about 5 MB, or 3,000 head with 24 treatments each. Past that the page says that
