@@ -24,7 +24,7 @@ pub fn alike_sets(tags: Set<Text>) -> List<List<Text>> {
 
 // A tag without its spaces, then without the hyphens that aren't between two digits, and then
 // without the zeros that begin a number. An old save's tags may not have been tidied yet.
-fn plain_spelling(tag: Str) -> Text {
+pub fn plain_spelling(tag: Str) -> Text {
   chars = (read_tag(tag) else "").chars.list().filter(char => char != ' ')
   var plain = "", digits = ""
   for at, char in chars {

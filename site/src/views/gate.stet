@@ -1,6 +1,7 @@
 // The screen for whoever works the gate: type part of a tag, and see which way it goes.
 import unicode
 import widgets/tabs
+import ../rules/alike { plain_spelling }
 import ../rules/animal { read_tag, tag_order }
 import ../rules/passes { Pass, Place, Side }
 import ../state
@@ -9,6 +10,9 @@ import ./layout { Layout }
 import ./marks { Arrow, Destination, place_hue }
 
 const matches_shown = 6
+
+// Alike tags have one plain spelling, which is too slow to work out for the herd at every key.
+live spellings = Map.of(state.ranch.herd.animals.keys(), tag => (tag, plain_spelling(tag)))
 
 view Gate(edit pass: Int = 1) at "/gate" in Layout {
   live passes = state.sorting.plan.passes
@@ -43,7 +47,7 @@ view Gate(edit pass: Int = 1) at "/gate" in Layout {
 
 view Lookup(pass: Pass) {
   var typed = ""
-  live found = tags_ending_in(@typed, pass)
+  live found = tags_matching(@typed, pass)
   live are_numbers = are_digits_enough(state.ranch.herd.animals.keys())
 
   <form
@@ -87,12 +91,15 @@ fn are_digits_enough(tags: [Text]) -> Bool {
     .all((number, sharing) => not number.is_empty() and sharing.size <= matches_shown)
 }
 
-// A whole tag comes first, then a whole number, and then the animals that belong in this pass.
-fn tags_ending_in(typed: Str, pass: Pass) -> List<Text> {
+// The tags that end in what's typed, or are alike to it. A whole tag comes first, then a whole
+// number, then an alike tag, and then the animals that belong in this pass.
+fn tags_matching(typed: Str, pass: Pass) -> List<Text> {
   ending = read_tag(typed) else return []
-  tags = state.ranch.herd.animals.keys().filter(tag => tag.ends_with(ending))
+  plain = plain_spelling(ending)
+  tags = @spellings.filter((tag, spelling) => tag.ends_with(ending) or spelling == plain).keys()
   tags.sorted_by(tag => {
-    (tag != ending, last_number(tag) != ending, not pass.calls.has(tag), tag_order(tag))
+    closeness = (tag != ending, last_number(tag) != ending, @spellings[tag] != plain)
+    (closeness, not pass.calls.has(tag), tag_order(tag))
   })
 }
 

@@ -65,6 +65,27 @@ test "B1 can be found with a phone's number pad, among A1, A11, A21 and so on" {
   expect calls(tab, "1").has("B1 Left A Export steers")
 }
 
+test "a tag that's alike to what's typed matches too, ahead of those that only end in it" {
+  tab = open_ranch("/gate", ranch_with(["1007", "7", "UY-12", "21-5", "B9"]))
+  for (typed, tags) in [
+    ("007", "7 1007"),
+    ("0007", "7"),
+    ("7", "7 1007"),
+    ("uy 012", "UY-12"),
+    ("021-05", "21-5"),
+    ("215", ""),
+    ("012", ""),
+  ] {
+    expect calls(tab, typed).map(call => call.cut(' ').0).join(" ") == tags
+  }
+}
+
+test "an alike tag doesn't crowd out one that the number pad has to reach" {
+  tab = open_ranch("/gate", ranch_with(["007", "A7", "B7", "C7", "D7", "E7", "F7"]))
+  expect tab.attribute(css("#tag"), "inputmode") == "numeric"
+  expect calls(tab, "7").map(call => call.cut(' ').0) == ["A7", "B7", "C7", "D7", "E7", "F7"]
+}
+
 test "every animal can be found with the keys that the page offers" {
   pattern = each("LN", "L 0N", "NL", "N-L-27")
   letters = ["A", "B", "C", "D", "E", "F", "G"][..each(1, 6, 7)]
