@@ -1,0 +1,97 @@
+// Where each animal stands while the herd is being sorted, going by what the gate has recorded.
+import json { Json }
+import ./animal { tag_order }
+import ./herd { Herd }
+import ./passes { Pass, Place }
+
+// An animal may be somewhere that no side of the gate leads to.
+pub type Spot = pen(Size) | group(Size) | aside | missing
+
+// What one press of a button records: where it puts each animal, by its tag.
+pub data Entry { moves: Map<Text, Spot> }
+
+pub Spot is Json
+pub Entry is Json { is_saved = true }
+
+// Only `Tally.of` makes one.
+pub type Tally { pub readonly spots: Map<Text, Spot> }
+
+pub fn spot_at(place: Place) -> Spot {
+  match place {
+    :pen(number) => :pen(number)
+    :group(index) => :group(index)
+  }
+}
+
+// `entries` has the latest last. The gate is believed, wherever the tally had an animal before.
+pub fn Tally.of(herd: Herd, entries: [Entry]) -> Tally {
+  // It has every animal and no other, where its latest entry put it, or else in pen 1.
+  claim every tag: Text { result.spots.has(tag) == herd.animals.has(tag) }
+  claim every tag, spot in result.spots { spot == latest_spot(tag, entries) }
+
+  var spots = Map.of(herd.animals.keys(), tag => (tag, Spot.pen(1)))
+  for entry in entries {
+    for tag, spot in entry.moves {
+      if spots.has(tag) { spots[tag] = spot }
+    }
+  }
+
+  Tally { spots }
+}
+
+spec fn latest_spot(tag: Text, entries: [Entry]) -> Spot {
+  latest = entries.last() else return :pen(1)
+  latest.moves.get(tag) else latest_spot(tag, entries[..entries.size - 1])
+}
+
+// Those that stand at `spot`, in counting order.
+pub fn Tally.tags_at(self, spot: Spot) -> List<Text> {
+  claim every tag: Text { result.has(tag) == (@spots.get(tag) == spot) }
+
+  @spots.filter((_, stands) => stands == spot).keys().sorted_by(tag => tag_order(tag))
+}
+
+pub fn Entry.of(tag: Str, spot: Spot) -> Entry {
+  claim every other: Text {
+    result.moves.get(other) == if other == tag { some(spot) } else { none }
+  }
+
+  var moves = Map<Text, Spot>()
+  moves[tag] = spot
+  Entry { moves }
+}
+
+// Where a pass's sheet sends an animal, or none if it isn't listed.
+pub fn listed_spot(pass: Pass, tag: Str) -> Spot? {
+  spot_at(try pass.exits.toward(try pass.calls.get(tag)))
+}
+
+// Neither of these two touches an animal that has left the pen, so neither hides a mistake.
+
+pub fn Tally.rest_as_listed(self, pass: Pass) -> Entry {
+  claim every tag: Text {
+    result.moves.get(tag)
+      == if @spots.get(tag) == some(:pen(pass.pen)) { listed_spot(pass, tag) } else { none }
+  }
+
+  var moves = Map<Text, Spot>()
+  for tag, spot in @spots {
+    if spot == :pen(pass.pen) and listed_spot(pass, tag) is some(next) { moves[tag] = next }
+  }
+
+  Entry { moves }
+}
+
+pub fn Tally.rest_missing(self, pass: Pass) -> Entry {
+  claim every tag: Text {
+    result.moves.get(tag)
+      == if @spots.get(tag) == some(:pen(pass.pen)) { some(Spot.missing) } else { none }
+  }
+
+  var moves = Map<Text, Spot>()
+  for tag, spot in @spots {
+    if spot == :pen(pass.pen) { moves[tag] = :missing }
+  }
+
+  Entry { moves }
+}
