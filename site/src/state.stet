@@ -4,6 +4,7 @@ import locale
 import storage
 import time { Date }
 import extra/undo
+import ./entries
 import ./rules/ranch { Ranch }
 import ./rules/sample { sample_ranch }
 import ./rules/sorting { sort_herd }
@@ -69,6 +70,9 @@ pub fn is_held_now() -> Bool {
 pub fn start_sorting() -> Bool {
   if is_held_now() { return true }
 
+  // An entry may have come in just as the last sorting was finished.
+  entries.clear()
+
   // Until it's saved, the sample is made afresh for each day.
   @saved.change(_ => {})
   not @saved.has_failed and Storage.set(:local, hold_key, @plan_code) and is_held_now()
@@ -77,6 +81,7 @@ pub fn start_sorting() -> Bool {
 pub fn finish_sorting() {
   _ = Storage.set(:local, hold_key, none)
   _ = is_held_now()
+  entries.clear()
 }
 
 // If `make_change` fails, nothing changes.

@@ -3,6 +3,7 @@ import json { Json }
 import ./animal { tag_order }
 import ./herd { Herd }
 import ./passes { Pass, Place }
+import ./sorting { Sorting }
 
 // An animal may be somewhere that no side of the gate leads to.
 pub type Spot = pen(Size) | group(Size) | aside | missing
@@ -20,6 +21,20 @@ pub fn spot_at(place: Place) -> Spot {
   match place {
     :pen(number) => :pen(number)
     :group(index) => :group(index)
+  }
+}
+
+// Groups may share a name, as new ones do, and then their letters tell them apart.
+pub fn Spot.name(self, sorting: Sorting) -> Text {
+  match self {
+    :pen(number) => "pen {number}"
+    :group(index) => {
+      mob = sorting.mobs[index]
+      is_shared = sorting.mobs.count(other => other.name == mob.name) > 1
+      if is_shared { "{mob.name} ({mob.letter})" } else { mob.name }
+    }
+    :aside => "held aside"
+    :missing => "missing"
   }
 }
 

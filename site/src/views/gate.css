@@ -27,3 +27,11 @@ b :global(svg) { width: 1.2em; height: 1.2em; fill: currentColor }
 .single .call strong { font-size: 2rem }
 .single .call b { font-size: clamp(2.5rem, 14vw, 4.5rem); line-height: 1.2 }
 .single .stray b { font-size: 2rem }
+
+.elsewhere { font-size: 1rem; font-weight: 600; color: var(--medicine) }
+
+.pen { display: grid; gap: 0.75rem; margin-top: 0.75rem }
+.pen > * { margin-block: 0 }
+.pen ul { display: flex; flex-wrap: wrap; gap: 0.25rem 1rem; padding: 0; list-style: none }
+.pen li { margin: 0; font-variant-numeric: tabular-nums; overflow-wrap: anywhere }
+.pen small { color: var(--medicine) }

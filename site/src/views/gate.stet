@@ -1,13 +1,16 @@
 // The screen for whoever works the gate: type part of a tag, and see which way it goes.
 import unicode
 import widgets/tabs
+import ../entries
 import ../rules/alike { plain_spelling }
 import ../rules/animal { read_tag, tag_order }
 import ../rules/passes { Pass, Place, Side }
+import ../rules/tally { Entry, Spot, listed_spot }
 import ../state
 import ./hold { StartButton }
 import ./layout { Layout }
-import ./marks { Arrow, Destination, place_hue }
+import ./marks { Arrow, Destination, head, place_hue, standing }
+import ./recording { TakeBack }
 
 const matches_shown = 6
 
@@ -41,19 +44,45 @@ view Gate(edit pass: Int = 1) at "/gate" in Layout {
     >
       view label(number) { "Pass {number}" }
     </tabs.Tabs>
-    <tabs.Panel id="pass"><Lookup pass={working} key={working.pen}/></tabs.Panel>
+    <tabs.Panel id="pass">
+      <Lookup pass={working} key={working.pen}/>
+      <Pen pass={working}/>
+    </tabs.Panel>
   </div>
 }
 
 view Lookup(pass: Pass) {
   var typed = ""
+  // Why the last animal wasn't recorded. It isn't a toast, which a phone's keyboard would hide.
+  var unrecorded: Text? = none
   live found = tags_matching(@typed, pass)
   live are_numbers = are_digits_enough(state.ranch.herd.animals.keys())
 
+  fn go_on() {
+    @typed = ""
+    Window.focus("tag")
+  }
+
+  fn record(tag: Str, spot: Spot) {
+    entries.record(_ => Entry.of(tag, spot)) catch why {
+      @unrecorded = "{tag} wasn't recorded. {why}"
+    }
+  }
+
+  fn record_as_shown() {
+    // If either this tab or the browser has sorting under way, a press can't go unanswered.
+    if @typed.is_blank() or not (state.is_under_way or state.is_held_now()) { return }
+    if @found is [tag] and listed_spot(pass, tag) is some(spot) {
+      record(tag, spot)
+    } else {
+      @unrecorded = "Nothing was recorded for {@typed.trim()}."
+    }
+  }
+
   <form
     on.submit={
-      @typed = ""
-      Window.focus("tag")
+      record_as_shown()
+      go_on()
     }
   >
     <input
@@ -64,10 +93,12 @@ view Lookup(pass: Pass) {
       autocomplete="off"
       inputmode={if @are_numbers { "numeric" } else { "text" }}
       value={edit @typed}
+      on.input={@unrecorded = none}
     />
     <button>"Next"</button>
   </form>
   <div class="calls" class.single={@found.size == 1} aria-live="polite">
+    if @unrecorded is some(why) { <p class="alert danger unrecorded">{why}</p> }
     if @typed.is_blank() {
       <Sides pass={pass}/>
     } else if @found.is_empty() {
@@ -118,14 +149,40 @@ view Call(tag: Str, pass: Pass) {
       <strong>{tag}</strong>
       <b><Arrow side={side}/>{side.label}</b>
       <Destination place={place}/>
+      <Elsewhere tag={tag} pass={pass}/>
     </div>
   } else {
     <div class="call stray">
       <strong>{tag}</strong>
       <b>"Not in this pass"</b>
       <span class="belongs">"It belongs in " <Destination place={place_before(pass, tag)}/></span>
+      <Elsewhere tag={tag} pass={pass}/>
     </div>
   }
+}
+
+view Elsewhere(tag: Str, pass: Pass) {
+  spot = (entries.tally else return).spots.get(tag) else return
+  if spot != :pen(pass.pen) { <span class="elsewhere">"The tally has it {standing(spot)}."</span> }
+}
+
+// Who is still to come through.
+view Pen(pass: Pass) {
+  tally = entries.tally else return
+  tags = tally.tags_at(:pen(pass.pen))
+
+  <section class="pen">
+    <TakeBack/>
+    <h2>"{head(tags.size)} still in pen {pass.pen}"</h2>
+    <ul>
+      for tag in tags {
+        <li>
+          {tag}
+          if not pass.calls.has(tag) { <small>" (not on this sheet)"</small> }
+        </li>
+      }
+    </ul>
+  </section>
 }
 
 // Where the earlier passes have left an animal.

@@ -2,6 +2,7 @@
 import icons { Icon }
 import ../rules/passes { Place, Side }
 import ../rules/sorting { Mob }
+import ../rules/tally { Spot }
 import ../state
 
 const hue_count = 12
@@ -17,6 +18,12 @@ pub view EarTag(mob: Mob) { <span class="ear-tag {hue(mob)}">{mob.letter}</span>
 pub fn head(count: Int) -> Text { "{count.with_commas()} head" }
 
 pub fn kilos(kg: Int) -> Text { "{kg.with_commas()} kg" }
+
+// Where an animal is, as in "101 is in pen 2" or "101 is missing".
+pub fn standing(spot: Spot) -> Text {
+  name = spot.name(state.sorting)
+  if spot is :aside | :missing { name } else { "in {name}" }
+}
 
 pub view Arrow(side: Side) {
   <Icon

@@ -1,0 +1,24 @@
+// Working the gate while sorting is under way, for the tests of the tally.
+import test_tabs { BrowserTab, css }
+import ../rules/fixtures { small_ranch }
+import ../rules/ranch { Ranch }
+import ./visit { open_ranch }
+
+pub fn start_at_the_gate(ranch: Ranch = small_ranch()) -> BrowserTab {
+  tab = open_ranch("/gate", ranch)
+  tab.click("Start sorting")
+  tab
+}
+
+pub fn enter(tab: BrowserTab, typed: Str, button: Str = "Next") {
+  tab.type("Ear tag", typed)
+  tab.click(button)
+}
+
+// Who the gate lists in a pen. This leaves the tab on that pen's pass.
+pub fn in_pen(tab: BrowserTab, number: Int) -> Text {
+  tab.click("Pass {number}")
+  tags = tab.texts(css(".pen li"))
+  expect tab.texts(css(".pen h2")) == ["{tags.size} head still in pen {number}"]
+  tags.join(" ")
+}

@@ -1,0 +1,138 @@
+import json
+import test_tabs { BrowserTab, css, open_tab }
+import ../rules/fixtures { small_ranch }
+import ../rules/ranch { Ranch }
+import ../rules/tally { Entry }
+import ./at_the_gate { enter, in_pen, start_at_the_gate }
+import ./visit { go_to, open_ranch, saved }
+
+with test_tabs
+
+const everyone = "101 102 103 104 105 201 202 203 301 302"
+
+fn latest(tab: BrowserTab) -> Text { tab.texts(css(".latest p")).join("") }
+
+fn unrecorded(tab: BrowserTab) -> List<Text> { tab.texts(css(".unrecorded")) }
+
+// Stores another tab's entry, which this one doesn't hear of.
+fn record_unheard(tab: BrowserTab, number: Int, entry: Entry) {
+  key = "tally/{tab.stored(:local, "sorting") else ""}/{number.zero_pad(9)}/other"
+  tab.store(:local, key, json.encode(entry), is_heard: false)
+}
+
+test "Next records the one animal that matches, and Take back undoes it after a reload" {
+  tab = start_at_the_gate()
+  expect in_pen(tab, 1) == everyone and tab.is_disabled("Take back")
+  for tag in ["101", "103"] { enter(tab, tag) }
+  expect latest(tab) == "Latest entry: 103 is in Steers." and unrecorded(tab) == []
+  expect tab.value("Ear tag") == "" and tab.is_focused("Ear tag")
+  tab.type("Ear tag", "01")
+  expect tab.texts(css(".call strong")) == ["101", "201", "301"]
+  tab.click("Next")
+  expect unrecorded(tab) == ["Nothing was recorded for 01."]
+  expect in_pen(tab, 2) == "101" and in_pen(tab, 1) == "102 104 105 201 202 203 301 302"
+
+  tab.reload()
+  tab.click("Take back")
+  tab.type("Ear tag", "103")
+  expect tab.texts(css(".elsewhere")) == []
+  tab.type("Ear tag", "101")
+  expect tab.texts(css(".elsewhere")) == ["The tally has it in pen 2."]
+  tab.click("Next")
+  expect in_pen(tab, 2) == "101" and in_pen(tab, 1) == "102 103 104 105 201 202 203 301 302"
+
+  // That press was an entry too.
+  tab.click("Take back")
+  expect in_pen(tab, 2) == "101"
+  tab.click("Take back")
+  expect in_pen(tab, 1) == everyone and tab.is_disabled("Take back")
+}
+
+test "Next records nothing for a stranger, or an animal that isn't on the sheet" {
+  tab = start_at_the_gate()
+  tab.click("Pass 2")
+  typed = each("77", "103")
+  enter(tab, typed)
+  expect unrecorded(tab) == ["Nothing was recorded for {typed}."] and tab.is_disabled("Take back")
+
+  // But the gate is believed about one that the tally still has in pen 1.
+  enter(tab, "101")
+  expect unrecorded(tab) == [] and latest(tab) == "Latest entry: 101 is in Export steers."
+}
+
+test "a dozen entries are taken back from the latest to the first" {
+  tab = start_at_the_gate()
+  tags = "{everyone} 101 102".split(' ').list()
+  for tag in tags { enter(tab, tag) }
+  tab.reload()
+  for tag in tags.reversed() {
+    expect latest(tab).starts_with("Latest entry: {tag} ")
+    tab.click("Take back")
+  }
+}
+
+test "two open tabs keep one tally" {
+  first = start_at_the_gate()
+  second = open_tab("/gate")
+  enter(first, "101")
+  enter(second, "102")
+  expect in_pen(first, 2) == "101 102" and in_pen(second, 2) == "101 102"
+  first.click("Take back")
+  expect in_pen(first, 2) == "101" and in_pen(second, 2) == "101"
+}
+
+test "an entry counts beside one that its tab hasn't heard of, or one made at the same moment" {
+  tab = start_at_the_gate()
+  is_same_moment = each(false, true)
+  if is_same_moment { enter(tab, "102") }
+  record_unheard(tab, 1, Entry.of("101", :pen(2)))
+  if is_same_moment { tab.reload() } else { enter(tab, "102") }
+  expect in_pen(tab, 2) == "101 102" and in_pen(open_tab("/gate"), 2) == "101 102"
+}
+
+test "an entry that the browser can't save is refused, and can be made once there's room" {
+  tab = start_at_the_gate()
+  for tag in ["101", "102"] { enter(tab, tag) }
+  tab.set_storage_full(true)
+  enter(tab, "103")
+  expect unrecorded(tab)
+    == ["103 wasn't recorded. This browser can't save it, so a reload would lose it."]
+  expect in_pen(tab, 1) == "103 104 105 201 202 203 301 302"
+  tab.set_storage_full(false)
+  enter(tab, "104")
+  expect unrecorded(tab) == [] and in_pen(tab, 1) == "103 105 201 202 203 301 302"
+}
+
+test "an entry is refused if its tab shows another plan, or sorting has just been finished" {
+  tab = start_at_the_gate()
+  (code, why): (Text?, Text) = each(
+    (some("C0DE00"), "This tab shows another plan than the one being sorted."),
+    (none, "Sorting has been finished."),
+  )
+  held = tab.stored(:local, "sorting")
+  tab.store(:local, "sorting", code, is_heard: false)
+  enter(tab, "101")
+  expect unrecorded(tab) == ["101 wasn't recorded. {why}"] and tab.count(css(".pen")) == 0
+  tab.store(:local, "sorting", held)
+  expect in_pen(tab, 1) == everyone
+}
+
+test "nothing is recorded before Start sorting, unless the tab just hasn't heard of it" {
+  tab = start_at_the_gate()
+  held = tab.stored(:local, "sorting")
+  tab.click("Finish sorting")
+  enter(tab, "101")
+  expect unrecorded(tab) == [] and tab.count(css(".pen")) == 0
+  tab.store(:local, "sorting", held, is_heard: false)
+  enter(tab, "102")
+  expect in_pen(tab, 2) == "102"
+}
+
+test "an entry that came in as sorting was finished isn't in the next tally" {
+  tab = start_at_the_gate()
+  key = "tally/{tab.stored(:local, "sorting") else ""}/000000001/late"
+  tab.click("Finish sorting")
+  tab.store(:local, key, json.encode(Entry.of("101", :pen(2))))
+  tab.click("Start sorting")
+  expect in_pen(tab, 1) == everyone and tab.stored(:local, key) is none
+}
