@@ -35,3 +35,13 @@ b :global(svg) { width: 1.2em; height: 1.2em; fill: currentColor }
 .pen ul { display: flex; flex-wrap: wrap; gap: 0.25rem 1rem; padding: 0; list-style: none }
 .pen li { margin: 0; font-variant-numeric: tabular-nums; overflow-wrap: anywhere }
 .pen small { color: var(--medicine) }
+
+/* A gloved hand can press anywhere on the match. */
+.call { position: relative }
+.pick { position: static; margin-inline-start: auto }
+.pick::after { content: ""; position: absolute; inset: 0 }
+
+.ways, .rest { display: flex; gap: 0.5rem }
+.ways { margin-top: 0.5rem }
+.ways button, .rest button { flex: 1; height: auto; min-height: 2.75rem; padding-inline: 0.25rem }
+.ways button { flex-direction: column; gap: 0.1rem; padding-block: 0.35rem }

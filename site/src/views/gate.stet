@@ -1,16 +1,17 @@
 // The screen for whoever works the gate: type part of a tag, and see which way it goes.
+import icons { Icon }
 import unicode
 import widgets/tabs
 import ../entries
 import ../rules/alike { plain_spelling }
 import ../rules/animal { read_tag, tag_order }
 import ../rules/passes { Pass, Place, Side }
-import ../rules/tally { Entry, Spot, listed_spot }
+import ../rules/tally { Entry, Spot, listed_spot, spot_at }
 import ../state
 import ./hold { StartButton }
 import ./layout { Layout }
 import ./marks { Arrow, Destination, head, place_hue, standing }
-import ./recording { TakeBack }
+import ./recording { TakeBack, try_entry }
 
 const matches_shown = 6
 
@@ -53,13 +54,15 @@ view Gate(edit pass: Int = 1) at "/gate" in Layout {
 
 view Lookup(pass: Pass) {
   var typed = ""
+  var picked: Text? = none
+
   // Why the last animal wasn't recorded. It isn't a toast, which a phone's keyboard would hide.
   var unrecorded: Text? = none
-  live found = tags_matching(@typed, pass)
+  live found = tags_matching(@typed, pass).filter(tag => @picked is none or @picked == tag)
   live are_numbers = are_digits_enough(state.ranch.herd.animals.keys())
 
   fn go_on() {
-    @typed = ""
+    (@typed, @picked) = ("", none)
     Window.focus("tag")
   }
 
@@ -93,7 +96,7 @@ view Lookup(pass: Pass) {
       autocomplete="off"
       inputmode={if @are_numbers { "numeric" } else { "text" }}
       value={edit @typed}
-      on.input={@unrecorded = none}
+      on.input={(@picked, @unrecorded) = (none, none)}
     />
     <button>"Next"</button>
   </form>
@@ -106,11 +109,35 @@ view Lookup(pass: Pass) {
         "No tag in the herd ends in {@typed.trim()}. Hold that animal aside."
       </p>
     }
-    for tag in @found[..min(@found.size, matches_shown)] { <Call tag={tag} pass={pass}/> }
+    for tag in @found[..min(@found.size, matches_shown)] {
+      <Call tag={tag} pass={pass}>
+        if state.is_under_way and @found.size > 1 {
+          <button
+            class="pick"
+            aria-label="Pick {tag}"
+            on.click={
+              @picked = tag
+              Window.focus("tag")
+            }
+          >
+            "Pick"
+          </button>
+        }
+      </Call>
+    }
     if @found.size > matches_shown {
       <p class="muted">"…and {@found.size - matches_shown} more. Type more of the tag."</p>
     }
   </div>
+  if state.is_under_way and @found is [tag] {
+    <Ways
+      pass={pass}
+      on.choose={
+        record(tag, value)
+        go_on()
+      }
+    />
+  }
 }
 
 fn last_number(tag: Str) -> Text { unicode.split_suffix_where(tag, char => char.is_digit()).1 }
@@ -143,13 +170,25 @@ view Sides(pass: Pass) {
   }
 }
 
-view Call(tag: Str, pass: Pass) {
+// Where an animal really went, whatever its sheet says.
+view Ways(pass: Pass, on.choose: Spot) {
+  <div class="ways">
+    for side in Side.all {
+      place = pass.exits.toward(side) else continue
+      <button on.click={on.choose(spot_at(place))}><Arrow side={side}/>"Went {side.name}"</button>
+    }
+    <button on.click={on.choose(:aside)}><Icon name={icons.hand}/>"Held aside"</button>
+  </div>
+}
+
+view Call(tag: Str, pass: Pass, children: view()) {
   if pass.calls.get(tag) is some(side) and pass.exits.toward(side) is some(place) {
     <div class="call {place_hue(place)}">
       <strong>{tag}</strong>
       <b><Arrow side={side}/>{side.label}</b>
       <Destination place={place}/>
       <Elsewhere tag={tag} pass={pass}/>
+      children()
     </div>
   } else {
     <div class="call stray">
@@ -157,13 +196,17 @@ view Call(tag: Str, pass: Pass) {
       <b>"Not in this pass"</b>
       <span class="belongs">"It belongs in " <Destination place={place_before(pass, tag)}/></span>
       <Elsewhere tag={tag} pass={pass}/>
+      children()
     </div>
   }
 }
 
 view Elsewhere(tag: Str, pass: Pass) {
   spot = (entries.tally else return).spots.get(tag) else return
-  if spot != :pen(pass.pen) { <span class="elsewhere">"The tally has it {standing(spot)}."</span> }
+
+  if spot != :pen(pass.pen) {
+    <span class="elsewhere">"The tally has it {standing(spot)}."</span>
+  }
 }
 
 // Who is still to come through.
@@ -174,6 +217,17 @@ view Pen(pass: Pass) {
   <section class="pen">
     <TakeBack/>
     <h2>"{head(tags.size)} still in pen {pass.pen}"</h2>
+    <div class="rest">
+      <button
+        disabled={not tags.any(tag => pass.calls.has(tag))}
+        on.click={try_entry(newest => newest.rest_as_listed(pass))}
+      >
+        "The rest went as listed"
+      </button>
+      <button disabled={tags.is_empty()} on.click={try_entry(newest => newest.rest_missing(pass))}>
+        "The rest are missing"
+      </button>
+    </div>
     <ul>
       for tag in tags {
         <li>

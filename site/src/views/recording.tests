@@ -1,10 +1,11 @@
 import json
 import test_tabs { BrowserTab, css, open_tab }
-import ../rules/fixtures { small_ranch }
+import ../rules/fixtures { herd_of, small_ranch, steer, today }
+import ../rules/group { Group }
 import ../rules/ranch { Ranch }
 import ../rules/tally { Entry }
 import ./at_the_gate { enter, in_pen, start_at_the_gate }
-import ./visit { go_to, open_ranch, saved }
+import ./visit { open_ranch }
 
 with test_tabs
 
@@ -135,4 +136,93 @@ test "an entry that came in as sorting was finished isn't in the next tally" {
   tab.store(:local, key, json.encode(Entry.of("101", :pen(2))))
   tab.click("Start sorting")
   expect in_pen(tab, 1) == everyone and tab.stored(:local, key) is none
+}
+
+fn seven_and_1007() -> Ranch {
+  heavy = Group { id: 0, name: "Heavy", clauses: [:weight(:at_least, 450)] }
+  Ranch { day: today, herd: herd_of([steer("7", 500), steer("1007", 300)]), groups: [heavy] }
+}
+
+test "007 matches 7 and 1007, and 0007 only 7, which is recorded only while sorting" {
+  is_sorting = each(true, false)
+  tab = open_ranch("/gate", seven_and_1007())
+  if is_sorting { tab.click("Start sorting") }
+  tab.type("Ear tag", "007")
+  expect tab.texts(css(".call strong")) == ["7", "1007"] and tab.is_visible("Pick 7") == is_sorting
+  tab.click("Next")
+  if is_sorting { expect in_pen(tab, 1) == "7 1007" }
+  tab.type("Ear tag", "0007")
+  expect tab.texts(css(".call strong")) == ["7"] and tab.is_visible("Held aside") == is_sorting
+  tab.click("Next")
+  if is_sorting {
+    expect latest(tab) == "Latest entry: 7 is in Heavy." and in_pen(tab, 1) == "1007"
+  } else {
+    expect tab.texts(css("main button:not([role=tab])")) == ["Start sorting", "Next"]
+  }
+}
+
+test "one of several matches can be picked, until something else is typed" {
+  tab = start_at_the_gate(seven_and_1007())
+  tab.type("Ear tag", "7")
+  expect not tab.is_visible("Held aside")
+  tab.click("Pick 1007")
+  expect tab.texts(css(".call")) == ["1007 Left B The rest"] and tab.is_visible("Held aside")
+  tab.type("Ear tag", "07")
+  expect tab.texts(css(".call strong")) == ["7", "1007"] and tab.is_disabled("Take back")
+  tab.click("Pick 7")
+  tab.press("enter")
+  expect latest(tab) == "Latest entry: 7 is in Heavy." and in_pen(tab, 1) == "1007"
+  tab.type("Ear tag", "7")
+  expect tab.texts(css(".call strong")) == ["7", "1007"]
+}
+
+test "any animal can be recorded as taking any open side, or as held aside" {
+  tab = start_at_the_gate()
+  for (pass, ways) in [
+    ("Pass 1", "Went left:in Steers,Went straight:in pen 2,Went right:in The rest"),
+    ("Pass 2", "Went left:in Pairs for sale,Went straight:in Export steers"),
+  ] {
+    tab.click(pass)
+    choices = "{ways},Held aside:held aside".split(',').list().map(way => way.cut(':'))
+    for (button, stands) in choices {
+      enter(tab, "103", button)
+      expect latest(tab) == "Latest entry: 103 is {stands else ""}." and tab.is_focused("Ear tag")
+      tab.type("Ear tag", "103")
+      expect tab.texts(css(".elsewhere")) == ["The tally has it {stands else ""}."]
+    }
+
+    expect tab.texts(css(".ways button")) == choices.map(choice => Text(choice.0))
+  }
+}
+
+test "the rest are recorded in one entry, which leaves a stray in the pen unless it's missing" {
+  tab = start_at_the_gate()
+  enter(tab, "103", "Went straight")
+  tab.click("The rest went as listed")
+  expect latest(tab) == "Latest entry: 9 head went as listed." and in_pen(tab, 1) == ""
+  expect tab.is_disabled("The rest went as listed") and tab.is_disabled("The rest are missing")
+  expect in_pen(tab, 2) == "101 102 103 (not on this sheet) 201 301"
+  tab.click("The rest went as listed")
+  expect in_pen(tab, 2) == "103 (not on this sheet)" and tab.is_disabled("The rest went as listed")
+  tab.click("Take back")
+  tab.click("The rest are missing")
+  expect latest(tab) == "Latest entry: 5 head are missing." and in_pen(tab, 2) == ""
+}
+
+test "the rest leave out an animal that another tab has just recorded" {
+  tab = start_at_the_gate()
+  record_unheard(tab, 1, Entry.of("101", :aside))
+  tab.click(each("The rest went as listed", "The rest are missing"))
+  tab.type("Ear tag", "101")
+  expect tab.texts(css(".elsewhere")) == ["The tally has it held aside."]
+}
+
+test "the rest are refused with the reason if they can't be saved, and Take back still works" {
+  tab = start_at_the_gate()
+  enter(tab, "101")
+  tab.set_storage_full(true)
+  tab.click(each("The rest went as listed", "The rest are missing"))
+  expect tab.has_text(css(".toast"), "Nothing was recorded. This browser can't save it")
+  tab.click("Take back")
+  expect in_pen(tab, 1) == everyone
 }
