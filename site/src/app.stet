@@ -12,7 +12,10 @@ import ./views/plan
 // Every change is saved by way of `revise`, which refuses it while sorting is under way. The
 // tally is kept apart, and `store` claims that it writes nothing else.
 claim never uses Storage.set except [
-  state.revise, state.start_sorting, state.finish_sorting, entries.store,
+  state.revise,
+  state.start_sorting,
+  state.finish_sorting,
+  entries.store,
 ]
 
 view NotFound(error: CallError) at else in Layout {

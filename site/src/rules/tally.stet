@@ -59,6 +59,8 @@ spec fn latest_spot(tag: Text, entries: [Entry]) -> Spot {
   latest.moves.get(tag) else latest_spot(tag, entries[..entries.size - 1])
 }
 
+pub fn Tally.head_at(self, spot: Spot) -> Int { @spots.count((_, stands) => stands == spot) }
+
 // Those that stand at `spot`, in counting order.
 pub fn Tally.tags_at(self, spot: Spot) -> List<Text> {
   claim every tag: Text { result.has(tag) == (@spots.get(tag) == spot) }
