@@ -10,7 +10,7 @@ are experimental, and it has only been tried in Chromium.
     stet prove          # proves the claims
     stet release        # writes the site to site/dist
 
-A host has to serve the site at its top, and answer /herd, /passes and /gate with index.html.
+A host has to serve the site at its top, and answer /herd, /passes, /gate and /tally with index.html.
 
 ## Using it
 

@@ -8,6 +8,7 @@ import ./views/gate
 import ./views/groups
 import ./views/layout { Layout }
 import ./views/plan
+import ./views/tally_screen
 
 // Every change is saved by way of `revise`, which refuses it while sorting is under way. The
 // tally is kept apart, and `store` claims that it writes nothing else.

@@ -12,7 +12,7 @@ test "every screen fits a phone" {
   tab.resize(360, 740)
   tab.click("Edit Export steers")
   expect not tab.overflows_horizontally(css("html"))
-  for screen in ["/herd", "/passes", "/passes?listing=by_tag", "/gate"] {
+  for screen in ["/herd", "/passes", "/passes?listing=by_tag", "/gate", "/tally"] {
     tab.visit(screen)
     expect not tab.overflows_horizontally(css("html"))
   }

@@ -2,7 +2,7 @@
 import test_tabs { BrowserTab, css }
 import ../rules/fixtures { small_ranch }
 import ../rules/ranch { Ranch }
-import ./visit { open_ranch }
+import ./visit { go_to, open_ranch }
 
 pub fn start_at_the_gate(ranch: Ranch = small_ranch()) -> BrowserTab {
   tab = open_ranch("/gate", ranch)
@@ -21,4 +21,31 @@ pub fn in_pen(tab: BrowserTab, number: Int) -> Text {
   tags = tab.texts(css(".pen li"))
   expect tab.texts(css(".pen h2")) == ["{tags.size} head still in pen {number}"]
   tags.join(" ")
+}
+
+pub fn go_to_pass(tab: BrowserTab, number: Int) {
+  go_to(tab, "At the gate")
+  tab.click("Pass {number}")
+}
+
+pub fn rest_as_listed(tab: BrowserTab, number: Int) {
+  go_to_pass(tab, number)
+  tab.click("The rest went as listed")
+}
+
+// These three leave the tab on the Tally screen.
+
+pub fn pens(tab: BrowserTab) -> List<Text> {
+  go_to(tab, "Tally")
+  tab.texts(css(".stats > div"))
+}
+
+pub fn groups(tab: BrowserTab) -> List<Text> {
+  go_to(tab, "Tally")
+  tab.texts(css(".groups > li"))
+}
+
+pub fn strays(tab: BrowserTab) -> List<Text> {
+  go_to(tab, "Tally")
+  tab.texts(css("tbody tr:has(strong)")).map(row => row.replace(" Put right", ""))
 }

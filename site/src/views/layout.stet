@@ -37,6 +37,7 @@ pub view Layout(children: view()) {
         <Link to="/herd" section="herd"><Icon name={icons.clipboard_list}/>"Herd"</Link>
         <Link to="/passes" section="passes"><Icon name={icons.split}/>"Passes"</Link>
         <Link to="/gate" section="gate"><Icon name={icons.scan_line}/>"At the gate"</Link>
+        <Link to="/tally" section="tally"><Icon name={icons.tally_5}/>"Tally"</Link>
       </nav>
       <div class="row tools">
         <button

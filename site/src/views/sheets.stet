@@ -62,7 +62,7 @@ pub view LoadingLists() {
 }
 
 // On paper the header is on every page of a long list, since a page may be picked up by itself.
-view Sheet(title: Str, detail: Str, is_right_shut: Bool = false, children: view(), ...article) {
+pub view Sheet(title: Str, detail: Str, is_right_shut: Bool = false, children: view(), ...article) {
   <article class="sheet panel" ...>
     <header>
       <div class="heading">

@@ -1,0 +1,1 @@
+.whole { white-space: normal }
