@@ -73,6 +73,9 @@ dialog > h2 { margin-block: 0 0.75rem }
   /* Each sheet has these warnings itself. */
   main:has(.sheet) > :is(.sample, .day-notice, .alike-notice) { display: none }
 
+  /* So does the tally. The sheets are the same whatever it says. */
+  main:has(.sheet) > .tally-notice { display: none }
+
   /* Any other screen has this one as a table's header, which a browser repeats on each page. */
   main:has(> .alike-notice):not(:has(.sheet)) { display: table; table-layout: fixed; width: 100% }
   .alike-notice { display: table-header-group; break-inside: avoid }

@@ -30,6 +30,7 @@ live kept = @known.filter((name, _) => name.starts_with(@this_plan))
 live readable = @kept.values().filter_map(entry => entry)
 
 pub live count = @kept.size
+pub live unreadable_count = @count - @readable.size
 pub live latest: Entry? = @kept.values().last() else none
 
 // An entry's places would mean something else in another plan.

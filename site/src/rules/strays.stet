@@ -1,5 +1,7 @@
 // The animals that aren't where the plan has them.
+import time { Date }
 import ./animal { tag_order }
+import ./herd { Herd }
 import ./sorting { Sorting }
 import ./tally { Spot, Tally }
 
@@ -47,4 +49,22 @@ pub fn count_unsorted(tally: Tally, sorting: Sorting) -> Unsorted {
     missing: tally.spots.count((_, spot) => spot == :missing),
     in_pens: tally.spots.count((tag, spot) => spot is :pen(_) and not is_stray(sorting, tag, spot)),
   }
+}
+
+// Those that stand in a sale group while they're waiting on `day`, in counting order.
+pub fn waiting_in_sales(tally: Tally, herd: Herd, sorting: Sorting, day: Date) -> List<Text> {
+  claim every tag: Text {
+    result.has(tag)
+      == (herd.animals.get(tag) is some(animal) and animal.is_waiting(day)
+        and tally.spots.get(tag) is some(:group(index))
+        and sorting.mobs.get(index) is some(mob) and mob.is_sale)
+  }
+
+  waiting = herd.animals.filter((tag, animal) => {
+    tally.spots.get(tag) is some(:group(index))
+      and (sorting.mobs.get(index)?.is_sale else false)
+      and animal.is_waiting(day)
+  })
+
+  waiting.keys().sorted_by(tag => tag_order(tag))
 }

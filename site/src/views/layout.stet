@@ -11,6 +11,7 @@ import ./animal_dialog { AnimalDialog }
 import ./herd_files { SampleNotice, UnreadableNotice }
 import ./hold { HoldNotice, refuse }
 import ./sorting_day { DayNotice }
+import ./tally_notices { TallyNotices }
 
 type Command = undo | redo
 
@@ -60,6 +61,7 @@ pub view Layout(children: view()) {
     </header>
     <main class="flow">
       <UnreadableNotice/>
+      <TallyNotices/>
       <HoldNotice/>
       <AlikeNotice/>
       <SampleNotice/>

@@ -62,12 +62,13 @@ pub view LoadingLists() {
 }
 
 // On paper the header is on every page of a long list, since a page may be picked up by itself.
-pub view Sheet(title: Str, detail: Str, is_right_shut: Bool = false, children: view(), ...article) {
+pub view Sheet(title: Str, detail: Str, is_right_shut: Bool = false, cautions: List<Text> = [], children: view(), ...article) {
   <article class="sheet panel" ...>
     <header>
       <div class="heading">
         <hgroup><h2>{title}</h2><p>{detail}</p></hgroup>
         <p class="stamp">"For {locale.date(state.ranch.day)} · Plan {state.plan_code}"</p>
+        for at, warning in cautions key at { <p class="caution">{warning}</p> }
         if alike_tags.alike_warning is some(warning) { <p class="caution">{warning}</p> }
         if herd_files.sample_warning is some(warning) { <p class="caution">{warning}</p> }
         if sorting_day.day_warning is some(warning) { <p class="caution">{warning}</p> }

@@ -11,6 +11,7 @@ import ./marks { EarTag, head }
 import ./recording { TakeBack }
 import ./sheets { Sheet }
 import ./stray_table { StrayTable }
+import ./tally_notices
 
 const tags_named = 5
 
@@ -44,7 +45,7 @@ view TallyScreen() at "/tally" in Layout {
   tally = entries.tally else return
 
   <TakeBack/>
-  <Sheet title="The tally" detail="{head(tally.spots.size)} in all">
+  <Sheet title="The tally" detail="{head(tally.spots.size)} in all" cautions={tally_notices.tally_warnings}>
     <dl class="stats">
       for pass in state.sorting.plan.passes key pass.pen {
         <div><dt>"Pen {pass.pen}"</dt><dd>{head(tally.head_at(:pen(pass.pen)))}</dd></div>
