@@ -1,7 +1,9 @@
 // Working the gate while sorting is under way, for the tests of the tally.
+import json
 import test_tabs { BrowserTab, css }
 import ../rules/fixtures { small_ranch }
 import ../rules/ranch { Ranch }
+import ../rules/tally { Entry }
 import ./visit { go_to, open_ranch }
 
 pub fn start_at_the_gate(ranch: Ranch = small_ranch()) -> BrowserTab {
@@ -48,4 +50,10 @@ pub fn groups(tab: BrowserTab) -> List<Text> {
 pub fn strays(tab: BrowserTab) -> List<Text> {
   go_to(tab, "Tally")
   tab.texts(css("tbody tr:has(strong)")).map(row => row.replace(" Put right", ""))
+}
+
+// Stores another tab's entry, which this one doesn't hear of.
+pub fn record_unheard(tab: BrowserTab, number: Int, entry: Entry) {
+  key = "tally/{tab.stored(:local, "sorting") else ""}/{number.zero_pad(9)}/other"
+  tab.store(:local, key, json.encode(entry), is_heard: false)
 }

@@ -1,8 +1,10 @@
 // Holding the plan still while the herd is sorted.
 import icons { Icon }
 import widgets/toasts
+import ../entries
 import ../rules/ranch { Ranch }
 import ../state { UnderWay }
+import ./finishing { FinishQuestion }
 
 // Makes a change, or else says that sorting is under way. Returns whether it was made.
 pub fn try_change<E>(make_change: fn(edit Ranch) fails E) -> ignorable Bool fails E {
@@ -31,12 +33,23 @@ pub view StartButton() {
 }
 
 pub view HoldNotice() {
-  code = state.held_code else return
+  if state.held_code is some(code) { <Held code={code}/> }
+}
+
+// This goes when any tab finishes, and its question goes with it.
+view Held(code: Str) {
+  var is_asking = false
+
+  fn finish_or_ask() {
+    entries.read_again()
+    if entries.count == 0 { state.finish_sorting() } else { @is_asking = true }
+  }
 
   <div class="alert primary notice hold-notice screen-only" role="status">
     <p><strong>"Sorting is under way."</strong>" Plan {code} can't be changed."</p>
-    <button class="small end" on.click={state.finish_sorting()}>"Finish sorting"</button>
+    <button class="small end" on.click={finish_or_ask()}>"Finish sorting"</button>
   </div>
+  if @is_asking { <FinishQuestion on.cancel={@is_asking = false}/> }
 
   // This tab has changes that it couldn't save, or the save has been lost.
   if state.plan_code != code {

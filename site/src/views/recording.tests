@@ -4,7 +4,7 @@ import ../rules/fixtures { herd_of, small_ranch, steer, today }
 import ../rules/group { Group }
 import ../rules/ranch { Ranch }
 import ../rules/tally { Entry }
-import ./at_the_gate { enter, in_pen, start_at_the_gate }
+import ./at_the_gate { enter, in_pen, record_unheard, start_at_the_gate }
 import ./visit { open_ranch }
 
 with test_tabs
@@ -14,12 +14,6 @@ const everyone = "101 102 103 104 105 201 202 203 301 302"
 fn latest(tab: BrowserTab) -> Text { tab.texts(css(".latest p")).join("") }
 
 fn unrecorded(tab: BrowserTab) -> List<Text> { tab.texts(css(".unrecorded")) }
-
-// Stores another tab's entry, which this one doesn't hear of.
-fn record_unheard(tab: BrowserTab, number: Int, entry: Entry) {
-  key = "tally/{tab.stored(:local, "sorting") else ""}/{number.zero_pad(9)}/other"
-  tab.store(:local, key, json.encode(entry), is_heard: false)
-}
 
 test "Next records the one animal that matches, and Take back undoes it after a reload" {
   tab = start_at_the_gate()

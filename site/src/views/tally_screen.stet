@@ -5,6 +5,7 @@ import ../rules/readiness { Readiness, readiness_of }
 import ../rules/sorting { Mob }
 import ../rules/tally { Tally }
 import ../state
+import ./finishing { DownloadButton }
 import ./hold { StartButton }
 import ./layout { Layout }
 import ./marks { EarTag, head }
@@ -35,6 +36,7 @@ view TallyScreen() at "/tally" in Layout {
     <div class="row">
       <StartButton/>
       if entries.tally is not none {
+        <DownloadButton/>
         <button class="primary" on.click={Window.print()}>
           <Icon name={icons.printer}/>"Print the tally"
         </button>
