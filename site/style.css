@@ -31,6 +31,7 @@ dialog > h2 { margin-block: 0 0.75rem }
 
 .notice { display: flex; flex-wrap: wrap; gap: 0.5rem 1rem; align-items: center }
 .notice p { flex: 1 1 16rem }
+.tally-notice { max-width: none; font-weight: 600 }
 
 /* The groups' colors. Each is light enough to carry a dark letter. */
 .tint-0 { --hue: #e8743b }

@@ -37,11 +37,31 @@ b :global(svg) { width: 1.2em; height: 1.2em; fill: currentColor }
 .pen small { color: var(--medicine) }
 
 /* A gloved hand can press anywhere on the match. */
-.call { position: relative }
-.pick { position: static; margin-inline-start: auto }
-.pick::after { content: ""; position: absolute; inset: 0 }
+.call:has(.pick) { position: relative; padding-inline-end: 3.25rem }
+.pick {
+  position: absolute;
+  inset: 0;
+  justify-content: end;
+  height: auto;
+  padding-inline: 0.75rem;
+  font-weight: 700;
+  color: var(--primary-text);
+  background: none;
+}
 
 .ways, .rest { display: flex; gap: 0.5rem }
 .ways { margin-top: 0.5rem }
 .ways button, .rest button { flex: 1; height: auto; min-height: 2.75rem; padding-inline: 0.25rem }
 .ways button { flex-direction: column; gap: 0.1rem; padding-block: 0.35rem }
+
+/* A keyboard leaves about 450 pixels, and most phones don't tell the styles when it's up. */
+@media (max-width: 44rem) {
+  input, form button { height: 3.25rem }
+  .calls { margin-top: 0.5rem }
+  .calls > p { margin-block: 0 }
+  .call, .setup { gap: 0 0.75rem; padding: 0.35rem 0.75rem }
+  .single .call { padding-block: 0.35rem; font-size: 1rem; line-height: 1.25; text-align: center }
+  .single .call strong { font-size: 1.5rem }
+  .single .call b { font-size: 3rem; line-height: 1.1 }
+  .single .stray b { font-size: 2rem }
+}

@@ -12,6 +12,7 @@ import ./hold { StartButton }
 import ./layout { Layout }
 import ./marks { Arrow, Destination, head, place_hue, standing }
 import ./recording { TakeBack, try_entry }
+import ./tally_notices
 
 const matches_shown = 6
 
@@ -61,9 +62,15 @@ view Lookup(pass: Pass) {
   live found = tags_matching(@typed, pass).filter(tag => @picked is none or @picked == tag)
   live are_numbers = are_digits_enough(state.ranch.herd.animals.keys())
 
+  // With the box at the top of a phone, the call and its buttons fit above the keyboard.
+  fn back_to_the_box() {
+    Window.focus("tag")
+    if Window.matches_media("(max-width: 44rem)") { Window.scroll_to("tag") }
+  }
+
   fn go_on() {
     (@typed, @picked) = ("", none)
-    Window.focus("tag")
+    back_to_the_box()
   }
 
   fn record(tag: Str, spot: Spot) {
@@ -96,13 +103,20 @@ view Lookup(pass: Pass) {
       autocomplete="off"
       inputmode={if @are_numbers { "numeric" } else { "text" }}
       value={edit @typed}
-      on.input={(@picked, @unrecorded) = (none, none)}
+      on.input={
+        (@picked, @unrecorded) = (none, none)
+        back_to_the_box()
+      }
     />
     <button>"Next"</button>
   </form>
   <div class="calls" class.single={@found.size == 1} aria-live="polite">
     if @unrecorded is some(why) { <p class="alert danger unrecorded">{why}</p> }
     if @typed.is_blank() {
+      // On a phone the warnings at the top of the screen are out of sight.
+      for at, warning in tally_notices.tally_warnings key at {
+        <p class="alert danger narrow-only screen-only">{warning}</p>
+      }
       <Sides pass={pass}/>
     } else if @found.is_empty() {
       <p class="alert warning">
@@ -117,7 +131,7 @@ view Lookup(pass: Pass) {
             aria-label="Pick {tag}"
             on.click={
               @picked = tag
-              Window.focus("tag")
+              back_to_the_box()
             }
           >
             "Pick"

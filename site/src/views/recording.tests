@@ -1,6 +1,6 @@
 import json
 import test_tabs { BrowserTab, css, open_tab }
-import ../rules/fixtures { herd_of, small_ranch, steer, today }
+import ../rules/fixtures { date, herd_of, small_ranch, steer, today }
 import ../rules/group { Group }
 import ../rules/ranch { Ranch }
 import ../rules/tally { Entry }
@@ -219,4 +219,39 @@ test "the rest are refused with the reason if they can't be saved, and Take back
   expect tab.has_text(css(".toast"), "Nothing was recorded. This browser can't save it")
   tab.click("Take back")
   expect in_pen(tab, 1) == everyone
+}
+
+// The bars at the top and the bottom of the window would cover whatever is under them.
+fn expect_in_sight(tab: BrowserTab, selector: Str) {
+  (top, bottom) = (tab.bounding_box(css(".brand")), tab.bounding_box(css("nav")))
+  for box in tab.bounding_boxes(css(selector)) {
+    expect box.y >= top.y + top.height and box.y + box.height <= bottom.y and bottom.y < 450.0
+    expect box.x >= 0.0 and box.x + box.width <= 390.0
+  }
+}
+
+test "the tag box, the call and its buttons fit in 390 by 450 pixels, under every notice" {
+  set_time_limit(120s)
+  var ranch = Ranch { ..small_ranch(), day: date("2027-01-07") }
+  ranch.herd = ranch.herd.replacing("104", steer("858 000012340104", 460))
+  ranch.groups[0].name = "Export steers for the plant at Tacuarembó"
+  ranch.groups[2].name = "Steers that go back to the paddock by the river"
+  tab = start_at_the_gate(ranch)
+  tab.resize(390, 450)
+  tab.click("Pass 2")
+  for tag in ["103", "104"] { enter(tab, tag, "Went straight") }
+  expect tab.has_text(css(".calls .alert"), "103 is in Export steers")
+  expect_in_sight(tab, "form, .calls .alert")
+  for pass in ["Pass 1", "Pass 2"] {
+    tab.click(pass)
+    for typed in ["101", "104"] {
+      tab.type("Ear tag", typed)
+      expect_in_sight(tab, "form, .call, .ways button")
+    }
+
+    tab.type("Ear tag", "01")
+    expect_in_sight(tab, "form, .call")
+    tab.click("Pick 301")
+    expect_in_sight(tab, "form, .call, .ways button")
+  }
 }
