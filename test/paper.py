@@ -26,8 +26,9 @@ def ranch_on(day, is_sample, has_alike_tags):
     return {"day": str(day), "herd": {"animals": steers}, "groups": groups, "is_sample": is_sample}
 
 
-def print_to_pdf(ranch, address):
-    seed = f"<script>localStorage.ranch = {json.dumps(json.dumps(ranch))}; location = '{address}'"
+def print_to_pdf(ranch, address, also_stored={}):
+    stored = json.dumps({"ranch": json.dumps(ranch), **also_stored})
+    seed = f"<script>Object.assign(localStorage, {stored}); location = '{address}'"
 
     class Site(http.server.SimpleHTTPRequestHandler):
         def __init__(self, *args):
@@ -126,3 +127,19 @@ for address in ["/", "/herd"]:
     pages = list(pages_of(print_to_pdf(ranch_on(today, False, has_alike_tags=True), address)))
     assert len(pages) > 1, f"{address} didn't run on to a second page"
     assert all(page.count(ALIKE) == 1 for page in pages), f"a page of {address} has no warning"
+
+# The screen only draws the tally's rows that are in view, but the paper has to have them all.
+ranch = ranch_on(today, False, has_alike_tags=True)
+waiting, *others = sorted(ranch["herd"]["animals"], reverse=True)
+dose = {"medicine": "Ivermectin", "given": str(today), "waiting_days": 42}
+ranch["herd"]["animals"][waiting]["treatments"] = [dose]
+code = re.search("Plan([0-9A-F]{6})", next(pages_of(print_to_pdf(ranch, "/passes"))))[1]
+moves = {waiting: {"group": 0}, **{tag: "missing" for tag in others}}
+stored = {"sorting": code, f"tally/{code}/000000001/paper": json.dumps({"moves": moves})}
+pages = list(pages_of(print_to_pdf(ranch, "/tally", stored)))
+for number, page in enumerate(pages, 1):
+    for wanted in [f"Plan{code}", ALIKE, f"{waiting}isinLot0,whichisforsale"]:
+        assert page.count(wanted) == 1, f"page {number} of the tally is wrong about {wanted}"
+# With no spaces, a tag's leading zero can't be told from the end of "Lot 0" in the row above.
+listed = re.findall(r"(85800001234\d{4}|4373)missing", "".join(pages))
+assert sorted(listed) == sorted(tag.lstrip("0") for tag in others), "the tally's list is wrong"

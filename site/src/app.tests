@@ -3,6 +3,7 @@ import ./rules/animal { Animal }
 import ./rules/fixtures { herd_of, today }
 import ./rules/ranch { Ranch }
 import ./rules/sample { sample_ranch }
+import ./views/at_the_gate { enter, groups, rest_as_listed, start_at_the_gate, strays }
 import ./views/visit { open_ranch }
 
 with test_tabs
@@ -76,4 +77,24 @@ test "a herd of three thousand is sorted and listed" {
   tab.click("Rehearse")
   wait(200ms)
   expect tab.is_visible("Pause")
+}
+
+test "a herd of three thousand is tallied" {
+  set_time_limit(120s)
+  tab = start_at_the_gate(large_ranch())
+  enter(tab, "134373", "Held aside")
+  tab.click("The rest are missing")
+  expect tab.texts(css(".latest p")) == ["Latest entry: 3,106 head are missing."]
+  expect strays(tab)[0].starts_with("134373 held aside")
+  tab.click("Take back")
+  for pass in 1..=3 { rest_as_listed(tab, pass) }
+  expect groups(tab).count(group => group.ends_with(" Ready")) == 7 and strays(tab).size == 1
+}
+
+test "clicking and typing at random breaks nothing while sorting" {
+  set_time_limit(5m)
+  tab = start_at_the_gate()
+  enter(tab, "302", "Went left")
+  tab.visit(each("/gate", "/tally"))
+  tab.run_random_steps(40)
 }
