@@ -80,6 +80,13 @@ pub fn Entry.of(tag: Str, spot: Spot) -> Entry {
 
 // Where a pass's sheet sends an animal, or none if it isn't listed.
 pub fn listed_spot(pass: Pass, tag: Str) -> Spot? {
+  spec place = if pass.calls.get(tag) is some(side) { pass.exits.toward(side) } else { none }
+  claim match place {
+    some(:pen(number)) => result == some(:pen(number))
+    some(:group(index)) => result == some(:group(index))
+    none => result is none
+  }
+
   spot_at(try pass.exits.toward(try pass.calls.get(tag)))
 }
 
