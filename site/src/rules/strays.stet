@@ -55,9 +55,11 @@ pub fn count_unsorted(tally: Tally, sorting: Sorting) -> Unsorted {
 pub fn waiting_in_sales(tally: Tally, herd: Herd, sorting: Sorting, day: Date) -> List<Text> {
   claim every tag: Text {
     result.has(tag)
-      == (herd.animals.get(tag) is some(animal) and animal.is_waiting(day)
+      == (herd.animals.get(tag) is some(animal)
+        and animal.is_waiting(day)
         and tally.spots.get(tag) is some(:group(index))
-        and sorting.mobs.get(index) is some(mob) and mob.is_sale)
+        and sorting.mobs.get(index) is some(mob)
+        and mob.is_sale)
   }
 
   waiting = herd.animals.filter((tag, animal) => {

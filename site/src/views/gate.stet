@@ -31,7 +31,10 @@ view Gate(edit pass: Int = 1) at "/gate" in Layout {
           "There's nothing to sort until the herd is in at least two " <a href="/">"groups"</a> "."
         </p>
       } else {
-        <p>"Plan {state.plan_code}. Type the last digits of a tag to see which way it goes."</p>
+        <p>
+          "Plan {state.plan_code}. Type the last digits of a tag to see which way it goes."
+          if state.is_under_way { " Next records that it went that way." }
+        </p>
       }
     </hgroup>
     <StartButton/>

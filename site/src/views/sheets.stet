@@ -62,7 +62,14 @@ pub view LoadingLists() {
 }
 
 // On paper the header is on every page of a long list, since a page may be picked up by itself.
-pub view Sheet(title: Str, detail: Str, is_right_shut: Bool = false, cautions: List<Text> = [], children: view(), ...article) {
+pub view Sheet(
+  title: Str,
+  detail: Str,
+  is_right_shut: Bool = false,
+  cautions: List<Text> = [],
+  children: view(),
+  ...article,
+) {
   <article class="sheet panel" ...>
     <header>
       <div class="heading">

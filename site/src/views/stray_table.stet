@@ -58,9 +58,9 @@ fn family_of(tag: Str, tally: Tally) -> Text {
   }
 
   calves = @families[tag].members.map(member => Text(member.tag)).filter(other => other != tag)
-  lines = calves.sorted_by(calf => tag_order(calf)).map(calf => {
-    "Her calf {calf} is {standing(tally.spots[calf])}."
-  })
+  lines = calves
+    .sorted_by(calf => tag_order(calf))
+    .map(calf => { "Her calf {calf} is {standing(tally.spots[calf])}." })
 
   lines.join(" ")
 }

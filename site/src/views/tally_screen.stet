@@ -47,7 +47,11 @@ view TallyScreen() at "/tally" in Layout {
   tally = entries.tally else return
 
   <TakeBack/>
-  <Sheet title="The tally" detail="{head(tally.spots.size)} in all" cautions={tally_notices.tally_warnings}>
+  <Sheet
+    title="The tally"
+    detail="{head(tally.spots.size)} in all"
+    cautions={tally_notices.tally_warnings}
+  >
     <dl class="stats">
       for pass in state.sorting.plan.passes key pass.pen {
         <div><dt>"Pen {pass.pen}"</dt><dd>{head(tally.head_at(:pen(pass.pen)))}</dd></div>
