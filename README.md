@@ -10,7 +10,8 @@ are experimental, and it has only been tried in Chromium.
     stet prove          # proves the claims
     stet release        # writes the site to site/dist
 
-A host has to serve the site at its top, and answer /herd, /passes, /gate and /tally with index.html.
+A host has to serve the site at its top, and answer /herd, /passes, /gate and /tally with
+index.html.
 
 ## Using it
 
@@ -24,9 +25,13 @@ back the last 50. Once you've changed the herd, the page asks before it replaces
 3. **Passes.** Rehearse the day in a drawing of the yard. Then print a left, straight and right list
    by ear tag for each pass, and a loading list for each truck. Every page has the plan's code, so
    pages whose codes differ don't belong together.
-4. **At the gate.** Type the last digits of a tag, and see which way it goes.
+4. **At the gate.** Type the last digits of a tag, and see which way it goes. While you're sorting,
+   press Next to record that it did, or record another way. Or enter only the mistakes, and then
+   press "The rest went as listed".
+5. **Tally.** See who stands where, put the strays right, and see which groups are ready to leave.
 
-Press "Start sorting", under Passes or At the gate, to hold the plan still until you've finished.
+Press "Start sorting", under Passes, At the gate or Tally, to hold the plan still and keep a tally
+until you've finished.
 
 A herd file needs all nine headings, in any order. Repeat an animal's row for each treatment. A date
 with slashes has its day first. A file with any mistake in it is refused whole.
@@ -80,7 +85,8 @@ While sorting is under way:
 - Starting and finishing change neither the plan nor its code, and aren't steps for Undo.
 - Sorting can't start in a browser that can't save the plan, since a reload would lose it. A tab
   that shows another plan, because it has changes that it couldn't save, says not to sort by it.
-- It only holds this browser. To hold the phone's copy too, press "Start sorting" there.
+- It only holds this browser. To hold the phone's copy too, press "Start sorting" there. Each
+  browser then has a tally of its own.
 
 The tally:
 
@@ -106,16 +112,19 @@ The tally:
 - The tally lasts through a reload, and entries from two tabs both count. An entry is refused if the
   browser can't save it, or the tab shows another plan. Such a tab can't show the tally or its
   warning either. Entries aren't steps for Undo, and backups leave them out.
+- An entry that can't be read back is left out, and every screen says that the tally may be wrong.
 - "Download the tally" gives each animal's tag, its own group and where it stands. Where two groups
   have one name, the tally adds their letters.
-- If the tally has entries, "Finish sorting" asks first. Finishing clears the tally.
+- If the tally has entries, "Finish sorting" asks first, even in a tab that shows another plan and
+  so can't count or download it. Finishing clears the tally.
 
 Saves and backups:
 
 - The browser holds about 5 MB, or 3,000 head with 24 treatments each. Past that the page says that
   it can't save, and a backup still has the changes.
-- A backup is one file with all that the page keeps, except whether sorting is under way. Whatever
-  the page holds can be backed up and opened again, so the forms' other checks aren't made on one.
+- A backup is one file with all that the page keeps, except whether sorting is under way, and the
+  tally. Whatever ranch the page holds can be backed up and opened again, so the forms' other checks
+  aren't made on one.
 - Opening one asks first, unless the page has only the untouched sample, and Undo takes it back. A
   file that isn't a whole backup, or whose herd repeats a tag or lacks a calf's mother, is refused.
 - When a save can't be read, the notice offers its text to download, until the page next saves.
@@ -167,8 +176,21 @@ The herd's records:
   is **checked** on every edit, and whenever a file or a save is opened. What's proved is that no
   herd gets round the check.
 
+The tally, for any list of entries:
+
+- It has every animal in exactly one place, which is where its latest entry put it, or else pen 1.
+- An entry for the rest of a pen moves just the animals that "How it decides" says, each to where
+  its sheet sends it or to missing.
+- A group is called ready when its four conditions hold, and only then. Every animal that stands in
+  a ready group is one that the plan lists in it, with its mother or all her unweaned calves, and
+  isn't waiting if the group is for sale.
+- The medicine warning is made from a list of just the waiting animals that stand in sale groups.
+- Finish sorting counts no strays, missing or others only if every animal is in its own group.
+- Saving or removing an entry writes only to the tally's own part of the browser's storage.
+
 That nothing changes while sorting is under way is **checked** on every change. The compiler checks
-that no code can save to the browser except by way of that check, or of Start and Finish sorting.
+that no code can save to the browser except by way of that check, of Start and Finish sorting, or of
+the tally's entries.
 
 The proofs begin at the records and groups that the forms or a file hand over, and end at the lists
 of tags, sides and dates. They're about calls that return, so they don't rule out a panic.
@@ -190,6 +212,13 @@ These are only **tested**:
   heard, and that the plan lasts through a reload and past midnight. A browser has no lock between
   tabs, so a change in the same few milliseconds as another tab's Start could get in. If that
   changed the plan, every screen would say not to sort by it.
+- The rest of the tally: which tags match, what each press records, keeping the entries in order
+  through a reload and between tabs, the refusals, the download, and that no entry changes the
+  sheets or the code. So are which animals are strays, their order and the counts of head. The
+  strays and counts are compared with a slow model. test/paper.py prints a tally with 699 missing.
+- That the tag box, one call and its buttons fit in 390 by 450 pixels, as do three matches to pick
+  from. More matches have to be scrolled to. That was tried in a window of that size, and not on a
+  phone.
 - That a backup gives the same sheets and code in another browser, and that a damaged one is
   refused. A backup has no checksum, so one that's been edited into another valid ranch opens.
 - That tags are in counting order, that no loading list is empty, that the order of the records
@@ -197,21 +226,25 @@ These are only **tested**:
   two plans could share one by a chance of about one in 17 million.
 
 It has been tried with 3,000 head, where a change takes about half a second and the rehearsal is
-jerky. The browser holds the only copy of your records, so download a backup now and then. The CSV
-file doesn't have the groups' rules.
+jerky. An entry takes about 50 ms there, with 6,000 before it. A browser that's killed can lose its
+last minute of entries, and a printed tally lists at most 10,000 strays and missing. The browser
+holds the only copy of your records, so download a backup now and then. The CSV file doesn't have
+the groups' rules.
 
 ## The code
 
-- site/src/rules has the rules and their claims, with no vars or views. Start at sorting.stet.
-  Four files there are only for the proofs: loading.stet and turns.stet for the trucks, and
-  huffman.stet and fewest.stet for the fewest trips.
-- site/src/state.stet has what's saved and holds it still, site/src/views the screens, and
-  site/src/yard the rehearsal.
+- site/src/rules has the rules and their claims, with no vars or views. Start at sorting.stet, or
+  for the tally at tally.stet. Four files there are only for the proofs: loading.stet and turns.stet
+  for the trucks, and huffman.stet and fewest.stet for the fewest trips.
+- site/src/state.stet has what's saved and holds it still, and site/src/entries.stet keeps the
+  tally's entries. site/src/views has the screens, and site/src/yard the rehearsal.
 
 It uses Stet's look, data table, sortable list, zoomable picture, undo, uploads, icons, dialogs,
 toasts, tabs, menus, tooltips, shortcuts and combobox. It leaves these:
 
-- The data table for the sheets, which are lists in columns that have to print whole.
+- The data table for the sheets, which are lists in columns that have to print whole, and for the
+  tally's groups, which are a verdict and its reasons. The strays are in one.
 - The table's editable grid, since a record's treatments and mother are checked together, in a form.
-- The combobox at the gate, where a match is read at arm's length and nothing is picked.
+- The combobox at the gate, where the matches are calls to read at arm's length, and Enter mustn't
+  choose among several.
 - The range slider for clauses, since a limit is an exact number and usually has one end.
