@@ -28,7 +28,8 @@ back the last 50. Once you've changed the herd, the page asks before it replaces
 4. **At the gate.** Type the last digits of a tag, and see which way it goes. While you're sorting,
    press Next to record that it did, or record another way. Or enter only the mistakes, and then
    press "The rest went as listed".
-5. **Tally.** See who stands where, put the strays right, and see which groups are ready to leave.
+5. **Tally.** See who stands where, put the strays right or leave them where they stand, and see
+   which groups are ready to leave.
 
 Press "Start sorting", under Passes, At the gate or Tally, to hold the plan still and keep a tally
 until you've finished.
@@ -87,6 +88,9 @@ While sorting is under way:
   that shows another plan, because it has changes that it couldn't save, says not to sort by it.
 - It only holds this browser. To hold the phone's copy too, press "Start sorting" there. Each
   browser then has a tally of its own.
+- "At the gate" returns to the pass that this tab last showed, until a reload on another screen.
+  After finishing it leads to pass 1, and a gate that's still open goes there when sorting starts
+  again. The pass's number is beside the tag box, sorting or not.
 
 The tally:
 
@@ -105,7 +109,8 @@ The tally:
   first, and then the groups, held aside and missing. "Put right" records one in its own group.
 - A group is *ready* when the pen whose pass lets it out is empty, each of its animals stands in it
   or is missing or held aside, no stray stands in it, and no cow or unweaned calf stands in it
-  without the other. It's *short* by its own animals that are missing or held aside.
+  without the other. It's *short* by its own animals that are missing or held aside, or
+  have been left in another group.
 - While an animal that's waiting on the sorting day stands in a sale group, every screen warns of
   the first by tag, with its own date, and counts the others. The printed tally does too. The
   sheets don't, since no entry changes them.
@@ -113,10 +118,24 @@ The tally:
   browser can't save it, or the tab shows another plan. Such a tab can't show the tally or its
   warning either. Entries aren't steps for Undo, and backups leave them out.
 - An entry that can't be read back is left out, and every screen says that the tally may be wrong.
-- "Download the tally" gives each animal's tag, its own group and where it stands. Where two groups
-  have one name, the tally adds their letters.
+- "Download the tally" gives each animal's tag, its own group or the one that it was left in, and
+  where it stands. Where two groups have one name, the tally adds their letters.
 - If the tally has entries, "Finish sorting" asks first, even in a tab that shows another plan and
   so can't count or download it. Finishing clears the tally.
+
+Leaving a stray where it stands:
+
+- A stray that stands in a group has "Leave it there", which is one entry. The animal then counts as
+  one of that group, whatever its clauses, and is no longer a stray. The tally names it there, by
+  tag, with its planned group. That lasts until a later entry records it, even in the same place.
+- **The rules about medicine and calves come first.** It's refused in a sale group if the animal,
+  its mother or any of that cow's unweaned calves is waiting on the sorting day. It's refused in any
+  group unless the cow and all her unweaned calves stand there. Each of them takes its own press.
+- If a later entry parts such a family, those that were left are strays again for as long as it's
+  parted.
+- It's also refused if another tab has just moved or left that animal.
+- The calls, the sheets and the loading lists still follow the plan. So a group's trucks don't limit
+  who can be left in it, and the tally says that such an animal is on none of its loading lists.
 
 Saves and backups:
 
