@@ -36,7 +36,7 @@ pub live latest: Entry? = @kept.values().last() else none
 // An entry's places would mean something else in another plan.
 live is_shown = state.held_code == state.plan_code and not state.sorting.plan.passes.is_empty()
 
-pub live tally: Tally? = if @is_shown { Tally.of(state.ranch.herd, @readable) } else { none }
+pub live tally: Tally? = if @is_shown { Tally.of(state.ranch, @readable) } else { none }
 
 fn stored_names() -> List<Text> {
   Storage.keys(:local).filter_map(key => key.strip_prefix(prefix).map(name => Text(name)))

@@ -105,7 +105,7 @@ fn in_order(tags: [Text]) -> List<Text> {
 // the page lists in another, with medicine in a sale, or with a cow or a calf but not the other.
 pub proof fn a_ready_group_is_safe_to_load(ranch: Ranch, entries: [Entry], index: Size) {
   claim if sort_herd(ranch) returns sorting {
-    if Tally.of(ranch.herd, entries) returns tally {
+    if Tally.of(ranch, entries) returns tally {
       if readiness_of(index, tally, ranch.herd, sorting) returns found {
         if found.is_ready() { is_safe_to_load(index, tally, ranch, sorting) }
       }

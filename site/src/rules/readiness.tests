@@ -11,8 +11,8 @@ test "a cow with twins needs both, and it's the whole family that may be away" {
   sorting = sort_herd(ranch)
   (away, parted): (List<Text>, List<Text>) =
     each(([], []), (["3"], ["3"]), (["1"], ["2", "3"]), (["1", "2", "3"], []))
-  sorted = Tally.of(herd, []).rest_as_listed(sorting.plan.passes[0])
-  tally = Tally.of(herd, [sorted] + away.map(tag => Entry.of(tag, :missing)))
+  sorted = Tally.of(ranch, []).rest_as_listed(sorting.plan.passes[0])
+  tally = Tally.of(ranch, [sorted] + away.map(tag => Entry.of(tag, :missing)))
   pairs = readiness_of(1, tally, herd, sorting)
   expect pairs.parted_calves == parted and pairs.is_ready() == parted.is_empty()
   expect pairs.short == away.size and pairs.head == 3 - away.size
@@ -24,7 +24,7 @@ test "strays and the missing are listed by place and then by tag" {
     ("101", :missing), ("102", :aside), ("105", :group(0)), ("103", :group(3)), ("104", :group(0)),
     ("302", :pen(2)), ("201", :pen(2)), ("203", :group(3)),
   ]
-  tally = Tally.of(ranch.herd, moves.map(((tag, spot)) => Entry.of(tag, spot)))
+  tally = Tally.of(ranch, moves.map(((tag, spot)) => Entry.of(tag, spot)))
   expect to_put_right(tally, sort_herd(ranch)) == ["302", "104", "105", "103", "102", "101"]
   expect count_unsorted(tally, sort_herd(ranch)) == Unsorted { strays: 5, missing: 1, in_pens: 3 }
 }
@@ -49,7 +49,7 @@ fn check_against_the_model(ranch: Ranch, sorting: Sorting, entries: [Entry]) {
   missing = tags.filter(tag => spots[tag] == :missing)
   strays = tags.filter(tag => not missing.has(tag) and not route_of(tag, sorting).has(spots[tag]))
   in_pens = tags.count(tag => spots[tag] is :pen(_) and not strays.has(tag))
-  tally = Tally.of(ranch.herd, entries)
+  tally = Tally.of(ranch, entries)
   expect tally.spots == spots
   expect to_put_right(tally, sorting).sorted() == (strays + missing).sorted()
   expect count_unsorted(tally, sorting)
@@ -81,7 +81,7 @@ test "a day with a few slips agrees with a slow model after every entry" (seed: 
       check_against_the_model(ranch, sorting, entries)
     }
 
-    entries.push(Tally.of(ranch.herd, entries).rest_as_listed(pass))
+    entries.push(Tally.of(ranch, entries).rest_as_listed(pass))
     check_against_the_model(ranch, sorting, entries)
   }
 }

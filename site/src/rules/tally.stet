@@ -1,21 +1,24 @@
 // Where each animal stands while the herd is being sorted, going by what the gate has recorded.
 import json { Json }
 import ./animal { tag_order }
-import ./herd { Herd }
+import ./leaving { those_that_may_stay, may_stay }
 import ./passes { Pass, Place }
+import ./ranch { Ranch }
 import ./sorting { Sorting }
 
 // An animal may be somewhere that no side of the gate leads to.
 pub type Spot = pen(Size) | group(Size) | aside | missing
 
-// What one press of a button records: where it puts each animal, by its tag.
-pub data Entry { moves: Map<Text, Spot> }
+// What one press of a button records: where it puts each animal, by its tag. `left_there`
+// names one of them that's to count as one of the group that it's put in.
+pub data Entry { moves: Map<Text, Spot>, left_there: Text? = none }
 
 pub Spot is Json
 pub Entry is Json { is_saved = true }
 
-// Only `Tally.of` makes one.
-pub type Tally { pub readonly spots: Map<Text, Spot> }
+// Only `Tally.of` makes one. Those in `left_there` count as one of the group that they stand in.
+pub type Tally { pub readonly spots: Map<Text, Spot>, pub readonly left_there: Set<Text> }
+  claim every tag in @left_there { @spots.get(tag) is some(:group(_)) }
 
 pub fn spot_at(place: Place) -> Spot {
   match place {
@@ -39,24 +42,39 @@ pub fn Spot.name(self, sorting: Sorting) -> Text {
 }
 
 // `entries` has the latest last. The gate is believed, wherever the tally had an animal before.
-pub fn Tally.of(herd: Herd, entries: [Entry]) -> Tally {
+pub fn Tally.of(ranch: Ranch, entries: [Entry]) -> Tally {
   // It has every animal and no other, where its latest entry put it, or else in pen 1.
-  claim every tag: Text { result.spots.has(tag) == herd.animals.has(tag) }
+  claim every tag: Text { result.spots.has(tag) == ranch.herd.animals.has(tag) }
   claim every tag, spot in result.spots { spot == latest_spot(tag, entries) }
 
-  var spots = Map.of(herd.animals.keys(), tag => (tag, Spot.pen(1)))
+  // No entry can make a waiting animal, or half of a pair, count as one of another group.
+  claim every tag: Text {
+    result.left_there.has(tag)
+      == (was_last_left(tag, entries) and may_stay(tag, result.spots, ranch))
+  }
+
+  var spots = Map.of(ranch.herd.animals.keys(), tag => (tag, Spot.pen(1)))
+  var asked = Set<Text>()
   for entry in entries {
     for tag, spot in entry.moves {
       if spots.has(tag) { spots[tag] = spot }
+      if entry.left_there == tag { asked.add(tag) } else { asked.swap_remove(tag) }
     }
   }
 
-  Tally { spots }
+  left_there = those_that_may_stay(asked, spots, ranch)
+  Tally { spots, left_there }
 }
 
 spec fn latest_spot(tag: Text, entries: [Entry]) -> Spot {
   latest = entries.last() else return :pen(1)
   latest.moves.get(tag) else latest_spot(tag, entries[..entries.size - 1])
+}
+
+spec fn was_last_left(tag: Text, entries: [Entry]) -> Bool {
+  latest = entries.last() else return false
+  if latest.moves.has(tag) { return latest.left_there == tag }
+  was_last_left(tag, entries[..entries.size - 1])
 }
 
 pub fn Tally.head_at(self, spot: Spot) -> Int { @spots.count((_, stands) => stands == spot) }

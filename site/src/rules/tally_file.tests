@@ -8,7 +8,7 @@ test "rows are in counting order, and a spreadsheet won't change a tag or run a 
   var ranch = Ranch { ..small_ranch(), herd }
   ranch.groups[0].name = "=Novillos, gordos"
   entries = [Entry.of("10", :group(0)), Entry.of("9", :aside), Entry.of("007", :missing)]
-  text = write_tally(Tally.of(herd, entries), sort_herd(ranch))
+  text = write_tally(Tally.of(ranch, entries), sort_herd(ranch))
   expect text.starts_with("\u{feff}")
     and text.lines() == [
       "tag,group,stands",

@@ -1,0 +1,35 @@
+import ./fixtures { small_ranch }
+import ./tally { Entry, Tally }
+
+fn left(tag: Str, spot: Spot) -> Entry { Entry { ..Entry.of(tag, spot), left_there: some(tag) } }
+
+fn left_after(entries: [Entry]) -> List<Text> {
+  Tally.of(small_ranch(), entries).left_there.keys().sorted()
+}
+
+test "an animal stays left until a later entry records it, even in the same place" {
+  entries: List<Entry> = [left("203", :group(2)), left("105", :group(1))]
+  expect left_after(entries + [Entry.of("101", :group(2))]) == ["105", "203"]
+  spot: Spot = each(:group(2), :group(3), :pen(2), :aside, :missing)
+  expect left_after(entries + [Entry.of("203", spot)]) == ["105"]
+}
+
+test "no entry leaves a stranger, or an animal that isn't in a group" {
+  expect left_after([left("77", :group(2)), left("203", each(:pen(2), :aside, :missing))]) == []
+}
+
+test "no entry leaves a waiting animal or its mother in a sale group" {
+  tags: List<Text> = ["103", "202", "302"]
+  expect left_after(tags.map(tag => left(tag, :group(1)))) == []
+  expect left_after([left("103", :group(3)), left("202", :group(2)), left("302", :group(2))])
+    == tags
+}
+
+test "a cow or a calf only counts as left while they stand together" {
+  pair: List<Entry> = [left("201", :group(2)), left("301", :group(2))]
+  expect left_after(pair) == ["201", "301"]
+  (moved, other) = each(("201", "301"), ("301", "201"))
+  parted = pair + [Entry.of(moved, each(:group(1), :pen(2), :aside, :missing))]
+  expect left_after(parted) == []
+  expect left_after(parted + [Entry.of(moved, :group(2))]) == [other]
+}
