@@ -6,14 +6,15 @@ import ./sorting { Sorting, sort_herd }
 import ./strays { is_stray }
 import ./tally { Entry, Spot, Tally }
 
-// `short` counts the group's own animals that are missing or held aside, which don't hold it up.
-// The lists have all that does, with their tags in counting order.
+// `short` counts the group's own animals that are missing, held aside or left in another group,
+// which don't hold it up. The last four lists have all that does. Tags are in counting order.
 pub data Readiness {
   head: Int,
   short: Int,
+  left_here: List<Text>,
   // The pen whose pass lets it out, if that isn't empty.
   unfinished_pens: List<Size>,
-  // Its own animals that stand in a pen or in another group.
+  // Its own animals that stand in a pen, or as strays in another group.
   elsewhere: List<Text>,
   strays: List<Text>,
   // The calves that stand in it without their mothers, or whose mothers do without them.
@@ -35,11 +36,26 @@ pub fn readiness_of(index: Size, tally: Tally, herd: Herd, sorting: Sorting) -> 
       and strays_in(index, tally, sorting).is_empty()
       and parted_calves(index, tally, herd).is_empty())
 
+  // One that's been left is in the head of the group that it stands in, and its own is short by it.
+  claim result.head == tally.spots.count((_, spot) => spot == :group(index))
+  claim result.short == tally.spots.count((tag, spot) => {
+    sorting.seats.get(tag)?.group == index
+      and spot != :group(index)
+      and (tally.left_there.has(tag) or spot is :missing | :aside)
+  })
+
+  claim every tag: Text {
+    result.left_here.has(tag)
+      == (tally.left_there.has(tag) and tally.spots.get(tag) == some(:group(index)))
+  }
+
   Readiness {
     head: tally.head_at(:group(index)),
     short: tally.spots.count((tag, spot) => {
-      sorting.seats.get(tag)?.group == index and spot is :missing | :aside
+      sorting.seats.get(tag)?.group == index
+        and (spot is :missing | :aside or tally.group_of(tag, sorting) != index)
     }),
+    left_here: in_order(tally.left_there.keys().filter(tag => tally.spots[tag] == :group(index))),
     unfinished_pens: unfinished_pens(index, tally, sorting),
     elsewhere: in_order(elsewhere(index, tally, sorting)),
     strays: in_order(strays_in(index, tally, sorting)),
@@ -63,19 +79,25 @@ fn unfinished_pens(index: Size, tally: Tally, sorting: Sorting) -> List<Size> {
 
 fn elsewhere(index: Size, tally: Tally, sorting: Sorting) -> List<Text> {
   claim result.is_empty() == every tag, spot in tally.spots {
-    if sorting.seats.get(tag)?.group == index { spot == :group(index) or spot is :missing | :aside }
+    if sorting.seats.get(tag)?.group == index {
+      spot == :group(index) or spot is :missing | :aside or tally.left_there.has(tag)
+    }
   }
 
-  own = tally.spots.filter((tag, _) => sorting.seats.get(tag)?.group == index)
+  own = tally.spots.filter((tag, _) => tally.group_of(tag, sorting) == index)
   own.filter((_, spot) => spot != :group(index) and spot is :pen(_) | :group(_)).keys()
 }
 
 fn strays_in(index: Size, tally: Tally, sorting: Sorting) -> List<Text> {
   claim result.is_empty() == every tag, spot in tally.spots {
-    if spot == :group(index) { sorting.seats.get(tag)?.group == index }
+    if spot == :group(index) {
+      sorting.seats.get(tag)?.group == index or tally.left_there.has(tag)
+    }
   }
 
-  tally.spots.filter((tag, spot) => spot == :group(index) and is_stray(sorting, tag, spot)).keys()
+  tally.spots
+    .filter((tag, spot) => spot == :group(index) and is_stray(tally, sorting, tag, spot))
+    .keys()
 }
 
 fn parted_calves(index: Size, tally: Tally, herd: Herd) -> List<Text> {
@@ -102,7 +124,8 @@ fn in_order(tags: [Text]) -> List<Text> {
 }
 
 // The harm that must never happen, whatever has been recorded: a group leaves with an animal that
-// the page lists in another, with medicine in a sale, or with a cow or a calf but not the other.
+// the page lists in another and nobody chose to leave there, with medicine in a sale, or with a cow
+// or a calf but not the other.
 pub proof fn a_ready_group_is_safe_to_load(ranch: Ranch, entries: [Entry], index: Size) {
   claim if sort_herd(ranch) returns sorting {
     if Tally.of(ranch, entries) returns tally {
@@ -117,7 +140,7 @@ spec fn is_safe_to_load(index: Size, tally: Tally, ranch: Ranch, sorting: Sortin
   every tag, animal in ranch.herd.animals {
     if tally.spots.get(tag) == some(:group(index)) {
       sorting.mobs.get(index) is some(mob)
-        and mob.animals.has(animal)
+        and (mob.animals.has(animal) or tally.left_there.has(tag))
         and not (mob.is_sale and animal.is_waiting(ranch.day))
         and tally.spots.get(animal.mother else tag) == some(:group(index))
         and every other, calf in ranch.herd.animals {

@@ -29,7 +29,7 @@ test "strays and the missing are listed by place and then by tag" {
   expect count_unsorted(tally, sort_herd(ranch)) == Unsorted { strays: 5, missing: 1, in_pens: 3 }
 }
 
-// A slow model, from the ticket's words. It walks an animal through the passes to find its route.
+// A slow model, from the tickets' words. It walks an animal through the passes to find its route.
 fn route_of(tag: Str, sorting: Sorting) -> List<Spot> {
   var route: List<Spot> = [:pen(1)]
   while route[route.size - 1] is :pen(number) {
@@ -47,7 +47,19 @@ fn check_against_the_model(ranch: Ranch, sorting: Sorting, entries: [Entry]) {
   })
 
   missing = tags.filter(tag => spots[tag] == :missing)
-  strays = tags.filter(tag => not missing.has(tag) and not route_of(tag, sorting).has(spots[tag]))
+  left = tags.filter(tag => {
+    family =
+      ranch.herd.animals.values().filter(it => it.leader() == ranch.herd.animals[tag].leader())
+    entries.last_where(entry => entry.moves.has(tag))?.left_there == tag
+      and spots[tag] is :group(index)
+      and family.all(member => spots[member.tag] == spots[tag])
+      and not (sorting.mobs[index].is_sale and family.any(member => member.is_waiting(ranch.day)))
+  })
+
+  strays = tags.filter(tag => {
+    not missing.has(tag) and not left.has(tag) and not route_of(tag, sorting).has(spots[tag])
+  })
+
   in_pens = tags.count(tag => spots[tag] is :pen(_) and not strays.has(tag))
   tally = Tally.of(ranch, entries)
   expect tally.spots == spots
@@ -59,13 +71,14 @@ fn check_against_the_model(ranch: Ranch, sorting: Sorting, entries: [Entry]) {
     route = route_of((mob.animals.first() else continue).tag, sorting)
     present = tags.filter(tag => spots[tag] == :group(index))
     own = mob.animals.map(animal => animal.tag)
-    short = own.count(tag => spots[tag] is :missing | :aside)
+    short = own.count(tag => spots[tag] is :missing | :aside or left.has(tag))
     is_ready = tags.all(tag => spots[tag] != route[route.size - 2])
       and own.count(tag => present.has(tag)) + short == own.size
       and present.all(tag => not strays.has(tag))
       and ranch.herd.animals.all((tag, animal) => present.has(tag) == present.has(animal.leader()))
     found = readiness_of(index, tally, ranch.herd, sorting)
     expect (found.is_ready(), found.head, found.short) == (is_ready, present.size, short)
+    expect found.left_here.sorted() == present.filter(tag => left.has(tag)).sorted()
   }
 }
 
@@ -83,5 +96,26 @@ test "a day with a few slips agrees with a slow model after every entry" (seed: 
 
     entries.push(Tally.of(ranch, entries).rest_as_listed(pass))
     check_against_the_model(ranch, sorting, entries)
+  }
+}
+
+test "so does a day on which whole families stray, and some are left there" (seed: u64) {
+  ranch = ranch_from(seed)
+  sorting = sort_herd(ranch)
+  animals = ranch.herd.animals.values()
+  var rng = random.new(seed), entries = List<Entry>()
+  for pass in sorting.plan.passes { entries.push(Tally.of(ranch, entries).rest_as_listed(pass)) }
+  if entries.is_empty() { return }
+
+  for _ in 0..5 {
+    leader = animals[rng.below(animals.size)].leader()
+    group = sorting.seats[animals[rng.below(animals.size)].tag].group
+    for animal in animals {
+      if animal.leader() != leader or rng.chance(0.2) { continue }
+      is_left = group != sorting.seats[leader].group and rng.chance(0.8)
+      left_there = if is_left { some(Text(animal.tag)) } else { none }
+      entries.push(Entry { ..Entry.of(animal.tag, :group(group)), left_there })
+      check_against_the_model(ranch, sorting, entries)
+    }
   }
 }

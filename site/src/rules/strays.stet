@@ -5,11 +5,11 @@ import ./herd { Herd }
 import ./sorting { Sorting }
 import ./tally { Spot, Tally }
 
-// An animal's route is each pen whose sheet lists it, and then its own group.
-pub fn is_stray(sorting: Sorting, tag: Str, spot: Spot) -> Bool {
+// An animal's route is each pen whose sheet lists it, and then the group that it counts in.
+pub fn is_stray(tally: Tally, sorting: Sorting, tag: Str, spot: Spot) -> Bool {
   match spot {
     :pen(number) => not sorting.plan.passes.any(pass => pass.pen == number and pass.calls.has(tag))
-    :group(index) => sorting.seats.get(tag)?.group != index
+    :group(index) => tally.group_of(tag, sorting) != index
     :aside => true
     :missing => false
   }
@@ -19,10 +19,10 @@ pub fn is_stray(sorting: Sorting, tag: Str, spot: Spot) -> Bool {
 pub fn to_put_right(tally: Tally, sorting: Sorting) -> List<Text> {
   claim every tag: Text {
     result.has(tag)
-      == (tally.spots.get(tag) is some(spot) and (spot == :missing or is_stray(sorting, tag, spot)))
+      == (tally.spots.get(tag) is some(spot) and (spot == :missing or is_stray(tally, sorting, tag, spot)))
   }
 
-  astray = tally.spots.filter((tag, spot) => spot == :missing or is_stray(sorting, tag, spot))
+  astray = tally.spots.filter((tag, spot) => spot == :missing or is_stray(tally, sorting, tag, spot))
   astray.keys().sorted_by(tag => (place_order(tally.spots[tag]), tag_order(tag)))
 }
 
@@ -35,19 +35,19 @@ fn place_order(spot: Spot) -> (Int, Int) {
   }
 }
 
-// Those that aren't in their own groups yet. `in_pens` leaves out the strays.
+// Those that aren't in their groups yet. `in_pens` leaves out the strays.
 pub data Unsorted { strays: Int, missing: Int, in_pens: Int }
 
 pub fn count_unsorted(tally: Tally, sorting: Sorting) -> Unsorted {
-  // If it counts none, every animal stands in its own group.
+  // If it counts none, every animal stands in its own group or has been left in another.
   claim (result.strays + result.missing + result.in_pens == 0) == every tag, spot in tally.spots {
-    sorting.seats.get(tag) is some(seat) and spot == :group(seat.group)
+    tally.left_there.has(tag) or (sorting.seats.get(tag) is some(seat) and spot == :group(seat.group))
   }
 
   Unsorted {
-    strays: tally.spots.count((tag, spot) => is_stray(sorting, tag, spot)),
+    strays: tally.spots.count((tag, spot) => is_stray(tally, sorting, tag, spot)),
     missing: tally.spots.count((_, spot) => spot == :missing),
-    in_pens: tally.spots.count((tag, spot) => spot is :pen(_) and not is_stray(sorting, tag, spot)),
+    in_pens: tally.spots.count((tag, spot) => spot is :pen(_) and not is_stray(tally, sorting, tag, spot)),
   }
 }
 

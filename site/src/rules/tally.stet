@@ -77,6 +77,12 @@ spec fn was_last_left(tag: Text, entries: [Entry]) -> Bool {
   was_last_left(tag, entries[..entries.size - 1])
 }
 
+// The group that an animal counts as one of, or none if it isn't in the herd.
+pub fn Tally.group_of(self, tag: Str, sorting: Sorting) -> Size? {
+  if @left_there.has(tag) and @spots.get(tag) is some(:group(index)) { return index }
+  sorting.seats.get(tag)?.group
+}
+
 pub fn Tally.head_at(self, spot: Spot) -> Int { @spots.count((_, stands) => stands == spot) }
 
 // Those that stand at `spot`, in counting order.

@@ -8,7 +8,7 @@ pub fn write_tally(tally: Tally, sorting: Sorting) -> Text {
   var out = csv.Writer.for_people(',', [:words, :words, :words])
   out.write_row(["tag", "group", "stands"])
   for tag in tally.spots.keys().sorted_by(tag => tag_order(tag)) {
-    own = Spot.group(sorting.seats[tag].group)
+    own = Spot.group(tally.group_of(tag, sorting) else panic("it's in the herd"))
     row: List<Text> = [tag, own.name(sorting), tally.spots[tag].name(sorting)]
     out.write_row(row)
   }

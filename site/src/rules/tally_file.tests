@@ -18,3 +18,10 @@ test "rows are in counting order, and a spreadsheet won't change a tag or run a 
       "11,Steers,pen 1",
     ]
 }
+
+test "an animal's group is the one that it was left in" {
+  ranch = small_ranch()
+  left = Entry { ..Entry.of("203", :group(2)), left_there: "203" }
+  rows = write_tally(Tally.of(ranch, [left, Entry.of("101", :group(2))]), sort_herd(ranch)).lines()
+  expect rows.has("203,Steers,Steers") and rows.has("101,Export steers,Steers")
+}
