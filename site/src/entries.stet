@@ -73,8 +73,8 @@ fn newest() -> Tally {
   @tally else fail Refusal.another_plan
 }
 
-// Fails with a Refusal. An entry with nobody in it isn't kept.
-pub fn record(make_entry: fn(Tally) -> Entry) {
+// An entry with nobody in it isn't kept.
+pub fn record<E>(make_entry: fn(Tally) -> Entry fails E) fails E | Refusal {
   entry = make_entry(newest())
   if entry.moves.is_empty() { return }
   name = "{@this_plan}{next_number().zero_pad(9)}/{page.uuid()}"

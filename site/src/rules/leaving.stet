@@ -2,7 +2,26 @@
 // medicine and calves do.
 import ./animal { Animal }
 import ./ranch { Ranch }
-import ./tally { Spot }
+import ./sorting { Sorting }
+import ./strays { is_stray }
+import ./tally { Entry, Spot, Tally }
+
+pub type Objection =
+  | not_a_stray_there(tag: Text)
+  | waiting(tag: Text, treated: Text)
+  | parted(calf: Text, mother: Text)
+
+Objection is Shown {
+  fn text(self) -> Text {
+    match self {
+      :not_a_stray_there(tag) => "{tag} is no longer a stray in that group."
+      :waiting(tag, treated) => "{treated} is in its waiting period, so "
+        + "{if tag == treated { "it" } else { tag[..] }} can't be left in a group that's for sale."
+      :parted(calf, mother) =>
+        "Calf {calf} has to be with its mother {mother}. " + "Bring them together first."
+    }
+  }
+}
 
 // It stands in a group with its whole family, none of whom is waiting if that group is for sale.
 pub spec fn may_stay(tag: Text, spots: Map<Text, Spot>, ranch: Ranch) -> Bool {
@@ -16,6 +35,38 @@ pub spec fn may_stay(tag: Text, spots: Map<Text, Spot>, ranch: Ranch) -> Bool {
             and member.is_waiting(ranch.day))
       }
     }
+}
+
+// The entry that leaves a stray in the group where it was seen. Fails with an Objection.
+pub fn leave_in(index: Size, tag: Str, tally: Tally, ranch: Ranch, sorting: Sorting) -> Entry {
+  claim succeeds
+    == (tally.spots.get(tag) == some(:group(index))
+      and sorting.seats.get(tag)?.group != index
+      and not tally.left_there.has(tag)
+      and may_stay(tag, tally.spots, ranch))
+
+  claim if succeeds {
+    result.left_there == tag and every other: Text {
+      result.moves.get(other) == if other == tag { some(Spot.group(index)) } else { none }
+    }
+  }
+
+  group = Spot.group(index)
+  if tally.spots.get(tag) != group or not is_stray(tally, sorting, tag, group) {
+    fail Objection.not_a_stray_there(tag)
+  }
+
+  leader = ranch.herd.animals[tag].leader()
+  family = ranch.herd.animals.values().filter(animal => animal.leader() == leader)
+  for member in family {
+    if bars(group, member, ranch) { fail Objection.waiting(tag, member.tag) }
+  }
+
+  for member in family {
+    if is_parted(member, tally.spots) { fail Objection.parted(member.tag, leader) }
+  }
+
+  Entry { ..Entry.of(tag, group), left_there: some(tag) }
 }
 
 pub fn those_that_may_stay(tags: Set<Text>, spots: Map<Text, Spot>, ranch: Ranch) -> Set<Text> {

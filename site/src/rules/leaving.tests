@@ -1,5 +1,5 @@
-import ./fixtures { small_ranch }
-import ./tally { Entry, Tally }
+import ./fixtures { calf, cow, dosed, herd_of, small_ranch }
+import ./sorting { sort_herd }
 
 fn left(tag: Str, spot: Spot) -> Entry { Entry { ..Entry.of(tag, spot), left_there: some(tag) } }
 
@@ -32,4 +32,31 @@ test "a cow or a calf only counts as left while they stand together" {
   parted = pair + [Entry.of(moved, each(:group(1), :pen(2), :aside, :missing))]
   expect left_after(parted) == []
   expect left_after(parted + [Entry.of(moved, :group(2))]) == [other]
+}
+
+// What a press says of `tag` in the sale group B, with just `tags` standing there.
+fn answer(tag: Str, tags: [Text], animals: [Animal]) -> Text {
+  var ranch = Ranch { ..small_ranch(), herd: herd_of(animals) }
+  ranch.groups[1].clauses = [:sex(:steer)]
+  tally = Tally.of(ranch, tags.map(other => Entry.of(other, :group(1))))
+  entry = leave_in(1, tag, tally, ranch, sort_herd(ranch)) catch why { return "{why}" }
+  expect entry == left(tag, :group(1))
+  "left"
+}
+
+test "a cow and her twins can be left only when all three are there" {
+  family = [cow("1", 400), calf("2", 90, "1"), calf("3", 90, "1")]
+  tag = each("1", "2")
+  expect answer(tag, ["1", "2", "3"], family) == "left"
+  expect answer(tag, ["1", "2"], family)
+    == "Calf 3 has to be with its mother 1. Bring them together first."
+}
+
+test "a mother's medicine keeps her calf out of a sale through its last day, and no longer" {
+  (days, said) = each(
+    (7, "1 is in its waiting period, so 2 can't be left in a group that's for sale."),
+    (6, "left"),
+  )
+  family = [dosed(cow("1", 400), "2027-01-01", days), calf("2", 90, "1")]
+  expect answer("2", ["1", "2"], family) == said
 }

@@ -2,11 +2,12 @@
 import icons { Icon }
 import widgets/toasts
 import ../entries
+import ../rules/leaving { Objection }
 import ../rules/tally { Entry, Tally }
 import ./marks { head, standing }
 
 // Makes an entry, or else says why not.
-pub fn try_entry(make_entry: fn(Tally) -> Entry) {
+pub fn try_entry(make_entry: fn(Tally) -> Entry fails Objection) {
   entries.record(tally => make_entry(tally)) catch why {
     toasts.show("Nothing was recorded. {why}", kind: :error)
   }
@@ -33,7 +34,8 @@ pub view TakeBack() {
 
 fn describe(entry: Entry) -> Text {
   if entry.moves.size == 1 {
-    return entry.moves.map((tag, spot) => "{tag} is {standing(spot)}").join("")
+    verb = if entry.left_there is none { "is" } else { "was left" }
+    return entry.moves.map((tag, spot) => "{tag} {verb} {standing(spot)}").join("")
   }
 
   are_missing = entry.moves.all((_, spot) => spot == :missing)

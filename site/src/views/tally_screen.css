@@ -4,7 +4,9 @@
 .verdict { display: flex; gap: 0.6rem; align-items: center }
 .verdict h3 { flex: 1; min-width: 0; font-size: 1.05rem; overflow-wrap: anywhere }
 .verdict p { font-variant-numeric: tabular-nums }
-.why { margin-inline-start: calc(1.9em + 0.6rem); max-width: none; color: var(--muted-foreground); overflow-wrap: anywhere }
+.why, .left-here { margin-inline-start: calc(1.9em + 0.6rem); max-width: none; overflow-wrap: anywhere }
+.why { color: var(--muted-foreground) }
+.left-here { display: flex; flex-wrap: wrap; gap: 0 0.4em; align-items: center; break-inside: avoid }
 section { min-width: 0; margin-top: 0 }
 section h3 { margin-bottom: 0.5rem; font-size: 1.2rem; break-after: avoid }
 

@@ -8,7 +8,7 @@ import ../state
 import ./finishing { DownloadButton }
 import ./hold { StartButton }
 import ./layout { Layout }
-import ./marks { EarTag, head }
+import ./marks { Destination, EarTag, head }
 import ./recording { TakeBack }
 import ./sheets { Sheet }
 import ./stray_table { StrayTable }
@@ -86,6 +86,15 @@ view GroupRow(index: Size, mob: Mob, tally: Tally) {
       }
     </div>
     for reason in reasons(@found, index, tally) { <p class="why">{reason}</p> }
+    for tag in @found.left_here {
+      <p class="left-here">
+        <span>"Left here: " <strong>{tag}</strong> ", planned for "</span>
+        <Destination place={:group(state.sorting.seats[tag].group)}/>
+      </p>
+    }
+    if not @found.left_here.is_empty() and state.ranch.groups.get(index)?.trucks is not none {
+      <p class="why">"This group's loading lists don't have those that were left here."</p>
+    }
   </li>
 }
 
