@@ -1,6 +1,7 @@
 // What the page keeps, and what follows from it. Every change comes through `change`, which saves
 // it and makes it a step for Undo, or refuses it while sorting is under way.
 import locale
+import page
 import storage
 import time { Date }
 import extra/undo
@@ -11,6 +12,7 @@ import ./rules/sorting { sort_herd }
 
 const ranch_key = "ranch"
 const hold_key = "sorting"
+const id_key = "sorting-id"
 
 pub data UnderWay {}
 
@@ -32,6 +34,9 @@ live saved = storage.slot(ranch_key, @sample, on.outside_change: @history.clear(
 // step for Undo has it, and so that a tab whose own saves are failing still hears of it.
 pub var held_code = Storage.get(:local, hold_key)
 live other_tabs = storage.watch(hold_key, on.outside_change: _ = is_held_now())
+
+// Tells this sorting from the last, even of the same plan and in a tab that slept between them.
+pub var sorting_id = stored_sorting_id()
 
 pub live is_under_way = @held_code is not none
 pub live ranch = @saved.value
@@ -63,7 +68,13 @@ pub fn saved_text() -> Text? { Storage.get(:local, ranch_key) }
 // `is_under_way` may be behind too.
 pub fn is_held_now() -> Bool {
   @held_code = Storage.get(:local, hold_key)
+  @sorting_id = stored_sorting_id()
   @held_code is not none
+}
+
+// It's empty if an older page started the sorting.
+fn stored_sorting_id() -> Text? {
+  Storage.get(:local, hold_key).map(_ => Storage.get(:local, id_key) else "")
 }
 
 // Returns false, and doesn't start, if the browser can't keep the plan through a reload.
@@ -75,11 +86,15 @@ pub fn start_sorting() -> Bool {
 
   // Until it's saved, the sample is made afresh for each day.
   @saved.change(_ => {})
-  not @saved.has_failed and Storage.set(:local, hold_key, @plan_code) and is_held_now()
+  not @saved.has_failed
+    and Storage.set(:local, id_key, page.uuid())
+    and Storage.set(:local, hold_key, @plan_code)
+    and is_held_now()
 }
 
 pub fn finish_sorting() {
   _ = Storage.set(:local, hold_key, none)
+  _ = Storage.set(:local, id_key, none)
   _ = is_held_now()
   entries.clear()
 }

@@ -9,6 +9,7 @@ import ../rules/passes { Pass, Place, Side }
 import ../rules/tally { Entry, Spot, listed_spot, spot_at }
 import ../state
 import ./hold { StartButton }
+import ./last_pass
 import ./layout { Layout }
 import ./marks { Arrow, Destination, head, place_hue, standing }
 import ./recording { TakeBack, try_entry }
@@ -21,6 +22,18 @@ live spellings = Map.of(state.ranch.herd.animals.keys(), tag => (tag, plain_spel
 
 view Gate(edit pass: Int = 1) at "/gate" in Layout {
   live passes = state.sorting.plan.passes
+
+  // The sorting that the pass was chosen for. The next one begins at pass 1.
+  var chosen_for = state.sorting_id
+
+  task remember_the_pass {
+    restart on @pass, state.sorting_id
+
+    id = state.sorting_id else return
+    if @chosen_for is some(earlier) and earlier != id { @pass = 1 }
+    @chosen_for = id
+    last_pass.remember(id, @pass)
+  }
 
   <title>"At the gate · Aparte"</title>
   <div class="gate-screen">
@@ -45,7 +58,7 @@ view Gate(edit pass: Int = 1) at "/gate" in Layout {
       aria-label="Passes"
       items={@passes.map(it => it.pen)}
       selected={working.pen}
-      on.select={@pass = value}
+      on.select={(@pass, @chosen_for) = (value, state.sorting_id)}
     >
       view label(number) { "Pass {number}" }
     </tabs.Tabs>

@@ -7,6 +7,7 @@ import ../rules/tally { Tally }
 import ../state
 import ./finishing { DownloadButton }
 import ./hold { StartButton }
+import ./last_pass
 import ./layout { Layout }
 import ./marks { Destination, EarTag, head }
 import ./recording { TakeBack }
@@ -29,7 +30,7 @@ view TallyScreen() at "/tally" in Layout {
         } else if entries.tally is none {
           "This tab shows another plan, so it can't show the tally."
         } else {
-          "Record each animal " <a href="/gate">"at the gate"</a> "."
+          "Record each animal " <a href={last_pass.gate_address}>"at the gate"</a> "."
         }
       </p>
     </hgroup>

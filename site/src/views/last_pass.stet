@@ -1,0 +1,14 @@
+// The pass that this tab's gate last showed, to come back to while that sorting is under way.
+import ../state
+
+data Visit { sorting_id: Text, pass: Int }
+
+var last: Visit? = none
+
+pub live gate_address: Href = if @last is some(last) and last.sorting_id == state.sorting_id {
+  "/gate?pass={last.pass}"
+} else {
+  "/gate"
+}
+
+pub fn remember(sorting_id: Str, pass: Int) { @last = Visit { sorting_id, pass } }
