@@ -2,6 +2,7 @@
 form { display: flex; flex-flow: row; gap: 0.5rem; align-items: stretch; max-width: none }
 input { flex: 1; min-width: 0; height: 4rem; font-size: 2rem; font-weight: 700; text-align: center }
 form button { height: 4rem; padding-inline: 1.5rem; font-size: 1.1rem }
+.pass-number { align-self: center; font-size: 1.25rem; white-space: nowrap }
 
 .calls { display: grid; gap: 0.5rem; margin-top: 1rem }
 b { display: flex; gap: 0.25em; align-items: center }
@@ -57,6 +58,7 @@ b :global(svg) { width: 1.2em; height: 1.2em; fill: currentColor }
 /* A keyboard leaves about 450 pixels, and most phones don't tell the styles when it's up. */
 @media (max-width: 44rem) {
   input, form button { height: 3.25rem }
+  form button { padding-inline: 1rem }
   .calls { margin-top: 0.5rem }
   .calls > p { margin-block: 0 }
   .call, .setup { gap: 0 0.75rem; padding: 0.35rem 0.75rem }

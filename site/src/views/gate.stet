@@ -111,6 +111,8 @@ view Lookup(pass: Pass) {
       go_on()
     }
   >
+    // On a phone the tabs are out of sight while a tag is typed.
+    <strong class="pass-number">"Pass {pass.pen}"</strong>
     <input
       id="tag"
       aria-label="Ear tag"

@@ -5,7 +5,7 @@ import ../rules/group { Group }
 import ../rules/ranch { Ranch }
 import ../rules/tally { Entry }
 import ./at_the_gate { enter, in_pen, record_unheard, start_at_the_gate }
-import ./visit { open_ranch }
+import ./visit { go_to, open_ranch }
 
 with test_tabs
 
@@ -241,17 +241,36 @@ test "the tag box, the call and its buttons fit in 390 by 450 pixels, under ever
   tab.click("Pass 2")
   for tag in ["103", "104"] { enter(tab, tag, "Went straight") }
   expect tab.has_text(css(".calls .alert"), "103 is in Export steers")
-  expect_in_sight(tab, "form, .calls .alert")
+  expect_in_sight(tab, "form, .pass-number, .calls .alert")
   for pass in ["Pass 1", "Pass 2"] {
     tab.click(pass)
+    expect tab.texts(css(".pass-number")) == [pass]
     for typed in ["101", "104"] {
       tab.type("Ear tag", typed)
-      expect_in_sight(tab, "form, .call, .ways button")
+      expect_in_sight(tab, "form, .pass-number, .call, .ways button")
     }
 
     tab.type("Ear tag", "01")
-    expect_in_sight(tab, "form, .call")
+    expect_in_sight(tab, "form, .pass-number, .call")
     tab.click("Pick 301")
-    expect_in_sight(tab, "form, .call, .ways button")
+    expect_in_sight(tab, "form, .pass-number, .call, .ways button")
   }
+}
+
+test "after a look at the tally, the pass is the same, and its number is in sight with the call" {
+  set_time_limit(120s)
+  tab = start_at_the_gate()
+  tab.resize(390, 450)
+  for target in ["The rest went as listed", "Pass 2"] { tab.click(target) }
+  for screen in ["Tally", "At the gate"] { go_to(tab, screen) }
+  tab.type("Ear tag", "201")
+  expect tab.texts(css(".pass-number, .call b")) == ["Pass 2", "Left"]
+  expect_in_sight(tab, ".pass-number, #tag, form button, .call, .ways button")
+
+  for target in ["Finish sorting", "Finish and clear the tally", "Start sorting"] {
+    tab.click(target)
+  }
+
+  for screen in ["Tally", "At the gate"] { go_to(tab, screen) }
+  expect tab.texts(css(".pass-number")) == ["Pass 1"]
 }
