@@ -2,8 +2,8 @@
 // medicine and calves do.
 import ./animal { Animal }
 import ./ranch { Ranch }
-import ./sorting { Sorting }
-import ./strays { is_stray }
+import ./sorting { Sorting, sort_herd }
+import ./strays { count_unsorted, is_stray }
 import ./tally { Entry, Spot, Tally }
 
 pub type Objection =
@@ -18,7 +18,7 @@ Objection is Shown {
       :waiting(tag, treated) => "{treated} is in its waiting period, so "
         + "{if tag == treated { "it" } else { tag[..] }} can't be left in a group that's for sale."
       :parted(calf, mother) =>
-        "Calf {calf} has to be with its mother {mother}. " + "Bring them together first."
+        "Calf {calf} has to be with its mother {mother}. Bring them together first."
     }
   }
 }
@@ -27,6 +27,7 @@ Objection is Shown {
 pub spec fn may_stay(tag: Text, spots: Map<Text, Spot>, ranch: Ranch) -> Bool {
   ranch.herd.animals.get(tag) is some(animal)
     and spots.get(tag) is some(:group(index))
+    and index <= ranch.groups.size
     and every other, member in ranch.herd.animals {
       if member.leader() == animal.leader() {
         spots.get(other) == some(:group(index))
@@ -39,6 +40,7 @@ pub spec fn may_stay(tag: Text, spots: Map<Text, Spot>, ranch: Ranch) -> Bool {
 
 // The entry that leaves a stray in the group where it was seen. Fails with an Objection.
 pub fn leave_in(index: Size, tag: Str, tally: Tally, ranch: Ranch, sorting: Sorting) -> Entry {
+  require index <= ranch.groups.size
   claim succeeds
     == (tally.spots.get(tag) == some(:group(index))
       and sorting.seats.get(tag)?.group != index
@@ -66,6 +68,13 @@ pub fn leave_in(index: Size, tag: Str, tally: Tally, ranch: Ranch, sorting: Sort
     if is_parted(member, tally.spots) { fail Objection.parted(member.tag, leader) }
   }
 
+  prove every _, member in ranch.herd.animals {
+    if member.leader() == leader {
+      family.has(member) and tally.spots.get(member.tag) == tally.spots.get(leader)
+    }
+  }
+
+  prove tally.spots.get(leader) == some(group)
   Entry { ..Entry.of(tag, group), left_there: some(tag) }
 }
 
@@ -78,17 +87,30 @@ pub fn those_that_may_stay(tags: Set<Text>, spots: Map<Text, Spot>, ranch: Ranch
 
   // This goes through the herd once, however many have been left.
   var barred_leaders = Set<Text>()
-  for tag, animal in ranch.herd.animals {
-    if is_parted(animal, spots) or (spots.get(tag) is some(spot) and bars(spot, animal, ranch)) {
-      barred_leaders.add(animal.leader())
+  for _, animal in ranch.herd.animals {
+    invariant every other, done in ranch.herd.animals {
+      if not _rest.has(other) and is_amiss(done, spots, ranch) { barred_leaders.has(done.leader()) }
     }
+
+    invariant every leader in barred_leaders {
+      any _, member in ranch.herd.animals {
+        member.leader() == leader and is_amiss(member, spots, ranch)
+      }
+    }
+
+    if is_amiss(animal, spots, ranch) { barred_leaders.add(animal.leader()) }
   }
 
   tags.filter(tag => {
     ranch.herd.animals.get(tag) is some(animal)
-      and spots.get(tag) is some(:group(_))
+      and spots.get(tag) is some(:group(index))
+      and index <= ranch.groups.size
       and not barred_leaders.has(animal.leader())
   })
+}
+
+fn is_amiss(animal: Animal, spots: Map<Text, Spot>, ranch: Ranch) -> Bool {
+  is_parted(animal, spots) or (spots.get(animal.tag) is some(spot) and bars(spot, animal, ranch))
 }
 
 fn is_parted(animal: Animal, spots: Map<Text, Spot>) -> Bool {
@@ -99,4 +121,26 @@ fn bars(spot: Spot, animal: Animal, ranch: Ranch) -> Bool {
   spot is :group(index)
     and (ranch.groups.get(index)?.is_sale else false)
     and animal.is_waiting(ranch.day)
+}
+
+// The harm that must never happen, whatever has been recorded: the page counts an animal as left,
+// or the day as done, with medicine in a sale or with a cow and her calf apart.
+pub proof fn leaving_hides_no_harm(ranch: Ranch, entries: [Entry]) {
+  claim if sort_herd(ranch) returns sorting {
+    if Tally.of(ranch, entries) returns tally {
+      if count_unsorted(tally, sorting) returns unsorted {
+        every tag, animal in ranch.herd.animals {
+          if tally.left_there.has(tag)
+              or tally.left_there.has(animal.mother else tag)
+              or unsorted.strays + unsorted.missing + unsorted.in_pens == 0 {
+            tally.spots.get(tag) is some(:group(index))
+              and tally.spots.get(animal.mother else tag) == some(:group(index))
+              and not (sorting.mobs.get(index) is some(mob)
+                and mob.is_sale
+                and animal.is_waiting(ranch.day))
+          }
+        }
+      }
+    }
+  }
 }

@@ -15,7 +15,10 @@ test "an animal stays left until a later entry records it, even in the same plac
 }
 
 test "no entry leaves a stranger, or an animal that isn't in a group" {
-  expect left_after([left("77", :group(2)), left("203", each(:pen(2), :aside, :missing))]) == []
+  expect left_after([
+    left("77", :group(2)),
+    left("203", each(:pen(2), :aside, :missing, :group(4))),
+  ]) == []
 }
 
 test "no entry leaves a waiting animal or its mother in a sale group" {

@@ -38,12 +38,7 @@ pub fn readiness_of(index: Size, tally: Tally, herd: Herd, sorting: Sorting) -> 
 
   // One that's been left is in the head of the group that it stands in, and its own is short by it.
   claim result.head == tally.spots.count((_, spot) => spot == :group(index))
-  claim result.short == tally.spots.count((tag, spot) => {
-    sorting.seats.get(tag)?.group == index
-      and spot != :group(index)
-      and (tally.left_there.has(tag) or spot is :missing | :aside)
-  })
-
+  claim result.short == shortfall(index, tally, sorting).size
   claim every tag: Text {
     result.left_here.has(tag)
       == (tally.left_there.has(tag) and tally.spots.get(tag) == some(:group(index)))
@@ -51,16 +46,28 @@ pub fn readiness_of(index: Size, tally: Tally, herd: Herd, sorting: Sorting) -> 
 
   Readiness {
     head: tally.head_at(:group(index)),
-    short: tally.spots.count((tag, spot) => {
-      sorting.seats.get(tag)?.group == index
-        and (spot is :missing | :aside or tally.group_of(tag, sorting) != index)
-    }),
+    short: shortfall(index, tally, sorting).size,
     left_here: in_order(tally.left_there.keys().filter(tag => tally.spots[tag] == :group(index))),
     unfinished_pens: unfinished_pens(index, tally, sorting),
     elsewhere: in_order(elsewhere(index, tally, sorting)),
     strays: in_order(strays_in(index, tally, sorting)),
     parted_calves: in_order(parted_calves(index, tally, herd)),
   }
+}
+
+fn shortfall(index: Size, tally: Tally, sorting: Sorting) -> Map<Text, Spot> {
+  claim every tag: Text {
+    result.has(tag)
+      == (sorting.seats.get(tag)?.group == index
+        and tally.spots.get(tag) is some(spot)
+        and spot != :group(index)
+        and (tally.left_there.has(tag) or spot is :missing | :aside))
+  }
+
+  tally.spots.filter((tag, spot) => {
+    sorting.seats.get(tag)?.group == index
+      and (spot is :missing | :aside or tally.group_of(tag, sorting) != index)
+  })
 }
 
 fn unfinished_pens(index: Size, tally: Tally, sorting: Sorting) -> List<Size> {

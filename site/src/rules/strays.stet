@@ -19,10 +19,12 @@ pub fn is_stray(tally: Tally, sorting: Sorting, tag: Str, spot: Spot) -> Bool {
 pub fn to_put_right(tally: Tally, sorting: Sorting) -> List<Text> {
   claim every tag: Text {
     result.has(tag)
-      == (tally.spots.get(tag) is some(spot) and (spot == :missing or is_stray(tally, sorting, tag, spot)))
+      == (tally.spots.get(tag) is some(spot)
+        and (spot == :missing or is_stray(tally, sorting, tag, spot)))
   }
 
-  astray = tally.spots.filter((tag, spot) => spot == :missing or is_stray(tally, sorting, tag, spot))
+  astray =
+    tally.spots.filter((tag, spot) => spot == :missing or is_stray(tally, sorting, tag, spot))
   astray.keys().sorted_by(tag => (place_order(tally.spots[tag]), tag_order(tag)))
 }
 
@@ -41,13 +43,16 @@ pub data Unsorted { strays: Int, missing: Int, in_pens: Int }
 pub fn count_unsorted(tally: Tally, sorting: Sorting) -> Unsorted {
   // If it counts none, every animal stands in its own group or has been left in another.
   claim (result.strays + result.missing + result.in_pens == 0) == every tag, spot in tally.spots {
-    tally.left_there.has(tag) or (sorting.seats.get(tag) is some(seat) and spot == :group(seat.group))
+    tally.left_there.has(tag)
+      or (sorting.seats.get(tag) is some(seat) and spot == :group(seat.group))
   }
 
   Unsorted {
     strays: tally.spots.count((tag, spot) => is_stray(tally, sorting, tag, spot)),
     missing: tally.spots.count((_, spot) => spot == :missing),
-    in_pens: tally.spots.count((tag, spot) => spot is :pen(_) and not is_stray(tally, sorting, tag, spot)),
+    in_pens: tally.spots.count(
+      (tag, spot) => spot is :pen(_) and not is_stray(tally, sorting, tag, spot)
+    ),
   }
 }
 

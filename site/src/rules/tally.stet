@@ -54,21 +54,44 @@ pub fn Tally.of(ranch: Ranch, entries: [Entry]) -> Tally {
   }
 
   var spots = Map.of(ranch.herd.animals.keys(), tag => (tag, Spot.pen(1)))
-  var asked = Set<Text>()
   for entry in entries {
     for tag, spot in entry.moves {
       if spots.has(tag) { spots[tag] = spot }
-      if entry.left_there == tag { asked.add(tag) } else { asked.swap_remove(tag) }
     }
   }
 
-  left_there = those_that_may_stay(asked, spots, ranch)
+  left_there = those_that_may_stay(last_left(entries), spots, ranch)
   Tally { spots, left_there }
 }
 
 spec fn latest_spot(tag: Text, entries: [Entry]) -> Spot {
   latest = entries.last() else return :pen(1)
   latest.moves.get(tag) else latest_spot(tag, entries[..entries.size - 1])
+}
+
+// Those whose latest entry was to leave them.
+fn last_left(entries: [Entry]) -> Set<Text> {
+  claim every tag: Text { result.has(tag) == was_last_left(tag, entries) }
+
+  var tags = Set<Text>()
+  for at, entry in entries {
+    invariant every tag: Text { tags.has(tag) == was_last_left(tag, entries[..at]) }
+
+    for tag, _ in entry.moves {
+      invariant every other: Text {
+        tags.has(other)
+          == if entry.moves.has(other) and not _rest.has(other) {
+            entry.left_there == other
+          } else {
+            was_last_left(other, entries[..at])
+          }
+      }
+
+      if entry.left_there == tag { tags.add(tag) } else { tags.swap_remove(tag) }
+    }
+  }
+
+  tags
 }
 
 spec fn was_last_left(tag: Text, entries: [Entry]) -> Bool {

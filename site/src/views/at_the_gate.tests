@@ -49,7 +49,8 @@ pub fn groups(tab: BrowserTab) -> List<Text> {
 
 pub fn strays(tab: BrowserTab) -> List<Text> {
   go_to(tab, "Tally")
-  tab.texts(css("tbody tr:has(strong)")).map(row => row.replace(" Put right", "").replace(" Leave it there", ""))
+  tab.texts(css("tbody tr:has(strong)"))
+    .map(row => row.replace(" Put right", "").replace(" Leave it there", ""))
 }
 
 // Stores another tab's entry, which this one doesn't hear of.

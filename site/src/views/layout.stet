@@ -38,7 +38,9 @@ pub view Layout(children: view()) {
         <Link to="/" section=""><Icon name={icons.tags}/>"Groups"</Link>
         <Link to="/herd" section="herd"><Icon name={icons.clipboard_list}/>"Herd"</Link>
         <Link to="/passes" section="passes"><Icon name={icons.split}/>"Passes"</Link>
-        <Link to={last_pass.gate_address} section="gate"><Icon name={icons.scan_line}/>"At the gate"</Link>
+        <Link to={last_pass.gate_address} section="gate">
+          <Icon name={icons.scan_line}/>"At the gate"
+        </Link>
         <Link to="/tally" section="tally"><Icon name={icons.tally_5}/>"Tally"</Link>
       </nav>
       <div class="row tools">
