@@ -143,3 +143,13 @@ for number, page in enumerate(pages, 1):
 # With no spaces, a tag's leading zero can't be told from the end of "Lot 0" in the row above.
 listed = re.findall(r"(85800001234\d{4}|4373)missing", "".join(pages))
 assert sorted(listed) == sorted(tag.lstrip("0") for tag in others), "the tally's list is wrong"
+
+# However many have been left in one group, the paper names them all, by tag.
+left = sorted(others)[2:152]
+stored = {"sorting": code}
+for number, tag in enumerate(reversed(left), 1):
+    entry = {"moves": {tag: {"group": 3}}, "left_there": tag}
+    stored[f"tally/{code}/{number:09}/paper"] = json.dumps(entry)
+pages = list(pages_of(print_to_pdf(ranch, "/tally", stored)))
+assert len(pages) > 1 and all(page.count(f"Plan{code}") == 1 for page in pages)
+assert re.findall(r"Lefthere:(\d+),plannedfor", "".join(pages)) == left, "those left are wrong"

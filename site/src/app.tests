@@ -3,8 +3,8 @@ import ./rules/animal { Animal }
 import ./rules/fixtures { herd_of, today }
 import ./rules/ranch { Ranch }
 import ./rules/sample { sample_ranch }
-import ./views/at_the_gate { enter, groups, rest_as_listed, start_at_the_gate, strays }
-import ./views/visit { open_ranch }
+import ./views/at_the_gate { enter, go_to_pass, groups, rest_as_listed, start_at_the_gate, strays }
+import ./views/visit { go_to, open_ranch }
 
 with test_tabs
 
@@ -89,6 +89,12 @@ test "a herd of three thousand is tallied" {
   tab.click("Take back")
   for pass in 1..=3 { rest_as_listed(tab, pass) }
   expect groups(tab).count(group => group.ends_with(" Ready")) == 7 and strays(tab).size == 1
+  go_to_pass(tab, 1)
+  enter(tab, "134373", "Went right")
+  go_to(tab, "Tally")
+  tab.click("Leave it there: 134373")
+  expect groups(tab).count(group => group.contains(" Ready Left here: 134373, ")) == 1
+  expect strays(tab) == []
 }
 
 test "clicking and typing at random breaks nothing while sorting" {
