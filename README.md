@@ -104,13 +104,14 @@ The tally:
   rest are missing" all that are in the pen.
 - One press is one entry, even if it moves nobody, but a button with nobody to record makes none.
   "Take back" undoes the latest entry, whichever tab or pass made it.
-- A *stray* is held aside, or stands off its planned route: in another group, or in a pen whose
-  sheet doesn't list it. Strays and the missing are listed by place and then by tag. The pens come
-  first, and then the groups, held aside and missing. "Put right" records one in its own group.
+- A *stray* is held aside, or stands off its planned route: in another group that it hasn't been
+  left in, or in a pen whose sheet doesn't list it. Strays and the missing are listed by place and
+  then by tag. The pens come first, and then the groups, held aside and missing. "Put right" records
+  one in its own group.
 - A group is *ready* when the pen whose pass lets it out is empty, each of its animals stands in it
-  or is missing or held aside, no stray stands in it, and no cow or unweaned calf stands in it
-  without the other. It's *short* by its own animals that are missing or held aside, or
-  have been left in another group.
+  or is missing, held aside or left in another group, no stray stands in it, and no cow or unweaned
+  calf stands in it without the other. It's *short* by its own animals that are missing, held aside
+  or left in another group.
 - While an animal that's waiting on the sorting day stands in a sale group, every screen warns of
   the first by tag, with its own date, and counts the others. The printed tally does too. The
   sheets don't, since no entry changes them.
@@ -136,6 +137,7 @@ Leaving a stray where it stands:
 - It's also refused if another tab has just moved or left that animal.
 - The calls, the sheets and the loading lists still follow the plan. So a group's trucks don't limit
   who can be left in it, and the tally says that such an animal is on none of its loading lists.
+  It stays on its planned group's list, as a missing one does.
 
 Saves and backups:
 
@@ -201,10 +203,17 @@ The tally, for any list of entries:
 - An entry for the rest of a pen moves just the animals that "How it decides" says, each to where
   its sheet sends it or to missing.
 - A group is called ready when its four conditions hold, and only then. Every animal that stands in
-  a ready group is one that the plan lists in it, with its mother or all her unweaned calves, and
-  isn't waiting if the group is for sale.
+  a ready group is one that the plan lists in it or that's been left there. Either way, it's with
+  its mother or all her unweaned calves, and isn't waiting if the group is for sale.
+- An animal counts as left just when its latest entry left it in a group, its whole family stands
+  there, and none of them is waiting if that group is for sale. Making that entry is refused just
+  when the animal isn't a stray in that group, or its family fails those conditions.
+- A group's head is those that stand in it, so one that's been left is in no other group's. The
+  group's list of those left has just the ones that stand in it, and it's short by just the animals
+  that "How it decides" says.
 - The medicine warning is made from a list of just the waiting animals that stand in sale groups.
-- Finish sorting counts no strays, missing or others only if every animal is in its own group.
+- Finish sorting counts no strays, missing or others only if every animal is in its own group or has
+  been left in another. Then no cow and calf are apart, and no waiting animal is in a sale group.
 - Saving or removing an entry writes only to the tally's own part of the browser's storage.
 
 That nothing changes while sorting is under way is **checked** on every change. The compiler checks
@@ -233,11 +242,13 @@ These are only **tested**:
   changed the plan, every screen would say not to sort by it.
 - The rest of the tally: which tags match, what each press records, keeping the entries in order
   through a reload and between tabs, the refusals, the download, and that no entry changes the
-  sheets or the code. So are which animals are strays, their order and the counts of head. The
-  strays and counts are compared with a slow model. test/paper.py prints a tally with 699 missing.
-- That the tag box, one call and its buttons fit in 390 by 450 pixels, as do three matches to pick
-  from. More matches have to be scrolled to. That was tried in a window of that size, and not on a
-  phone.
+  sheets or the code. So are which animals are strays, which have "Leave it there", and the order of
+  the lists. The strays and counts are compared with a slow model. test/paper.py prints a tally with
+  699 missing, and one with 150 left in a group.
+- That "At the gate" returns to the last pass, and to pass 1 in the next sorting.
+- That the pass's number, the tag box, one call and its buttons fit in 390 by 450 pixels, as do
+  three matches to pick from. More matches have to be scrolled to. That was tried in a window of
+  that size, and not on a phone.
 - That a backup gives the same sheets and code in another browser, and that a damaged one is
   refused. A backup has no checksum, so one that's been edited into another valid ranch opens.
 - That tags are in counting order, that no loading list is empty, that the order of the records
@@ -245,10 +256,10 @@ These are only **tested**:
   two plans could share one by a chance of about one in 17 million.
 
 It has been tried with 3,000 head, where a change takes about half a second and the rehearsal is
-jerky. An entry takes about 50 ms there, with 6,000 before it. A browser that's killed can lose its
-last minute of entries, and a printed tally lists at most 10,000 strays and missing. The browser
-holds the only copy of your records, so download a backup now and then. The CSV file doesn't have
-the groups' rules.
+jerky. An entry takes about 50 ms there, with 6,000 before it, or 150 ms on a Tally screen that
+names 2,500 as left. A browser that's killed can lose its last minute of entries, and a printed
+tally lists at most 10,000 strays and missing. The browser holds the only copy of your records, so
+download a backup now and then. The CSV file doesn't have the groups' rules.
 
 ## The code
 
