@@ -152,20 +152,22 @@ Saves and backups:
 
 ## The rules that it keeps
 
-These are **proved**, for every herd, set of groups and day.
+These are **proved**, for every herd, set of groups and day. The proofs cover what the page works
+out from the records, groups and entries that it's given. Reading those in, saving them and showing
+the answers are only tested. The proofs also don't rule out the page stopping with an error.
 
 Medicine and calves:
 
-- An animal in its waiting period on the sorting day is never in a group that's marked for sale.
+- The plan never puts an animal that's waiting on the sorting day in a group that's marked for sale.
 - "Waiting through" is exact. From the sorting day on, the animal is waiting on every day up to that
   date, and on none after it. The same goes for a family's date.
-- An unweaned calf is in its mother's group and on her loading list, and no pass sends them
-  different ways.
+- The plan puts an unweaned calf in its mother's group and on her loading list, and no pass sends
+  them different ways.
 
 Groups and trucks:
 
-- Each animal is listed once, in one group. It fits that group's clauses, which mean what "How it
-  decides" says, and so does its age in months. A calf goes by its mother here.
+- Each animal is listed once, in one group. It fits that group's clauses, or its mother does if it's
+  unweaned. The clauses, and ages in months, mean what "How it decides" says.
 - It only passes by an earlier group that it fits if medicine keeps it out of that sale, or if no
   truck there has room. Each group lists just those animals as held back, or as left off.
 - Each animal of a group with trucks is on just one loading list. No list is over its truck's limit
@@ -185,10 +187,11 @@ Passes:
 The herd's records:
 
 - Adding, editing, removing, treating or weaning changes what it says and nothing else. No other
-  treatment or mother is lost, and a cow with a new tag keeps her calves.
-- The herd takes every treatment and weaning, and any other edit that doesn't give an animal a new
-  tag that's the same as another's or alike to it, or leave a calf without a weaned female for its
-  mother. The forms refuse more, which is only tested.
+  treatment or mother is lost, and a cow with a new tag keeps her calves. That's proved of the herd
+  as one tab has it. Saving it can still erase another tab's work, as said under "tested" below.
+- The herd takes every treatment and weaning. It only refuses another edit if a new tag is the same
+  as another's or alike to it, or if a calf's mother would be missing or not a weaned female. The
+  forms refuse more, which is only tested.
 - No herd that's read from a CSV file has two alike tags, and adding or editing an animal never
   brings in a pair. That's **checked** each time, and what's proved is that the check misses no
   pair. Working out whether two tags are alike is only tested.
@@ -197,31 +200,31 @@ The herd's records:
   is **checked** on every edit, and whenever a file or a save is opened. What's proved is that no
   herd gets round the check.
 
-The tally, for any list of entries:
+The tally, whatever has been recorded. "Waiting" here means on the sorting day, even if that isn't
+today:
 
 - It has every animal in exactly one place, which is where its latest entry put it, or else pen 1.
-- An entry for the rest of a pen moves just the animals that "How it decides" says, each to where
-  its sheet sends it or to missing.
-- A group is called ready when its four conditions hold, and only then. Every animal that stands in
-  a ready group is one that the plan lists in it or that's been left there. Either way, it's with
-  its mother or all her unweaned calves, and isn't waiting if the group is for sale.
+- "The rest went as listed" moves just those in the pen that are on its sheet, each to where the
+  sheet sends it. "The rest are missing" marks all that are in the pen, and no others.
+- A group is called ready just when the four conditions in "How it decides" hold. A ready group has
+  only animals that were planned for it or left there. It has no cow or unweaned calf without the
+  other, and no waiting animal if it's for sale. Those left there may take it past its trucks'
+  limits.
 - An animal counts as left just when its latest entry left it in a group, its whole family stands
-  there, and none of them is waiting if that group is for sale. Making that entry is refused just
-  when the animal isn't a stray in that group, or its family fails those conditions.
-- A group's head is those that stand in it, so one that's been left is in no other group's. The
-  group's list of those left has just the ones that stand in it, and it's short by just the animals
-  that "How it decides" says.
-- The medicine warning is made from a list of just the waiting animals that stand in sale groups.
-- Finish sorting counts no strays, missing or others only if every animal is in its own group or has
-  been left in another. Then no cow and calf are apart, and no waiting animal is in a sale group.
+  there, and none of them is waiting if that group is for sale.
+- "Leave it there" is allowed for just the strays in a group whose families meet those conditions.
+  Like any entry it can still be refused, as when the browser can't save it, which is only tested.
+- A group's head counts just those that stand in it. An animal that's been left is counted and named
+  only in the group where it stands. A group is short by just its own animals that are missing, held
+  aside or left in another.
+- The medicine warning counts every waiting animal that stands in a sale group, and no other.
+- If Finish sorting's three counts are all 0, every animal is in its own group or has been left in
+  another. Then no cow and calf are apart, and no waiting animal is in a sale group.
 - Saving or removing an entry writes only to the tally's own part of the browser's storage.
 
 That nothing changes while sorting is under way is **checked** on every change. The compiler checks
 that no code can save to the browser except by way of that check, of Start and Finish sorting, or of
 the tally's entries.
-
-The proofs begin at the records and groups that the forms or a file hand over, and end at the lists
-of tags, sides and dates. They're about calls that return, so they don't rule out a panic.
 
 These are only **tested**:
 
@@ -234,6 +237,8 @@ These are only **tested**:
   they refuse a record that can't be true, such as a dose before birth or a calf older than its
   mother.
 - Reading and writing CSV files, saving and Undo, and that one tab doesn't erase another's records.
+  **That last rule has a known bug:** once a tab has said that it couldn't save, its next change or
+  Undo can erase what other tabs have saved since, treatments included. See bug 1 in REVIEWS.md.
 - That tags which look the same are read as one, which tags are alike, and the warning about them.
   The proofs about medicine take two alike tags in an older save for two animals.
 - That each control is disabled or refused while sorting is under way, even in a tab that hasn't yet
