@@ -1,5 +1,80 @@
 # Reviews
 
+## 2027-01-09, at 321464f
+
+Two more bugs, both seen in the built page in Chromium, and neither in a proved rule. The code
+hasn't changed since the review below, so its three still stand. This one looked where that didn't:
+at the Herd screen, the forms, the group editor, paper and other sizes of screen. "The ten head" is
+the tests' ranch, and the sorting day is 2027-01-09.
+
+### Bugs, worst first
+
+**1. A press on "For sale" can be lost just after a number is typed, so a waiting steer stays on the
+truck.**
+
+- Input: take the ten head, with Export steers not yet marked for sale. Edit that group, type 510
+  over its weight of 450, and click "For sale" next, without pressing Enter or Tab.
+- Right: the group has the new weight and is for sale, so 103 is held back. It's waiting through
+  January 29. The same click does that after typing 400.
+- Seen: the weight changes, the switch moves up from under the pointer, and it stays off. There's no
+  message, though the switch does show as off. The loading list for Export steers has 101 and 103.
+  A tap at 390 by 844 is lost too.
+- It happens on the sample as well. Edit Growing steers, turn on "Limit to truckloads", type 3 in
+  Trucks, and click "For sale". A click on Done is lost after typing 2 in Export steers' Trucks.
+
+**2. On a tablet, or a phone on its side, the tally cuts the last digits off its strays' tags.**
+
+- Input: with the sample's groups, open this file and start sorting. Record `0002` and `0003` as
+  "Went left", and go to Tally in a window of 820 by 1180, or 844 by 390.
+
+      tag,sex,born,kg,pregnancy,mother,medicine,treated,waiting_days
+      858000012340001,steer,2024-01-01,500,,,,,
+      858000012340002,steer,2024-01-01,300,,,Ivermectin,2027-01-05,42
+      858000012340003,steer,2024-01-01,300,,,,,
+
+- Right: each row shows its whole tag, as it does at 390 and 1,024 pixels wide, and on paper. The
+  crew goes by the last digits, and has to know which animal a button records.
+- Seen: both rows read "858000012340…", and are the same in every other cell. One is the treated
+  steer in the sale group, and nothing says which "Put right" is his. The lines above the table have
+  whole tags, but not those that are held aside or missing. Tags of 15 digits were cut at each width
+  tried from 780 to 844, and fitted at 768 and 880.
+
+### For the owner to decide
+
+Each was tried. They look deliberate, or are outside what's promised, but could hurt.
+
+- **Searching the herd drops the ticks.** In the ten head, search for 101 and tick it, search for
+  102 and tick it, and press Treat. Only 102 gets the dose, and 101 stays on the sale's truck. The
+  only sign is "Treat 1 animal", since the dialog and its toast name no tags. Retagging a ticked
+  animal drops its tick too. Ticks do last through sorting and paging.
+- **A second dose in extra columns is dropped without a word.** I gave a steer an old dose, and then
+  `Fluazuron,2027-01-06,60` under `medicine2,treated2,waiting_days2`, or under blank headings. The
+  file opens with only the old dose, so he's clear for sale. Nothing names the columns left unread.
+- **A ditto mark in the tag column becomes an animal.** With the mark quoted, as a spreadsheet saves
+  it, an animal tagged `"` gets that row's dose, and the steer above it is put on sale. `8.58E+14`,
+  a spreadsheet's short form of a long tag, is taken as a tag too.
+- **Undo doesn't say what it took back.** Treat 101, go to At the gate before sorting has started,
+  and press Ctrl+Z outside the tag box. The treatment is gone, with no message.
+- **A dose that's given in the yard can't be entered** until Finish sorting, which clears the tally.
+  So the tally can't warn of that animal in a sale group.
+
+### Tried, with nothing found
+
+- Ticking across pages, by range and under a filter, and then treating or removing. Editing a dose
+  with bad numbers or half a date, the mother's box, and Back with a record open.
+- Some 20 more CSV files, with other separators and line ends, short and long rows, repeated
+  headings and stray quotes. A backup and a CSV file with odd medicines came back whole, and the
+  backup gave the same code in another time zone.
+- A tab that was frozen, or left and returned to by Back, while another tab treated, recorded, or
+  finished and started a new sorting. Starting to sort while another tab asks about Replace, a
+  browser with no storage, and tags typed at a scanner's speed.
+- The sheets as PDF pages, in dark mode and with tags of up to 22 characters. Montevideo's time
+  zone, sorting days in the years 1000 and 9999, and odd addresses.
+- Reordering, deleting and restoring groups, double clicks on Start and Finish sorting, and the
+  rehearsal and the gate with 15 passes.
+
+No real phone or printer was tried, and the proved rules weren't compared with a model again.
+
 ## 2027-01-08, at 8198962
 
 Three bugs, all seen in the built page in Chromium. None is in a proved rule. "The ten head" is the
