@@ -1,5 +1,5 @@
 import test_tabs { BrowserTab, css }
-import ./visit { open_ranch }
+import ./visit { open_ranch, record_dose }
 
 with test_tabs
 
@@ -43,4 +43,33 @@ test "a mother is only removed with her calf" {
   tab.click("Select 301")
   tab.click("Remove")
   expect tab.texts(css("h1")) == ["8 head, 3,340 kg"]
+}
+
+fn find_and_tick(tab: BrowserTab, tag: Str) {
+  tab.type("Search", tag)
+  tab.click("Select {tag}")
+}
+
+test "a dose reaches animals that were found by separate searches" {
+  tab = open_ranch("/herd")
+  for tag in ["101", "102"] { find_and_tick(tab, tag) }
+  tab.click("Treat")
+  record_dose(tab)
+  tab.type("Search", "")
+  expect tab.texts(css("tbody tr"))[..2]
+    == ["101 Steer 28 520 Feb 5, 2027 C Steers", "102 Steer 28 500 Feb 5, 2027 C Steers"]
+  expect groups(tab) == "CCCACBDDBD" and tab.count(css("tbody :checked")) == 0
+}
+
+test "Remove takes one that a filter hides, and clearing reaches one that a search hides" {
+  tab = selecting(["105"])
+  for target in ["Filter by Kind", "Cow"] { tab.click(target) }
+  tab.press("escape")
+  for target in ["Select 203", "Remove"] { tab.click(target) }
+  expect tab.texts(css("h1")) == ["8 head, 3,070 kg"]
+  for target in ["Reset", "Select 101"] { tab.click(target) }
+  tab.type("Search", "202")
+  tab.click("Clear selection")
+  tab.type("Search", "")
+  expect tab.count(css("tbody :checked")) == 0 and not tab.is_visible("Treat")
 }

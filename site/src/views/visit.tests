@@ -17,3 +17,10 @@ pub fn open_ranch(path: Str, ranch: Ranch = small_ranch()) -> BrowserTab {
 pub fn saved(tab: BrowserTab) -> Ranch { json.decode<Ranch>(tab.stored(:local, "ranch") else "") }
 
 pub fn go_to(tab: BrowserTab, screen: Str) { tab.click(css("nav a", text: screen)) }
+
+// Fills in the dialog that Treat has opened. The dose is given today.
+pub fn record_dose(tab: BrowserTab) {
+  tab.type("Medicine", "Fluazuron")
+  tab.type("Waiting days", "28")
+  tab.click("Record it")
+}
