@@ -1,5 +1,6 @@
-import test_tabs { BrowserTab, css }
-import ./visit { open_ranch, record_dose }
+import random
+import test_tabs { BrowserTab, css, role }
+import ./visit { open_ranch, record_dose, saved }
 
 with test_tabs
 
@@ -72,4 +73,50 @@ test "Remove takes one that a filter hides, and clearing reaches one that a sear
   tab.click("Clear selection")
   tab.type("Search", "")
   expect tab.count(css("tbody :checked")) == 0 and not tab.is_visible("Treat")
+}
+
+fn retag(tab: BrowserTab, tag: Str, new_tag: Str) {
+  tab.click(role(:button, tag))
+  tab.type(css("dialog input[autofocus]"), new_tag)
+  tab.click("Save")
+}
+
+test "whatever comes between, a dose reaches just the animals that were ticked" {
+  set_time_limit(120s)
+  var rng = random.new(u64(each(0..16))), ticked = Set<Text>()
+  tab = open_ranch("/herd?page_size=4")
+  for _ in 0..10 {
+    shown = tab.texts(css("tbody strong"))
+    tag = shown.get(rng.below(max(shown.size, 1)))
+    match rng.below(9) {
+      0 => tab.type("Search", ["", "10", "20", "cow", "nobody"][rng.below(5)])
+      1 => {
+        tab.click(css("[aria-label^='Filter by Kind']"))
+        tab.click(["Cow", "Steer"][rng.below(2)])
+        tab.press("escape")
+      }
+      2 => tab.click("Kilos")
+      3 => if not shown.is_empty() and tab.is_enabled("Next page") { tab.click("Next page") }
+      4 => if tag is some(was) {
+        retag(tab, was, "9{was}")
+        if ticked.swap_remove(was) { ticked.add("9{was}") }
+      }
+      else => if tag is some(clicked) {
+        tab.click("Select {clicked}")
+        if not ticked.swap_remove(clicked) { ticked.add(clicked) }
+      }
+    }
+
+    expect tab.texts(css("tbody tr:has(:checked) strong"))
+      == tab.texts(css("tbody strong")).filter(other => ticked.has(other))
+  }
+
+  expect tab.is_visible("Treat") == not ticked.is_empty()
+  if ticked.is_empty() { return }
+  tab.click("Treat")
+  record_dose(tab)
+  dosed = saved(tab).herd.animals
+    .filter((_, animal) => { animal.treatments.any(dose => dose.medicine == "Fluazuron") })
+
+  expect dosed.keys().sorted() == ticked.keys().sorted()
 }
