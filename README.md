@@ -53,6 +53,11 @@ The brief leaves these open.
   refused, even if one is in the mother's column, and so is a form that would bring one in.
 - An older save or its backup may have alike tags. It opens, and every screen and printed page warns
   of the first pair in counting order, and counts the others. Three alike tags make three pairs.
+- Ticks last through searching, filtering, sorting and paging, until they're used or cleared, or you
+  leave the Herd screen. Treat, Wean and Remove act on all of them, and the screen counts them, and
+  those that are out of sight. Treat names the first 20 by tag, and counts the rest.
+- A tick stays with an animal whose tag you edit. If Undo, a file or another tab takes a ticked tag
+  out of the herd, the screen and Treat name it, and the press acts on the others.
 - Groups choose in order, and an animal joins the first that it fits and that has room. Whoever is
   left stays in a last group, which is never for sale.
 - Waiting days count from the day after the dose. So 28 days from January 1 hold an animal through
@@ -236,6 +241,8 @@ These are only **tested**:
 - The forms, including that each choice saves the clause or the order that its words say, and that
   they refuse a record that can't be true, such as a dose before birth or a calf older than its
   mother.
+- That Treat, Wean and Remove get just the animals that were ticked. Treat is tried after random
+  searches, filters, sorts, pages and new tags.
 - Reading and writing CSV files, saving and Undo, and that one tab doesn't erase another's records.
   **That last rule has a known bug:** once a tab has said that it couldn't save, its next change or
   Undo can erase what other tabs have saved since, treatments included. See bug 1 in REVIEWS.md.
@@ -279,6 +286,8 @@ toasts, tabs, menus, tooltips, shortcuts and combobox. It leaves these:
 
 - The data table for the sheets, which are lists in columns that have to print whole, and for the
   tally's groups, which are a verdict and its reasons. The strays are in one.
+- The table's own checkboxes, which lose their ticks at every search or filter. The page draws its
+  own, over the table's rules for a selection.
 - The table's editable grid, since a record's treatments and mother are checked together, in a form.
 - The combobox at the gate, where the matches are calls to read at arm's length, and Enter mustn't
   choose among several.

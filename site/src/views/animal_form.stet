@@ -6,6 +6,7 @@ import ../rules/animal { Animal, Kilos, Pregnancy, Sex, Treatment, read_tag, tag
 import ../rules/herd { can_be_mother }
 import ../state
 import ./dose_fields { Dose, DoseFields }
+import ./ticks
 
 // `before` is the record as it was when the form opened, or none for a new animal.
 pub view AnimalForm(before: Animal?, on.close) {
@@ -142,5 +143,6 @@ fn save(before: Animal?, animal: Animal) -> Text? {
     return "{problem}"
   }
 
+  if before is some(was) { ticks.follow_retagging(was.tag, animal.tag) }
   none
 }

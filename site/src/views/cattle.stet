@@ -1,14 +1,14 @@
 // The screen with the herd's records.
 import icons { Icon }
 import uploads
-import extra/data_table { DataTable, Query }
+import extra/data_table { Query }
 import ../state
 import ./animal_dialog { open_new_animal }
 import ./herd_files { FileButtons, FileHelp }
 import ./herd_table { Cell, columns_for, rows_of }
 import ./layout { Layout }
 import ./marks { head, kilos }
-import ./selection { SelectionButtons }
+import ./selection { SelectionBar, Tick }
 
 view Cattle(
   edit search: Text = "",
@@ -35,9 +35,11 @@ view Cattle(
     row => row.tag,
     @columns,
     @query,
-    selectable: true,
     on.query: (@search, @filter, @sort, @page, @page_size) = value.parts(),
   )
+
+  live shown = @table.page.map(row => Text(row.id))
+  live matching = @table.matching_rows().map(row => Text(row.tag))
 
   <title>"Herd · Aparte"</title>
   <header>
@@ -55,23 +57,22 @@ view Cattle(
     </div>
   </header>
   <uploads.DropZone
-    class="panel records"
+    class="panel records stack"
     on.files={if value.first() is some(file) { herd_files.choose(:csv(file)) }}
   >
-    <DataTable
+    <data_table.Toolbar table={@table}/>
+    <SelectionBar shown={@shown} matching={@matching}/>
+    <data_table.Table
       table={@table}
       label="The herd"
       empty="There are no animals yet. Add one, or open a CSV file."
     >
       view cell(row, field) {
+        if field == "tag" { <Tick tag={row.tag} shown={@shown}/> }
         <Cell row={row} field={field} plain={@table.cell_text(row, field)}/>
       }
-      view buttons() {
-        if @table.selected.size > 0 {
-          <SelectionButtons tags={@table.selected} on.done={@table.clear_selection()}/>
-        }
-      }
-    </DataTable>
+    </data_table.Table>
+    <data_table.Footer table={@table}/>
   </uploads.DropZone>
   <p class="muted">"Tick animals to treat, wean or remove them together."</p>
   <FileHelp/>

@@ -1,26 +1,100 @@
-// What can be done to several animals at once.
+// Ticking animals, and what can be done to several at once.
 import icons { Icon }
 import widgets/dialog
 import widgets/toasts
+import ../rules/ranch { Ranch }
 import ../state
 import ./dose_fields { Dose, DoseFields }
 import ./hold { try_change }
+import ./ticks
 
-// `on.done` comes once the herd has been changed.
-pub view SelectionButtons(tags: Set<Text>, on.done) {
+const herd_has_changed = "Nothing was done, since another tab has just changed a ticked animal."
+
+// `shown` has the tags on the table's page, in order.
+pub view Tick(tag: Str, shown: [Text]) {
+  <input
+    type="checkbox"
+    class="tick"
+    aria-label="Select {tag}"
+    checked={ticks.tags.has(tag)}
+    on.click={ticks.click(tag, shown, event.shift)}
+  />
+}
+
+// `matching` has the tags on all of the table's pages.
+pub view SelectionBar(shown: [Text], matching: [Text]) {
+  live in_sight = shown.count(tag => ticks.tags.has(tag))
+  live hidden = ticks.tags.size - @in_sight
+
+  task clear_on_leaving {
+    on_exit(() => ticks.clear())
+    await sleep(forever)
+  }
+
+  <div class="selection screen-only">
+    <input
+      type="checkbox"
+      aria-label="Select all rows shown"
+      disabled={shown.is_empty()}
+      checked={@in_sight > 0 and @in_sight == shown.size}
+      indeterminate={0 < @in_sight < shown.size}
+      on.change={ticks.set(shown, checked)}
+    />
+    <p role="status">
+      "{ticks.tags.size.with_commas()} ticked"
+      if @hidden > 0 { ", {@hidden.with_commas()} out of sight" }
+    </p>
+    if ticks.tags.is_empty() and ticks.gone.is_empty() { return }
+    if not matching.all(tag => ticks.tags.has(tag)) {
+      <button class="small ghost" on.click={ticks.set(matching, true)}>
+        "Select all {matching.size.with_commas()}"
+      </button>
+    }
+    <button class="small ghost" on.click={ticks.clear()}>"Clear selection"</button>
+    if not ticks.tags.is_empty() {
+      <div class="row end"><SelectionButtons tags={ticks.tags}/></div>
+    }
+  </div>
+  <GoneWarning/>
+}
+
+view GoneWarning() {
+  if ticks.gone.is_empty() { return }
+  <p class="alert warning gone" role="alert">
+    "Ticked, but no longer in the herd: {ticks.names(ticks.gone)}. "
+    "Tick any that has a new tag again."
+  </p>
+}
+
+// This tab may not have heard yet that one of them has been retagged or removed.
+fn are_still_there(tags: Set<Text>) -> Bool {
+  herd = state.newest().herd
+  tags.all(tag => herd.animals.has(tag))
+}
+
+view SelectionButtons(tags: Set<Text>) {
   var is_treating = false
   live calves =
     state.ranch.herd.animals.count((tag, animal) => tags.has(tag) and animal.mother is not none)
 
+  fn change_ticked<E>(make_change: fn(edit Ranch) fails E) -> Bool fails E {
+    if not are_still_there(tags) {
+      toasts.show(herd_has_changed, kind: :error)
+      return false
+    }
+
+    try_change(ranch => make_change(edit ranch))
+  }
+
   fn wean() {
     weaned = @calves.with_noun("calf", "calves")
-    if not try_change(ranch => ranch.herd = ranch.herd.weaning(tags)) { return }
+    if not change_ticked(ranch => ranch.herd = ranch.herd.weaning(tags)) { return }
     toasts.show("Weaned {weaned}.")
-    on.done()
+    ticks.clear()
   }
 
   fn remove() {
-    is_done = try_change(ranch => ranch.herd = ranch.herd.without(tags)) catch _ {
+    is_done = change_ticked(ranch => ranch.herd = ranch.herd.without(tags)) catch _ {
       toasts.show(
         "That would leave a calf without its mother. Wean it first, or remove both.",
         kind: :error,
@@ -30,7 +104,7 @@ pub view SelectionButtons(tags: Set<Text>, on.done) {
 
     if not is_done { return }
     toasts.show("Removed {animals(tags.size)}.")
-    on.done()
+    ticks.clear()
   }
 
   <button class="small" disabled={state.is_under_way} on.click={@is_treating = true}>
@@ -43,16 +117,21 @@ pub view SelectionButtons(tags: Set<Text>, on.done) {
     <Icon name={icons.trash_2}/>"Remove"
   </button>
   if @is_treating {
-    <TreatDialog tags={tags} on.close={@is_treating = false} on.done={on.done()}/>
+    <TreatDialog tags={tags} on.close={@is_treating = false}/>
   }
 }
 
-view TreatDialog(tags: Set<Text>, on.close, on.done) {
+view TreatDialog(tags: Set<Text>, on.close) {
   var dose = Dose { id: 0, given: state.today }
   var problem: Text? = none
 
   fn treat() {
     treatment = @dose.finished() else return
+    if not are_still_there(tags) {
+      @problem = herd_has_changed
+      return
+    }
+
     herd = state.ranch.herd.treating(tags, treatment)
     @problem = herd.animals
       .filter_map((tag, animal) => if tags.has(tag) { animal.mistake(state.today) } else { none })
@@ -64,11 +143,13 @@ view TreatDialog(tags: Set<Text>, on.close, on.done) {
     }
 
     toasts.show("Recorded {treatment.medicine} for {animals(tags.size)}.")
-    on.done()
+    ticks.clear()
   }
 
   <dialog.AlertDialog aria-label="Record a treatment" on.close={on.close()}>
     <h2>"Treat {animals(tags.size)}"</h2>
+    <p class="named">{ticks.names(tags)}</p>
+    <GoneWarning/>
     <form on.submit={treat()}>
       <DoseFields dose={edit @dose}/>
       <small class="muted">

@@ -1,6 +1,9 @@
+import json
 import random
 import test_tabs { BrowserTab, css, role }
-import ./visit { open_ranch, record_dose, saved }
+import ../rules/fixtures { herd_of, small_ranch, steer }
+import ../rules/ranch { Ranch }
+import ./visit { go_to, open_ranch, record_dose, saved }
 
 with test_tabs
 
@@ -46,6 +49,8 @@ test "a mother is only removed with her calf" {
   expect tab.texts(css("h1")) == ["8 head, 3,340 kg"]
 }
 
+fn count(tab: BrowserTab) -> Text { tab.texts(css(".selection > p")).join("") }
+
 fn find_and_tick(tab: BrowserTab, tag: Str) {
   tab.type("Search", tag)
   tab.click("Select {tag}")
@@ -54,8 +59,11 @@ fn find_and_tick(tab: BrowserTab, tag: Str) {
 test "a dose reaches animals that were found by separate searches" {
   tab = open_ranch("/herd")
   for tag in ["101", "102"] { find_and_tick(tab, tag) }
+  expect count(tab) == "2 ticked, 1 out of sight"
   tab.click("Treat")
+  expect tab.texts(css("dialog :is(h2, .named)")) == ["Treat 2 animals", "101, 102"]
   record_dose(tab)
+  expect count(tab) == "0 ticked"
   tab.type("Search", "")
   expect tab.texts(css("tbody tr"))[..2]
     == ["101 Steer 28 520 Feb 5, 2027 C Steers", "102 Steer 28 500 Feb 5, 2027 C Steers"]
@@ -109,6 +117,7 @@ test "whatever comes between, a dose reaches just the animals that were ticked" 
 
     expect tab.texts(css("tbody tr:has(:checked) strong"))
       == tab.texts(css("tbody strong")).filter(other => ticked.has(other))
+    expect count(tab).starts_with("{ticked.size} ticked")
   }
 
   expect tab.is_visible("Treat") == not ticked.is_empty()
@@ -119,4 +128,53 @@ test "whatever comes between, a dose reaches just the animals that were ticked" 
     .filter((_, animal) => { animal.treatments.any(dose => dose.medicine == "Fluazuron") })
 
   expect dosed.keys().sorted() == ticked.keys().sorted()
+}
+
+test "Wean takes a calf that's out of sight" {
+  tab = selecting(["301"])
+  tab.type("Search", "nobody")
+  tab.click("Wean")
+  expect saved(tab).herd == small_ranch().herd.weaning(Set.of([Text("301")]))
+}
+
+test "a run, a page or every match is added to the ticks, and leaving the screen clears them" {
+  tab = open_ranch("/herd?page_size=4")
+  tab.click("Select 102")
+  tab.key_down("shift")
+  tab.click("Select 104")
+  tab.key_up("shift")
+  expect tab.texts(css("tbody tr:has(:checked) strong")) == ["102", "103", "104"]
+  for target in ["Next page", "Select all rows shown"] { tab.click(target) }
+  expect count(tab) == "7 ticked, 3 out of sight"
+  tab.click("Select all rows shown")
+  expect count(tab) == "3 ticked, 3 out of sight"
+  tab.type("Search", "cow")
+  tab.click("Select all 3")
+  expect count(tab) == "6 ticked, 3 out of sight"
+  for screen in ["Groups", "Herd"] { go_to(tab, screen) }
+  expect count(tab) == "0 ticked"
+}
+
+test "Treat names twenty in counting order, and counts the rest" {
+  (size, rest) = each((20, ""), (30, " and 10 more"))
+  herd = herd_of(List.filled_by(size, at => steer("{size - at}", 400)))
+  tab = open_ranch("/herd", Ranch { ..small_ranch(), herd })
+  for target in ["Select 12", "Select all {size}", "Treat"] { tab.click(target) }
+  expect tab.texts(css(".named")) == [List.filled_by(20, at => Text("{at + 1}")).join(", ") + rest]
+  record_dose(tab)
+  expect saved(tab).herd.animals.all((_, animal) => animal.treatments.size == 1)
+}
+
+test "an animal that another tab has retagged isn't passed over without a word" {
+  tab = selecting(["101", "301"])
+  button = each("Treat", "Wean", "Remove")
+  if button == "Treat" { tab.click(button) }
+  var ranch = small_ranch()
+  ranch.herd = ranch.herd.replacing("101", steer("111", 520))
+  tab.store(:local, "ranch", json.encode(ranch), is_heard: false)
+  if button == "Treat" { record_dose(tab) } else { tab.click(button) }
+  expect saved(tab) == ranch and tab.has_text(css(".toast, dialog .danger"), "Nothing was done")
+  expect tab.texts(css(".gone")).last()
+    == "Ticked, but no longer in the herd: 101. Tick any that has a new tag again."
+  expect count(tab) == "1 ticked"
 }
