@@ -1,9 +1,11 @@
 // A tab hears of what another one saves a little late, and may act before it has.
 import json
 import test_tabs { BrowserTab, css, open_tab, role }
+import ../rules/backup { read_backup }
 import ../rules/fixtures { dosed, small_ranch, steer }
 import ../rules/group { Group }
-import ./visit { open_ranch, saved }
+import ../rules/ranch { Ranch }
+import ./visit { open_ranch, record_dose, saved }
 
 with test_tabs
 
@@ -57,4 +59,57 @@ test "a new group doesn't share its id with one that the tab hasn't heard of" {
   tab.store(:local, "ranch", json.encode(ranch), is_heard: false)
   tab.click("Add a group")
   expect saved(tab).groups.map(group => group.id) == [0, 1, 2, 3, 4]
+}
+
+const reason = "This tab has changes that it couldn't save, and another tab has saved since, "
+  + "so nothing can change here. A backup will keep what this tab shows. "
+  + "Reloading brings the saved records."
+
+fn treat(tab: BrowserTab, tag: Str) {
+  for target in ["Select {tag}", "Treat"] { tab.click(target) }
+  record_dose(tab)
+}
+
+fn with_101_unsaved() -> BrowserTab {
+  tab = open_ranch("/herd")
+  tab.set_storage_full(true)
+  treat(tab, "101")
+  tab.set_storage_full(false)
+  tab
+}
+
+// Those that have had the dose that `treat` gives.
+fn treated(ranch: Ranch) -> List<Text> {
+  animals = ranch.herd.animals.filter((_, animal) => {
+    animal.treatments.any(dose => dose.medicine == "Fluazuron")
+  })
+
+  animals.keys().sorted()
+}
+
+fn in_export(tab: BrowserTab) -> List<Text> { tab.texts(css("tbody tr:has(.tint-0) strong")) }
+
+test "a tab that couldn't save doesn't erase the dose that another has saved since" {
+  set_time_limit(120s)
+  first = with_101_unsaved()
+  second = open_tab("/herd")
+  treat(second, "102")
+  presses: List<Text> = each(["Undo"], ["Select 203", "Remove"])
+  for target in presses { first.click(target) }
+  expect treated(saved(first)) == ["102"] and saved(first).herd.animals.has("203")
+  expect in_export(second) == ["101", "104"] and second.is_visible("Select 203")
+  expect first.has_text(css(".toast"), reason) and in_export(first) == ["102", "104"]
+  first.click("Download a backup")
+  expect treated(read_backup(first.downloads()[0].text())) == ["101"]
+  first.reload()
+  expect first.texts(css("main")) == second.texts(css("main"))
+  for target in ["Select 203", "Remove"] { first.click(target) }
+  expect treated(saved(first)) == ["102"] and not saved(first).herd.animals.has("203")
+}
+
+test "a tab by itself saves what it couldn't, once there's room" {
+  tab = with_101_unsaved()
+  treat(tab, "102")
+  tab.reload()
+  expect treated(saved(tab)) == ["101", "102"] and in_export(tab) == ["104"]
 }
