@@ -1,11 +1,13 @@
 // A tab hears of what another one saves a little late, and may act before it has.
 import json
+import random
 import test_tabs { BrowserTab, css, open_tab, role }
 import ../rules/backup { read_backup }
 import ../rules/fixtures { dosed, small_ranch, steer }
 import ../rules/group { Group }
 import ../rules/ranch { Ranch }
-import ./visit { open_ranch, record_dose, saved }
+import ./changes { add_files, changes, take_step }
+import ./visit { go_to, open_ranch, record_dose, saved }
 
 with test_tabs
 
@@ -112,4 +114,69 @@ test "a tab by itself saves what it couldn't, once there's room" {
   treat(tab, "102")
   tab.reload()
   expect treated(saved(tab)) == ["101", "102"] and in_export(tab) == ["104"]
+}
+
+test "such a tab refuses every change, and says why, though it hasn't heard of the other's" {
+  set_time_limit(120s)
+  (path, steps) = changes()[each(0..changes().size)]
+  tab = open_ranch("/herd")
+  add_files(tab)
+  tab.set_storage_full(true)
+  treat(tab, "104")
+  if path == "/" { go_to(tab, "Groups") }
+  for step in steps[..steps.size - 1] { take_step(tab, step) }
+  tab.set_storage_full(false)
+  treat_101_unheard(tab)
+  (before, said) = (saved(tab), tab.texts(css(".toast")))
+  take_step(tab, steps[steps.size - 1])
+  expect saved(tab) == before
+  news = tab.texts(css(".toast, dialog .alert")).filter(text => not said.has(text))
+  expect news.map(text => text.replace(" ×", "")) == [reason]
+}
+
+// Those that the Herd screen shows with the dose that `treat` gives.
+fn shown_treated(tab: BrowserTab) -> List<Text> {
+  rows = tab.texts(css("tbody tr")).filter(row => row.contains("Feb 5"))
+  rows.map(row => Text(row.cut(' ').0))
+}
+
+test "whatever two tabs do, neither erases a dose that it doesn't show" {
+  set_time_limit(120s)
+  var rng = random.new(u64(each(0..20))), is_behind = [false, false]
+  var untreated = small_ranch().herd.animals.keys()
+  tabs = [open_ranch("/herd"), open_tab("/herd")]
+  for _ in 0..10 {
+    at = rng.below(2)
+    (tab, other) = (tabs[at], tabs[1 - at])
+    tab.set_storage_full(rng.chance(0.3))
+    before = treated(saved(tab))
+    unseen = before.filter(tag => not shown_treated(tab).has(tag))
+    other_has_unsaved = shown_treated(other) != before
+    match rng.below(8) {
+      0 | 1 => tab.press_in("Download a backup", "control+z")
+      2 => tab.press_in("Download a backup", "control+shift+z")
+      3 => {
+        go_to(tab, "Tally")
+        tab.click("Start sorting")
+        if tab.is_visible("Finish sorting") { tab.click("Finish sorting") }
+        go_to(tab, "Herd")
+      }
+      4 => {
+        tab.reload()
+        is_behind[at] = false
+      }
+      else => {
+        tag = untreated.pop() else panic("there's one for each step")
+        treat(tab, tag)
+        expect shown_treated(tab).has(tag) == not is_behind[at]
+        if is_behind[at] {
+          for target in ["Cancel", "Clear selection"] { tab.click(target) }
+        }
+      }
+    }
+
+    after = treated(saved(tab))
+    expect unseen.all(tag => after.has(tag))
+    if other_has_unsaved and after != before { is_behind[1 - at] = true }
+  }
 }
