@@ -148,6 +148,9 @@ Saves and backups:
 
 - The browser holds about 5 MB, or 3,000 head with 24 treatments each. Past that the page says that
   it can't save, and a backup still has the changes.
+- If another tab then saves a change, the tab that couldn't save refuses every change, Undo, Redo
+  and Start sorting until it's reloaded, and every screen there says why. A backup from it keeps
+  what it shows. Starting or finishing a sorting in another tab isn't a change, and nor is an entry.
 - A backup is one file with all that the page keeps, except whether sorting is under way, and the
   tally. Whatever ranch the page holds can be backed up and opened again, so the forms' other checks
   aren't made on one.
@@ -193,7 +196,7 @@ The herd's records:
 
 - Adding, editing, removing, treating or weaning changes what it says and nothing else. No other
   treatment or mother is lost, and a cow with a new tag keeps her calves. That's proved of the herd
-  as one tab has it. Saving it can still erase another tab's work, as said under "tested" below.
+  as one tab has it. That saving it erases no other tab's work is **checked**, as said below.
 - The herd takes every treatment and weaning. It only refuses another edit if a new tag is the same
   as another's or alike to it, or if a calf's mother would be missing or not a weaned female. The
   forms refuse more, which is only tested.
@@ -227,9 +230,9 @@ today:
   another. Then no cow and calf are apart, and no waiting animal is in a sale group.
 - Saving or removing an entry writes only to the tally's own part of the browser's storage.
 
-That nothing changes while sorting is under way is **checked** on every change. The compiler checks
-that no code can save to the browser except by way of that check, of Start and Finish sorting, or of
-the tally's entries.
+Two rules are **checked** on every change: that nothing changes while sorting is under way, and that
+a tab which couldn't save doesn't write over what another has saved since. What's proved is that no
+code can save the herd, the groups or the day except by way of those checks.
 
 These are only **tested**:
 
@@ -244,8 +247,8 @@ These are only **tested**:
 - That Treat, Wean and Remove get just the animals that were ticked. Treat is tried after random
   searches, filters, sorts, pages and new tags.
 - Reading and writing CSV files, saving and Undo, and that one tab doesn't erase another's records.
-  **That last rule has a known bug:** once a tab has said that it couldn't save, its next change or
-  Undo can erase what other tabs have saved since, treatments included. See bug 1 in REVIEWS.md.
+  Every kind of change is tried after a failed save, and so are random days in two tabs. A browser
+  has no lock between tabs, so of two saves in the same few milliseconds, one could be lost.
 - That tags which look the same are read as one, which tags are alike, and the warning about them.
   The proofs about medicine take two alike tags in an older save for two animals.
 - That each control is disabled or refused while sorting is under way, even in a tab that hasn't yet

@@ -10,14 +10,9 @@ import ./views/layout { Layout }
 import ./views/plan
 import ./views/tally_screen
 
-// Every change is saved by way of `revise`, which refuses it while sorting is under way. The
-// tally is kept apart, and `store` claims that it writes nothing else.
-claim never uses Storage.set except [
-  state.revise,
-  state.start_sorting,
-  state.finish_sorting,
-  entries.store,
-]
+// The ranch is only saved by `revise`, which refuses while sorting is under way, or if that would
+// erase another tab's change. The other two are proved not to write the ranch.
+claim never uses Storage.set except [state.revise, state.store_hold, entries.store]
 
 view NotFound(error: CallError) at else in Layout {
   <title>"Aparte"</title>

@@ -10,7 +10,7 @@ import ../rules/herd { Herd }
 import ../rules/herd_file { headings, read_herd, write_herd }
 import ../rules/ranch { Ranch }
 import ../rules/sample { is_untouched_sample, made_up_head, sample_ranch }
-import ../state
+import ../state { Refusal }
 import ./hold { refuse, try_change }
 import ./marks { head }
 
@@ -24,7 +24,7 @@ pub type Chosen = csv(File) | backup(File)
 var chosen: Chosen? = none
 
 pub fn choose(file: Chosen) {
-  if state.is_held_now() { refuse() } else { @chosen = file }
+  if state.refusal_now() is some(why) { refuse(why) } else { @chosen = file }
 }
 
 // A FileButton replaces its field after each choice, which withdraws any question that its handler
@@ -188,6 +188,10 @@ pub view UnreadableNotice() {
     </p>
     <button class="small end screen-only" on.click={download()}>"Download what was saved"</button>
   </div>
+}
+
+pub view BehindNotice() {
+  if state.is_behind { <p class="alert danger behind-notice" role="alert">"{Refusal.behind}"</p> }
 }
 
 // This is printed too, so that nobody takes the sample's sheets to the yard.

@@ -3,24 +3,29 @@ import icons { Icon }
 import widgets/toasts
 import ../entries
 import ../rules/ranch { Ranch }
-import ../state { UnderWay }
+import ../state { Refusal }
 import ./finishing { FinishQuestion }
 
-// Makes a change, or else says that sorting is under way. Returns whether it was made.
+// Makes a change, or else says why not. Returns whether it was made.
 pub fn try_change<E>(make_change: fn(edit Ranch) fails E) -> ignorable Bool fails E {
-  state.change(ranch => make_change(edit ranch)) catch UnderWay(_) {
-    refuse()
+  state.change(ranch => make_change(edit ranch)) catch Refusal(why) {
+    refuse(why)
     return false
   }
 
   true
 }
 
-pub fn refuse() { toasts.show("{UnderWay {}}", kind: :error) }
+pub fn refuse(why: Refusal) { toasts.show("{why}", kind: :error) }
 
 pub view StartButton() {
   fn start() {
-    if state.start_sorting() { return }
+    has_started = state.start_sorting() catch why {
+      refuse(why)
+      return
+    }
+
+    if has_started { return }
     toasts.show(
       "Sorting hasn't started. This browser can't save the plan, so a reload would lose it.",
       kind: :error,

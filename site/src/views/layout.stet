@@ -8,7 +8,7 @@ import widgets/tooltips
 import ../state
 import ./alike_tags { AlikeNotice }
 import ./animal_dialog { AnimalDialog }
-import ./herd_files { SampleNotice, UnreadableNotice }
+import ./herd_files { BehindNotice, SampleNotice, UnreadableNotice }
 import ./hold { HoldNotice, refuse }
 import ./last_pass
 import ./sorting_day { DayNotice }
@@ -23,8 +23,8 @@ const commands = [
 
 fn run(command: Command) {
   match command {
-    :undo => state.step_back() catch _ { refuse() }
-    :redo => state.step_forward() catch _ { refuse() }
+    :undo => state.step_back() catch why { refuse(why) }
+    :redo => state.step_forward() catch why { refuse(why) }
   }
 }
 
@@ -64,6 +64,7 @@ pub view Layout(children: view()) {
     </header>
     <main class="flow">
       <UnreadableNotice/>
+      <BehindNotice/>
       <TallyNotices/>
       <HoldNotice/>
       <AlikeNotice/>

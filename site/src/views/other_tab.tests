@@ -3,7 +3,7 @@ import json
 import random
 import test_tabs { BrowserTab, css, open_tab, role }
 import ../rules/backup { read_backup }
-import ../rules/fixtures { dosed, small_ranch, steer }
+import ../rules/fixtures { dosed, small_ranch, steer, today }
 import ../rules/group { Group }
 import ../rules/ranch { Ranch }
 import ./changes { add_files, changes, take_step }
@@ -156,7 +156,7 @@ test "whatever two tabs do, neither erases a dose that it doesn't show" {
       0 | 1 => tab.press_in("Download a backup", "control+z")
       2 => tab.press_in("Download a backup", "control+shift+z")
       3 => {
-        go_to(tab, "Tally")
+        go_to(tab, "At the gate")
         tab.click("Start sorting")
         if tab.is_visible("Finish sorting") { tab.click("Finish sorting") }
         go_to(tab, "Herd")
@@ -179,4 +179,39 @@ test "whatever two tabs do, neither erases a dose that it doesn't show" {
     expect unseen.all(tag => after.has(tag))
     if other_has_unsaved and after != before { is_behind[1 - at] = true }
   }
+}
+
+test "it says so as soon as it hears, and can't start sorting on its own records" {
+  first = with_101_unsaved()
+  expect first.count(css(".behind-notice")) == 0
+  treat(open_tab("/herd"), "102")
+  go_to(first, "Tally")
+  expect first.texts(css(".behind-notice")) == [reason]
+  first.click("Start sorting")
+  expect first.has_text(css(".toast"), reason) and not first.is_visible("Finish sorting")
+  expect treated(saved(first)) == ["102"]
+}
+
+test "a sorting in another tab isn't a change, though it saves the sample" {
+  first = open_tab("/herd?search=4373")
+  first.set_storage_full(true)
+  treat(first, "4373")
+  first.set_storage_full(false)
+  second = open_tab("/tally")
+  for target in ["Start sorting", "Finish sorting"] { second.click(target) }
+  first.click("Undo")
+  first.click("Redo")
+  expect saved(first).herd.animals["4373"].treatments.last()?.waiting_days == 28
+}
+
+test "nor is clearing the browser's storage to make room, or a save that never could be read" {
+  tab = open_ranch("/herd?search=4373")
+  tab.store(:local, "ranch", "not JSON")
+  tab.reload()
+  tab.set_storage_full(true)
+  treat(tab, "4373")
+  tab.set_storage_full(false)
+  if each(true, false) { tab.store(:local, "ranch", none) }
+  treat(tab, "4373")
+  expect saved(tab).herd.animals["4373"].treatments.count(dose => dose.given == today) == 2
 }
