@@ -1,8 +1,9 @@
 import test_tabs { BrowserTab, css }
 import unicode
 import ../rules/fixtures { herd_of, small_ranch, steer }
+import ../rules/herd_file { headings }
 import ../rules/ranch { Ranch }
-import ./visit { open_ranch }
+import ./visit { go_to, open_ranch }
 
 with test_tabs
 
@@ -104,4 +105,51 @@ test "every animal can be found with the keys that the page offers" {
 
     expect calls(tab, keys).any(call => call.starts_with("{tag} "))
   }
+}
+
+// The gate, for a file of these rows and the ten head's groups.
+fn gate_for(rows: [Str]) -> BrowserTab {
+  tab = open_ranch("/herd")
+  tab.add_file("herd.csv", "text/csv", "{headings.join(",")}\n{rows.join("\n")}".bytes)
+  tab.type("Open a CSV file", "herd.csv")
+  tab.click("Replace")
+  expect tab.is_visible("Opened a herd of {rows.size} head.")
+  go_to(tab, "At the gate")
+  tab
+}
+
+fn found(tab: BrowserTab, typed: Str) -> List<Text> {
+  tab.type("Ear tag", typed)
+  tab.texts(css(".call > strong"))
+}
+
+test "a space in a tag doesn't hide it, or leave another animal's call as the only one" {
+  tab = gate_for([
+    "UY 012 345,steer,2024-01-01,500,,,Ivermectin,2027-01-05,42",
+    "UY052345,steer,2024-01-01,500,,,,,",
+    "UY 019 876,steer,2024-01-01,500,,,,,",
+  ])
+  tab.click("Start sorting")
+  for typed in ["9876", "019876"] {
+    expect calls(tab, typed) == ["UY 019 876 Straight A Export steers"]
+  }
+
+  expect found(tab, "2345") == ["UY 012 345", "UY052345"]
+  tab.click("Next")
+  expect tab.is_visible("Nothing was recorded for 2345.")
+    and tab.is_visible("There are no entries yet.")
+  tab.type("Ear tag", "2345")
+  tab.click("Pick UY 012 345")
+  expect tab.texts(css(".call")) == ["UY 012 345 Left C Steers"]
+}
+
+test "nor does a hyphen or a dot, and the tag that's spelled as it was typed comes first" {
+  tab = gate_for([
+    "215,steer,2024-01-01,500,,,,,",
+    "21-5,steer,2024-01-01,300,,,,,",
+    "4.373,steer,2024-01-01,300,,,,,",
+  ])
+  expect found(tab, "215") == ["215", "21-5"] and found(tab, "21-5") == ["21-5", "215"]
+  expect calls(tab, "4373") == ["4.373 Straight C Steers"]
+  for typed in [".", "-", ". -"] { expect found(tab, typed) == [] }
 }
