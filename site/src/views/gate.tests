@@ -1,3 +1,4 @@
+import random { Rng }
 import test_tabs { BrowserTab, css }
 import unicode
 import ../rules/fixtures { herd_of, small_ranch, steer }
@@ -152,4 +153,28 @@ test "nor does a hyphen or a dot, and the tag that's spelled as it was typed com
   expect found(tab, "215") == ["215", "21-5"] and found(tab, "21-5") == ["21-5", "215"]
   expect calls(tab, "4373") == ["4.373 Straight C Steers"]
   for typed in [".", "-", ". -"] { expect found(tab, typed) == [] }
+}
+
+const breaks: List<Text> = ["", "", " ", "-", ".", "\u{a0}", "\u{2010}", "\u{2011}", " - "]
+
+fn broken_up(edit rng: Rng, plain: Str) -> Text {
+  var broken = ""
+  for char in plain.chars { broken.add("{char}{breaks[rng.below(breaks.size)]}") }
+  broken
+}
+
+test "however a tag and its end are broken up, the end finds just the tags that have it" {
+  var rng = random.new(u64(each(0..12))), plain_of = Map<Text, Text>()
+  for letter in ["A", "B", "C", "D", "E", "F"] {
+    plain = "{letter}{rng.between(1, 2)}{rng.between(1, 2)}{rng.between(1, 2)}"
+    plain_of[broken_up(edit rng, plain) + "7"] = plain + "7"
+  }
+
+  tab = open_ranch("/gate", ranch_with(plain_of.keys()))
+  for _, plain in plain_of {
+    end = plain[rng.below(plain.size)..]
+    letters = found(tab, broken_up(edit rng, end)).map(tag => Text(tag[..1]))
+    expect letters.sorted()
+      == plain_of.values().filter(other => other.ends_with(end)).map(other => Text(other[..1]))
+  }
 }
