@@ -101,8 +101,10 @@ The tally:
 
 - While sorting is under way, the tally has each animal in a pen, in a group, held aside or missing.
   That's where its latest entry put it, or else pen 1. A plan with no passes has no tally.
-- What's typed at the gate matches each tag that ends in it or is alike to it, sorting or not. Next
-  records the way that's shown if just one animal matches or has been picked, and it's on this
+- What's typed at the gate matches each tag that ends in it or is alike to it, sorting or not. It
+  also matches one that ends in it once spaces, hyphens and dots are taken out of both, unless
+  nothing else was typed. So 215 brings up 21-5, after 215 itself, though the two aren't alike.
+- Next records the way that's shown if just one animal matches or has been picked, and it's on this
   pass's sheet. Otherwise Next empties the box, and says that nothing was recorded.
 - Any animal can be recorded in any pass, as taking an open side or as held aside, wherever the
   tally had it. "The rest went as listed" records those in the pen that are on its sheet, and "The

@@ -3,7 +3,7 @@ import icons { Icon }
 import unicode
 import widgets/tabs
 import ../entries
-import ../rules/alike { plain_spelling }
+import ../rules/alike { bare_spelling, plain_spelling }
 import ../rules/animal { read_tag, tag_order }
 import ../rules/passes { Pass, Place, Side }
 import ../rules/tally { Entry, Spot, listed_spot, spot_at }
@@ -17,8 +17,14 @@ import ./tally_notices
 
 const matches_shown = 6
 
-// Alike tags have one plain spelling, which is too slow to work out for the herd at every key.
-live spellings = Map.of(state.ranch.herd.animals.keys(), tag => (tag, plain_spelling(tag)))
+data Spellings { plain: Text, bare: Text }
+
+fn spellings_of(tag: Str) -> Spellings {
+  Spellings { plain: plain_spelling(tag), bare: bare_spelling(tag) }
+}
+
+// These are too slow to work out for the herd at every key.
+live spellings = Map.of(state.ranch.herd.animals.keys(), tag => (tag, spellings_of(tag)))
 
 view Gate(edit pass: Int = 1) at "/gate" in Layout {
   live passes = state.sorting.plan.passes
@@ -181,14 +187,21 @@ fn are_digits_enough(tags: [Text]) -> Bool {
     .all((number, sharing) => not number.is_empty() and sharing.size <= matches_shown)
 }
 
-// The tags that end in what's typed, or are alike to it. A whole tag comes first, then a whole
-// number, then an alike tag, and then the animals that belong in this pass.
+// The tags that end in what's typed, with or without their spaces, hyphens and dots, or are alike
+// to it. A whole tag comes first, then a whole number, then an alike tag, then one that's whole but
+// for those marks, and then the animals that belong in this pass.
 fn tags_matching(typed: Str, pass: Pass) -> List<Text> {
   ending = read_tag(typed) else return []
-  plain = plain_spelling(ending)
-  tags = @spellings.filter((tag, spelling) => tag.ends_with(ending) or spelling == plain).keys()
-  tags.sorted_by(tag => {
-    closeness = (tag != ending, last_number(tag) != ending, @spellings[tag] != plain)
+  Spellings { plain, bare } = spellings_of(ending)
+  matches = @spellings.filter((tag, its) => {
+    tag.ends_with(ending)
+      or its.plain == plain
+      or (not bare.is_empty() and its.bare.ends_with(bare))
+  })
+
+  matches.keys().sorted_by(tag => {
+    its = matches[tag]
+    closeness = (tag != ending, last_number(tag) != ending, its.plain != plain, its.bare != bare)
     (closeness, not pass.calls.has(tag), tag_order(tag))
   })
 }

@@ -75,7 +75,7 @@ test "a tag that's alike to what's typed matches too, ahead of those that only e
     ("7", "7 1007"),
     ("uy 012", "UY-12"),
     ("021-05", "21-5"),
-    ("215", ""),
+    ("215", "21-5"),
     ("012", ""),
   ] {
     expect calls(tab, typed).map(call => call.cut(' ').0).join(" ") == tags
@@ -177,4 +177,10 @@ test "however a tag and its end are broken up, the end finds just the tags that 
     expect letters.sorted()
       == plain_of.values().filter(other => other.ends_with(end)).map(other => Text(other[..1]))
   }
+}
+
+test "a whole tag that's typed without its dot comes before longer ones, and a last dot matches" {
+  tab = open_ranch("/gate", ranch_with(["1.4373", "24373", "43.73", "B9."]))
+  expect found(tab, "437-3") == ["43.73", "1.4373", "24373"]
+  expect found(tab, ".") == ["B9."] and found(tab, "9") == ["B9."]
 }
