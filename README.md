@@ -60,6 +60,8 @@ The brief leaves these open.
   out of the herd, the screen and Treat name it, and the press acts on the others.
 - Groups choose in order, and an animal joins the first that it fits and that has room. Whoever is
   left stays in a last group, which is never for sale.
+- What's typed in a group is saved at Enter, or when you leave the field. If you leave it by a click
+  or a tap, the Groups screen shows the new plan once that press is over, so nothing moves under it.
 - Waiting days count from the day after the dose. So 28 days from January 1 hold an animal through
   January 29. A dose that's dated after the sorting day holds it too, and one with 0 days never
   does.
@@ -246,6 +248,8 @@ These are only **tested**:
 - The forms, including that each choice saves the clause or the order that its words say, and that
   they refuse a record that can't be true, such as a dose before birth or a calf older than its
   mother.
+- That a click or a tap straight after typing in a group keeps the entry and does its own job. Taps
+  were tried in a window of 390 by 844, and not on a phone.
 - That Treat, Wean and Remove get just the animals that were ticked. Treat is tried after random
   searches, filters, sorts, pages and new tags.
 - Reading and writing CSV files, saving and Undo, and that one tab doesn't erase another's records.

@@ -6,26 +6,38 @@ import ../state
 import ./group_editor { GroupEditor, NameField }
 import ./hold { try_change }
 import ./marks { EarTag, head, hue, kilos }
+import ./steady
 
 pub view GroupCard(group: Group, mob: Mob, is_open: Bool, on.toggle) {
+  // The editor has the newest group, so that a press in it keeps what was just typed.
+  shown = steady.groups.first_where(other => other.id == group.id) else return
+
   <article class="group {hue(mob)}" class.open={is_open}>
     <Heading mob={mob} is_open={is_open} on.toggle={on.toggle()}>
-      for at, clause in group.clauses key at { <span class="clause">{clause.describe()}</span> }
-      if group.clauses.is_empty() { <span class="clause">"Any animal"</span> }
+      for at, clause in shown.clauses key at { <span class="clause">{clause.describe()}</span> }
+      if shown.clauses.is_empty() { <span class="clause">"Any animal"</span> }
     </Heading>
-    if group.trucks is some(trucks) { <TruckLoads trucks={trucks} mob={mob}/> }
+    if shown.trucks is some(trucks) { <TruckLoads trucks={trucks} mob={mob}/> }
     <TurnedAway mob={mob}/>
     if is_open { <GroupEditor group={group} on.close={on.toggle()}/> }
   </article>
 }
 
 pub view RestCard(mob: Mob, is_open: Bool, on.toggle) {
+  fn rename(name: Text) {
+    steady.keep_through_any_press()
+    try_change(ranch => ranch.rest_name = copy name)
+  }
+
   <article class="group rest {hue(mob)}" class.open={is_open}>
     <Heading mob={mob} is_open={is_open} on.toggle={on.toggle()}>
       <span class="muted">"Whoever has no group above. Never for sale."</span>
     </Heading>
     if is_open {
-      <NameField name={mob.name} on.rename={try_change(ranch => ranch.rest_name = copy value)}/>
+      <NameField
+        name={state.ranch.rest_name}
+        on.rename={rename(value)}
+      />
     }
   </article>
 }
@@ -54,7 +66,7 @@ view Heading(mob: Mob, is_open: Bool, on.toggle, children: view()) {
 }
 
 view TruckLoads(trucks: Trucks, mob: Mob) {
-  live loads = state.sorting.loads(mob)
+  live loads = steady.sorting.loads(mob)
 
   <ul class="trucks">
     for at, load in @loads key at {

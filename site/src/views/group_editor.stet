@@ -5,9 +5,11 @@ import ../rules/group { Group, Priority, Trucks }
 import ../state
 import ./clause_editor { AddClause, ClauseFields, topic }
 import ./hold { try_change }
+import ./steady
 
 pub view GroupEditor(group: Group, on.close) {
   fn change(make_change: fn(edit Group)) {
+    steady.keep_through_any_press()
     try_change(ranch => ranch.change_group(group.id, it => make_change(edit it)))
   }
 

@@ -10,13 +10,14 @@ import ./hold { try_change }
 import ./layout { Layout }
 import ./marks { head }
 import ./sorting_day { DayField }
+import ./steady { PressWatcher }
 
 // Which card's editor is open.
 type Opened = nothing | group(id: Size) | rest
 
 view Groups() at "/" in Layout {
   var opened = Opened.nothing
-  live mobs = state.sorting.mobs
+  live mobs = steady.sorting.mobs
   live filled = @mobs.count(mob => not mob.animals.is_empty())
 
   fn toggle(card: Opened) {
@@ -31,6 +32,7 @@ view Groups() at "/" in Layout {
   }
 
   <title>"Groups · Aparte"</title>
+  <PressWatcher/>
   <header>
     <hgroup>
       <h1>"{head(state.ranch.herd.animals.size)} in {@filled.with_noun("group", "groups")}"</h1>
@@ -79,7 +81,7 @@ view Groups() at "/" in Layout {
     <div class="outcome">
       <section class="panel">
         <h2>"The herd, by age and weight"</h2>
-        <HerdChart focus={state.ranch.groups.first_where(group => @opened == :group(group.id))}/>
+        <HerdChart focus={steady.groups.first_where(group => @opened == :group(group.id))}/>
         <p class="legend">"Small dots are unweaned calves. A red ring is a waiting period."</p>
       </section>
       <HeldBack/>
@@ -88,7 +90,7 @@ view Groups() at "/" in Layout {
 }
 
 view Card(group: Group, opened: Opened, on.toggle: Opened) {
-  mob = state.sorting.mobs.first_where(it => it.id == group.id) else return
+  mob = steady.sorting.mobs.first_where(it => it.id == group.id) else return
 
   <GroupCard
     group={group}

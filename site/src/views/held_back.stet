@@ -6,9 +6,10 @@ import ../rules/family { held_through }
 import ../state
 import ./animal_dialog { open_animal }
 import ./marks { EarTag }
+import ./steady
 
 pub view HeldBack() {
-  live sales = state.sorting.mobs.filter(mob => not mob.held.is_empty())
+  live sales = steady.sorting.mobs.filter(mob => not mob.held.is_empty())
 
   <section class="panel">
     <h2>"Held back from sale"</h2>
@@ -20,7 +21,7 @@ pub view HeldBack() {
       <h3>"From {sale.name}"</h3>
       <ul>
         for animal in sale.held {
-          mob = state.sorting.mob_of(animal.tag) else continue
+          mob = steady.sorting.mob_of(animal.tag) else continue
           <li>
             <button class="link" on.click={open_animal(animal.tag)}>
               <strong>{animal.tag}</strong>

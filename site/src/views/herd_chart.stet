@@ -6,6 +6,7 @@ import ../rules/sorting { Mob }
 import ../state
 import ./animal_dialog { open_animal }
 import ./marks { hue, kilos }
+import ./steady
 
 // The edges of the plot, inside a drawing of 560 by 380.
 const left = 44.0
@@ -43,7 +44,7 @@ pub view HerdChart(focus: Group?) {
 
   <svg class="chart" viewBox="0 0 560 380" role="img" aria-label="The herd by age and weight">
     <Axes scale={@scale}/>
-    for index, mob in state.sorting.mobs key index {
+    for index, mob in steady.sorting.mobs key index {
       <g class={hue(mob)} class.faded={focus is some(group) and mob.id != group.id}>
         if focus is some(group) and mob.id == group.id { <Limits group={group} scale={@scale}/> }
         for animal in mob.animals { <Dot animal={animal} mob={mob} scale={@scale}/> }

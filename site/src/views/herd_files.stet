@@ -191,7 +191,9 @@ pub view UnreadableNotice() {
 }
 
 pub view BehindNotice() {
-  if state.is_behind { <p class="alert danger behind-notice" role="alert">"{Refusal.behind}"</p> }
+  if state.is_behind {
+    <p class="alert danger behind-notice" role="alert">"{Refusal.behind}"</p>
+  }
 }
 
 // This is printed too, so that nobody takes the sample's sheets to the yard.
