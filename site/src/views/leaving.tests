@@ -138,13 +138,31 @@ test "one can be left out of a sale, and another in one whose clauses it doesn't
   ]
 }
 
-test "a group with trucks says that its loading lists lack one that's left in it" {
+test "a stray can't be left in a group with trucks, even when there's room" {
   set_time_limit(120s)
   tab = sorted_with([[("104", "straight")], [("104", "straight")]])
-  leave(tab, "104")
-  expect groups(tab)[0]
-    == "A Export steers 3 head Ready Left here: 104, planned for C Steers "
-      + "This group's loading lists don't have those that were left here."
+  why = "Export steers is limited to truckloads, and 104 is on none of its loading lists."
+  expect_refusal(tab, "104", why)
+  expect ready(tab) == "BD"
+  go_to_pass(tab, 2)
+  enter(tab, "101", "Held aside")
+  expect_refusal(tab, "104", why)
+  for tag in ["101", "104"] { tab.click("Put right {tag}") }
+  expect groups(tab) == [
+    "A Export steers 2 head Ready",
+    "B Pairs for sale 2 head Ready",
+    "C Steers 3 head Ready",
+    "D The rest 3 head Ready",
+  ]
+}
+
+test "one that an earlier entry left in a group with trucks is a stray again" {
+  set_time_limit(120s)
+  tab = sorted_with([[], []])
+  record_unheard(tab, 3, Entry { ..Entry.of("104", :group(0)), left_there: "104" })
+  tab.reload()
+  expect strays(tab) == ["104 Export steers C Steers"] and ready(tab) == "BD"
+  expect tab.count(css(".left-here")) == 0
 }
 
 test "a waiting animal can't be left in a sale group, and nor can its mother" {
