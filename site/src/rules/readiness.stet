@@ -131,8 +131,8 @@ fn in_order(tags: [Text]) -> List<Text> {
 }
 
 // The harm that must never happen, whatever has been recorded: a group leaves with an animal that
-// the page lists in another and nobody chose to leave there, with medicine in a sale, or with a cow
-// or a calf but not the other.
+// the page lists in another and nobody chose to leave there, with one that's on none of its trucks'
+// lists, with medicine in a sale, or with a cow or a calf but not the other.
 pub proof fn a_ready_group_is_safe_to_load(ranch: Ranch, entries: [Entry], index: Size) {
   claim if sort_herd(ranch) returns sorting {
     if Tally.of(ranch, entries) returns tally {
@@ -148,6 +148,8 @@ spec fn is_safe_to_load(index: Size, tally: Tally, ranch: Ranch, sorting: Sortin
     if tally.spots.get(tag) == some(:group(index)) {
       sorting.mobs.get(index) is some(mob)
         and (mob.animals.has(animal) or tally.left_there.has(tag))
+        and (ranch.groups.get(index)?.trucks is none
+          or any load in sorting.loads(mob) { load.has(animal) })
         and not (mob.is_sale and animal.is_waiting(ranch.day))
         and tally.spots.get(animal.mother else tag) == some(:group(index))
         and every other, calf in ranch.herd.animals {

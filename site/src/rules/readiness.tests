@@ -52,6 +52,7 @@ fn check_against_the_model(ranch: Ranch, sorting: Sorting, entries: [Entry]) {
       ranch.herd.animals.values().filter(it => it.leader() == ranch.herd.animals[tag].leader())
     entries.last_where(entry => entry.moves.has(tag))?.left_there == tag
       and spots[tag] is :group(index)
+      and ranch.groups.get(index)?.trucks is none
       and family.all(member => spots[member.tag] == spots[tag])
       and not (sorting.mobs[index].is_sale and family.any(member => member.is_waiting(ranch.day)))
   })
@@ -78,6 +79,11 @@ fn check_against_the_model(ranch: Ranch, sorting: Sorting, entries: [Entry]) {
       and ranch.herd.animals.all((tag, animal) => present.has(tag) == present.has(animal.leader()))
     found = readiness_of(index, tally, ranch.herd, sorting)
     expect (found.is_ready(), found.head, found.short) == (is_ready, present.size, short)
+    if is_ready and ranch.groups.get(index)?.trucks is not none {
+      listed = sorting.loads(mob).flat_map(load => load.map(animal => animal.tag))
+      expect present.all(tag => listed.has(tag))
+    }
+
     expect found.left_here.sorted() == present.filter(tag => left.has(tag)).sorted()
   }
 }
