@@ -141,12 +141,13 @@ Leaving a stray where it stands:
 - **The rules about medicine and calves come first.** It's refused in a sale group if the animal,
   its mother or any of that cow's unweaned calves is waiting on the sorting day. It's refused in any
   group unless the cow and all her unweaned calves stand there. Each of them takes its own press.
+- It's refused in any group that's limited to truckloads, even one with room, since the animal is on
+  none of its loading lists. One that an older page left in such a group is a stray again.
 - If a later entry parts such a family, those that were left are strays again for as long as it's
   parted.
 - It's also refused if another tab has just moved or left that animal.
-- The calls, the sheets and the loading lists still follow the plan. So a group's trucks don't limit
-  who can be left in it, and the tally says that such an animal is on none of its loading lists.
-  It stays on its planned group's list, as a missing one does.
+- The calls, the sheets and the loading lists still follow the plan. So an animal that's been left
+  stays on its planned group's list, as a missing one does.
 
 Saves and backups:
 
@@ -220,11 +221,11 @@ today:
   sheet sends it. "The rest are missing" marks all that are in the pen, and no others.
 - A group is called ready just when the four conditions in "How it decides" hold. A ready group has
   only animals that were planned for it or left there. It has no cow or unweaned calf without the
-  other, and no waiting animal if it's for sale. Those left there may take it past its trucks'
-  limits.
-- An animal counts as left just when its latest entry left it in a group, its whole family stands
-  there, and none of them is waiting if that group is for sale.
-- "Leave it there" is allowed for just the strays in a group whose families meet those conditions.
+  other, and no waiting animal if it's for sale.
+- Every animal in a ready group with trucks is on one of that group's loading lists.
+- An animal counts as left just when its latest entry left it in a group with no trucks, its whole
+  family stands there, and none of them is waiting if that group is for sale.
+- "Leave it there" is allowed for just the strays in a group that meet those conditions.
   Like any entry it can still be refused, as when the browser can't save it, which is only tested.
 - A group's head counts just those that stand in it. An animal that's been left is counted and named
   only in the group where it stands. A group is short by just its own animals that are missing, held

@@ -1,5 +1,5 @@
 // Who may be left in a group that isn't their own. Its clauses don't count, but the rules about
-// medicine and calves do.
+// medicine, trucks and calves do.
 import ./animal { Animal }
 import ./ranch { Ranch }
 import ./sorting { Sorting, sort_herd }
@@ -9,6 +9,7 @@ import ./tally { Entry, Spot, Tally }
 pub type Objection =
   | not_a_stray_there(tag: Text)
   | waiting(tag: Text, treated: Text)
+  | limited_to_trucks(tag: Text, group: Text)
   | parted(calf: Text, mother: Text)
 
 Objection is Shown {
@@ -17,17 +18,21 @@ Objection is Shown {
       :not_a_stray_there(tag) => "{tag} is no longer a stray in that group."
       :waiting(tag, treated) => "{treated} is in its waiting period, so "
         + "{if tag == treated { "it" } else { tag[..] }} can't be left in a group that's for sale."
+      :limited_to_trucks(tag, group) =>
+        "{group} is limited to truckloads, and {tag} is on none of its loading lists."
       :parted(calf, mother) =>
         "Calf {calf} has to be with its mother {mother}. Bring them together first."
     }
   }
 }
 
-// It stands in a group with its whole family, none of whom is waiting if that group is for sale.
+// It stands in a group that has no trucks, with its whole family, none of whom is waiting if that
+// group is for sale.
 pub spec fn may_stay(tag: Text, spots: Map<Text, Spot>, ranch: Ranch) -> Bool {
   ranch.herd.animals.get(tag) is some(animal)
     and spots.get(tag) is some(:group(index))
     and index <= ranch.groups.size
+    and not (ranch.groups.get(index) is some(rule) and rule.trucks is not none)
     and every other, member in ranch.herd.animals {
       if member.leader() == animal.leader() {
         spots.get(other) == some(:group(index))
@@ -63,6 +68,8 @@ pub fn leave_in(index: Size, tag: Str, tally: Tally, ranch: Ranch, sorting: Sort
   for member in family {
     if bars(group, member, ranch) { fail Objection.waiting(tag, member.tag) }
   }
+
+  if has_trucks(index, ranch) { fail Objection.limited_to_trucks(tag, group.name(sorting)) }
 
   for member in family {
     if is_parted(member, tally.spots) { fail Objection.parted(member.tag, leader) }
@@ -105,9 +112,12 @@ pub fn those_that_may_stay(tags: Set<Text>, spots: Map<Text, Spot>, ranch: Ranch
     ranch.herd.animals.get(tag) is some(animal)
       and spots.get(tag) is some(:group(index))
       and index <= ranch.groups.size
+      and not has_trucks(index, ranch)
       and not barred_leaders.has(animal.leader())
   })
 }
+
+fn has_trucks(index: Size, ranch: Ranch) -> Bool { ranch.groups.get(index)?.trucks is not none }
 
 fn is_amiss(animal: Animal, spots: Map<Text, Spot>, ranch: Ranch) -> Bool {
   is_parted(animal, spots) or (spots.get(animal.tag) is some(spot) and bars(spot, animal, ranch))

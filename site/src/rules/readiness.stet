@@ -1,8 +1,8 @@
 // Whether a group is ready to leave the yard.
-import ./animal { tag_order }
+import ./animal { Animal, tag_order }
 import ./herd { Herd }
 import ./ranch { Ranch }
-import ./sorting { Sorting, sort_herd }
+import ./sorting { Mob, Sorting, sort_herd }
 import ./strays { is_stray }
 import ./tally { Entry, Spot, Tally }
 
@@ -148,13 +148,18 @@ spec fn is_safe_to_load(index: Size, tally: Tally, ranch: Ranch, sorting: Sortin
     if tally.spots.get(tag) == some(:group(index)) {
       sorting.mobs.get(index) is some(mob)
         and (mob.animals.has(animal) or tally.left_there.has(tag))
-        and (ranch.groups.get(index)?.trucks is none
-          or any load in sorting.loads(mob) { load.has(animal) })
+        and (ranch.groups.get(index)?.trucks is none or is_on_a_list(animal, mob, sorting))
         and not (mob.is_sale and animal.is_waiting(ranch.day))
         and tally.spots.get(animal.mother else tag) == some(:group(index))
         and every other, calf in ranch.herd.animals {
           if calf.mother == tag { tally.spots.get(other) == some(:group(index)) }
         }
     }
+  }
+}
+
+spec fn is_on_a_list(animal: Animal, mob: Mob, sorting: Sorting) -> Bool {
+  if sorting.loads(mob) returns loads {
+    any load in loads { load.has(animal) }
   }
 }

@@ -218,9 +218,17 @@ pub fn Sorting.mob_of(self, tag: Str) -> read Mob? { @mobs.get((try @seats.get(t
 // The animals on each truck that a group uses. A group with no trucks has them all in one load.
 pub fn Sorting.loads(self, mob: Mob) -> List<List<Animal>> {
   claim are_loads_of(result, mob.animals, @seats)
+  claim every animal in mob.animals {
+    any load in result { load.has(animal) }
+  }
 
   last = mob.animals.map(animal => @seats[animal.tag].truck).max() else return []
-  List.filled_by(last + 1, truck => mob.animals.filter(animal => @seats[animal.tag].truck == truck))
+  loads = List.filled_by(
+    last + 1,
+    truck => mob.animals.filter(animal => @seats[animal.tag].truck == truck),
+  )
+  prove every animal in mob.animals { loads[@seats[animal.tag].truck].has(animal) }
+  loads
 }
 
 // A short code that's printed on every sheet, so that sheets from two plans aren't mixed up.

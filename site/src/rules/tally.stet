@@ -47,7 +47,7 @@ pub fn Tally.of(ranch: Ranch, entries: [Entry]) -> Tally {
   claim every tag: Text { result.spots.has(tag) == ranch.herd.animals.has(tag) }
   claim every tag, spot in result.spots { spot == latest_spot(tag, entries) }
 
-  // No entry can make a waiting animal, or half of a pair, count as one of another group.
+  // No entry can make an animal count as one of another group against the rules for leaving it.
   claim every tag: Text {
     result.left_there.has(tag)
       == (was_last_left(tag, entries) and may_stay(tag, result.spots, ranch))

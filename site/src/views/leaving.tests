@@ -147,6 +147,7 @@ test "a stray can't be left in a group with trucks, even when there's room" {
   go_to_pass(tab, 2)
   enter(tab, "101", "Held aside")
   expect_refusal(tab, "104", why)
+  tab.reload()  // The refusal's toast is over the buttons.
   for tag in ["101", "104"] { tab.click("Put right {tag}") }
   expect groups(tab) == [
     "A Export steers 2 head Ready",

@@ -93,9 +93,6 @@ view GroupRow(index: Size, mob: Mob, tally: Tally) {
         <Destination place={:group(state.sorting.seats[tag].group)}/>
       </p>
     }
-    if not @found.left_here.is_empty() and state.ranch.groups.get(index)?.trucks is not none {
-      <p class="why">"This group's loading lists don't have those that were left here."</p>
-    }
   </li>
 }
 
