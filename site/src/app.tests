@@ -4,7 +4,7 @@ import ./rules/fixtures { herd_of, today }
 import ./rules/ranch { Ranch }
 import ./rules/sample { sample_ranch }
 import ./views/at_the_gate { enter, go_to_pass, groups, rest_as_listed, start_at_the_gate, strays }
-import ./views/visit { go_to, open_ranch }
+import ./views/visit { go_to, open_ranch, record_dose }
 
 with test_tabs
 
@@ -77,6 +77,18 @@ test "a herd of three thousand is sorted and listed" {
   tab.click("Rehearse")
   wait(200ms)
   expect tab.is_visible("Pause")
+}
+
+test "a herd of three thousand is ticked and treated, though a search hides nearly all of it" {
+  set_time_limit(120s)
+  tab = open_ranch("/herd", large_ranch())
+  for target in ["Select all rows shown", "Select all 3,107"] { tab.click(target) }
+  tab.type("Search", "134373")
+  expect tab.is_visible("3,107 ticked, 3,106 out of sight")
+  tab.click("Treat")
+  expect tab.has_text(css(".named"), " and 3,087 more")
+  record_dose(tab)
+  expect tab.has_text(css("hgroup"), "3107 in a waiting period")
 }
 
 test "a herd of three thousand is tallied" {

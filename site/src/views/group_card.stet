@@ -34,10 +34,7 @@ pub view RestCard(mob: Mob, is_open: Bool, on.toggle) {
       <span class="muted">"Whoever has no group above. Never for sale."</span>
     </Heading>
     if is_open {
-      <NameField
-        name={state.ranch.rest_name}
-        on.rename={rename(value)}
-      />
+      <NameField name={state.ranch.rest_name} on.rename={rename(value)}/>
     }
   </article>
 }

@@ -2,6 +2,7 @@
 import json
 import random
 import test_tabs { BrowserTab, css, open_tab, role }
+import ../rules/animal { Treatment }
 import ../rules/backup { read_backup }
 import ../rules/fixtures { dosed, small_ranch, steer, today }
 import ../rules/group { Group }
@@ -201,7 +202,8 @@ test "a sorting in another tab isn't a change, though it saves the sample" {
   for target in ["Start sorting", "Finish sorting"] { second.click(target) }
   first.click("Undo")
   first.click("Redo")
-  expect saved(first).herd.animals["4373"].treatments.last()?.waiting_days == 28
+  expect saved(first).herd.animals["4373"].treatments.last()
+    is some(Treatment { medicine: "Fluazuron", waiting_days: 28, .. })
 }
 
 test "nor is clearing the browser's storage to make room, or a save that never could be read" {
