@@ -68,8 +68,11 @@ view Cattle(
       empty="There are no animals yet. Add one, or open a CSV file."
     >
       view cell(row, field) {
-        if field == "tag" { <Tick tag={row.tag} shown={@shown}/> }
-        <Cell row={row} field={field} plain={@table.cell_text(row, field)}/>
+        if field == "tag" {
+          <Tick tag={row.tag} shown={@shown}><Cell row={row} field={field} plain={row.tag}/></Tick>
+        } else {
+          <Cell row={row} field={field} plain={@table.cell_text(row, field)}/>
+        }
       }
     </data_table.Table>
     <data_table.Footer table={@table}/>

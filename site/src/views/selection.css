@@ -7,6 +7,7 @@
 }
 
 .selection > p { margin: 0 }
-.tick { margin-inline-end: 0.75rem }
-:global(tr):has(.tick:checked) { --row-background: color-mix(in srgb, var(--primary) 12%, var(--sheet)) }
+.tick { display: flex; gap: 0.75rem; align-items: center }
+.tick > input { flex: none }
+:global(tr):has(.tick > :checked) { --row-background: color-mix(in srgb, var(--primary) 12%, var(--sheet)) }
 .named { margin-block: 0 0.75rem; font-weight: 600 }

@@ -11,14 +11,16 @@ import ./ticks
 const herd_has_changed = "Nothing was done, since another tab has just changed a ticked animal."
 
 // `shown` has the tags on the table's page, in order.
-pub view Tick(tag: Str, shown: [Text]) {
-  <input
-    type="checkbox"
-    class="tick"
-    aria-label="Select {tag}"
-    checked={ticks.tags.has(tag)}
-    on.click={ticks.click(tag, shown, event.shift)}
-  />
+pub view Tick(tag: Str, shown: [Text], children: view()) {
+  <div class="tick">
+    <input
+      type="checkbox"
+      aria-label="Select {tag}"
+      checked={ticks.tags.has(tag)}
+      on.click={ticks.click(tag, shown, event.shift)}
+    />
+    children()
+  </div>
 }
 
 // `matching` has the tags on all of the table's pages.

@@ -178,3 +178,13 @@ test "an animal that another tab has retagged isn't passed over without a word" 
     == "Ticked, but no longer in the herd: 101. Tick any that has a new tag again."
   expect count(tab) == "1 ticked"
 }
+
+test "a long tag shows whole beside its checkbox" {
+  tags: List<Text> = ["858 000012340104", "858000012340105", "UY 012 345"]
+  herd = herd_of(tags.map(tag => steer(tag, 400)))
+  tab = open_ranch("/herd", Ranch { ..small_ranch(), herd })
+  for width in [390, 780, 820, 1280] {
+    tab.resize(width, 800)
+    expect not tab.overflows_horizontally(css("tbody tr > :has(.tick)"))
+  }
+}
