@@ -141,10 +141,10 @@ Leaving a stray where it stands:
 - **The rules about medicine and calves come first.** It's refused in a sale group if the animal,
   its mother or any of that cow's unweaned calves is waiting on the sorting day. It's refused in any
   group unless the cow and all her unweaned calves stand there. Each of them takes its own press.
-- It's refused in any group that's limited to truckloads, even one with room, since the animal is on
-  none of its loading lists. One that an older page left in such a group is a stray again.
 - If a later entry parts such a family, those that were left are strays again for as long as it's
   parted.
+- It's refused in any group that's limited to truckloads, even one with room, since the animal is on
+  none of its loading lists. One that an older page left in such a group is a stray again.
 - It's also refused if another tab has just moved or left that animal.
 - The calls, the sheets and the loading lists still follow the plan. So an animal that's been left
   stays on its planned group's list, as a missing one does.
@@ -155,7 +155,8 @@ Saves and backups:
   it can't save, and a backup still has the changes.
 - If another tab then saves a change, the tab that couldn't save refuses every change, Undo, Redo
   and Start sorting until it's reloaded, and every screen there says why. A backup from it keeps
-  what it shows. Starting or finishing a sorting in another tab isn't a change, and nor is an entry.
+  what it shows. Starting or finishing a sorting in another tab isn't a change. Nor is a tally
+  entry, which either tab can make while it shows the plan that's being sorted.
 - A backup is one file with all that the page keeps, except whether sorting is under way, and the
   tally. Whatever ranch the page holds can be backed up and opened again, so the forms' other checks
   aren't made on one.
@@ -201,7 +202,7 @@ The herd's records:
 
 - Adding, editing, removing, treating or weaning changes what it says and nothing else. No other
   treatment or mother is lost, and a cow with a new tag keeps her calves. That's proved of the herd
-  as one tab has it. That saving it erases no other tab's work is **checked**, as said below.
+  as one tab has it. That saving it keeps other tabs' work is only checked and tested, as below.
 - The herd takes every treatment and weaning. It only refuses another edit if a new tag is the same
   as another's or alike to it, or if a calf's mother would be missing or not a weaned female. The
   forms refuse more, which is only tested.
@@ -222,7 +223,7 @@ today:
 - A group is called ready just when the four conditions in "How it decides" hold. A ready group has
   only animals that were planned for it or left there. It has no cow or unweaned calf without the
   other, and no waiting animal if it's for sale.
-- Every animal in a ready group with trucks is on one of that group's loading lists.
+- Every animal that stands in a ready group with trucks is on one of that group's loading lists.
 - An animal counts as left just when its latest entry left it in a group with no trucks, its whole
   family stands there, and none of them is waiting if that group is for sale.
 - "Leave it there" is allowed for just the strays in a group that meet those conditions.
@@ -236,8 +237,8 @@ today:
 - Saving or removing an entry writes only to the tally's own part of the browser's storage.
 
 Two rules are **checked** on every change: that nothing changes while sorting is under way, and that
-a tab which couldn't save doesn't write over what another has saved since. What's proved is that no
-code can save the herd, the groups or the day except by way of those checks.
+a tab which couldn't save doesn't write over what another has saved since. The compiler checks that
+no code can save the herd, the groups or the day except by way of those checks.
 
 These are only **tested**:
 
