@@ -3,7 +3,7 @@ import ./rules/animal { Animal }
 import ./rules/fixtures { herd_of, today }
 import ./rules/ranch { Ranch }
 import ./rules/sample { sample_ranch }
-import ./views/at_the_gate { enter, go_to_pass, groups, rest_as_listed, start_at_the_gate, strays }
+import ./views/at_the_gate { go_to_pass, rest_as_listed, send, start_at_the_gate, strays, verdicts }
 import ./views/visit { go_to, open_ranch, record_dose }
 
 with test_tabs
@@ -94,25 +94,25 @@ test "a herd of three thousand is ticked and treated, though a search hides near
 test "a herd of three thousand is tallied" {
   set_time_limit(120s)
   tab = start_at_the_gate(large_ranch())
-  enter(tab, "134373", "Held aside")
+  send(tab, "134373", "Held aside")
   tab.click("The rest are missing")
   expect tab.texts(css(".latest p")) == ["Latest entry: 3,106 head are missing."]
   expect strays(tab)[0].starts_with("134373 held aside")
   tab.click("Take back")
   for pass in 1..=3 { rest_as_listed(tab, pass) }
-  expect groups(tab).count(group => group.ends_with(" Ready")) == 7 and strays(tab).size == 1
+  expect verdicts(tab).count(group => group.ends_with(" Ready")) == 7 and strays(tab).size == 1
   go_to_pass(tab, 1)
-  enter(tab, "134373", "Went right")
+  send(tab, "134373", "Went right")
   go_to(tab, "Tally")
   tab.click("Leave it there: 134373")
-  expect groups(tab).count(group => group.contains(" Ready Left here: 134373, ")) == 1
+  expect verdicts(tab).count(group => group.contains(" Ready Left here: 134373, ")) == 1
   expect strays(tab) == []
 }
 
 test "clicking and typing at random breaks nothing while sorting" {
   set_time_limit(5m)
   tab = start_at_the_gate()
-  enter(tab, "302", "Went left")
+  send(tab, "302", "Went left")
   tab.visit(each("/gate", "/tally"))
   tab.run_random_steps(40)
 }

@@ -1,9 +1,8 @@
-import json
 import test_tabs { BrowserTab, css, role }
 import ../rules/fixtures { calf, cow, dosed, herd_of, small_ranch, steer }
 import ../rules/herd_file { headings }
 import ../rules/ranch { Ranch }
-import ./visit { go_to, open_ranch, saved }
+import ./visit { go_to, open_ranch, save_unheard, saved }
 import ../rules/animal { Animal }
 
 with test_tabs
@@ -69,7 +68,7 @@ test "an animal can take another spelling of its own tag, but not of another's" 
 test "a form is refused for a spelling that its tab hasn't heard of" {
   tab = open_ranch("/herd")
   ranch = Ranch { ..small_ranch(), herd: herd_of([steer("007", 480)]) }
-  tab.store(:local, "ranch", json.encode(ranch), is_heard: false)
+  save_unheard(tab, ranch)
   add_steer(tab, "7")
   expect tab.texts(css("dialog .alert")) == [alike("007", "7")] and saved(tab) == ranch
 }

@@ -1,9 +1,8 @@
-import json
 import test_tabs { BrowserTab, css, open_tab, role }
 import ../rules/fixtures { calf, cow, dosed, herd_of, small_ranch }
 import ../rules/herd_file { headings }
 import ../rules/ranch { Ranch }
-import ./visit { open_ranch }
+import ./visit { open_ranch, saved }
 
 with test_tabs
 
@@ -126,7 +125,7 @@ test "a new tag keeps all of a cow's treatments, her calf and the rest of her re
   tab.click(role(:button, "1"))
   tab.type("Ear tag", "7")
   tab.click("Save")
-  expect json.decode<Ranch>(tab.stored(:local, "ranch") else "").herd.animals.values() == [
+  expect saved(tab).herd.animals.values() == [
     Animal { ..mother, tag: "7", pregnancy: :empty },
     dosed(calf("2", 90, "7"), "2027-01-01", 9),
   ]
@@ -171,7 +170,7 @@ test "no form or file makes a calf as old as its mother, and a younger one is ac
   }
 
   expect tab.has_text(css("body"), "younger than its mother") == (calf_born <= cow_born)
-  animals = json.decode<Ranch>(tab.stored(:local, "ranch") else "").herd.animals
+  animals = saved(tab).herd.animals
   for _, animal in animals {
     if animal.mother is some(mother) { expect animal.born > animals[mother].born }
   }

@@ -12,7 +12,8 @@ pub fn start_at_the_gate(ranch: Ranch = small_ranch()) -> BrowserTab {
   tab
 }
 
-pub fn enter(tab: BrowserTab, typed: Str, button: Str = "Next") {
+// Types a tag at the gate, and presses the button that says where it went.
+pub fn send(tab: BrowserTab, typed: Str, button: Str = "Next") {
   tab.type("Ear tag", typed)
   tab.click(button)
 }
@@ -42,7 +43,8 @@ pub fn pens(tab: BrowserTab) -> List<Text> {
   tab.texts(css(".stats > div"))
 }
 
-pub fn groups(tab: BrowserTab) -> List<Text> {
+// Each group's head, and whether it's ready.
+pub fn verdicts(tab: BrowserTab) -> List<Text> {
   go_to(tab, "Tally")
   tab.texts(css(".groups > li"))
 }

@@ -1,11 +1,11 @@
-import test_tabs { BrowserTab, css, open_tab, role }
+import test_tabs { BrowserTab, css, open_tab }
 import ../rules/backup { write_backup }
 import ../rules/fixtures { dosed, herd_of, small_ranch, steer, today }
 import ../rules/herd { Herd }
 import ../rules/herd_file { write_herd }
 import ../rules/ranch { Ranch }
 import ../rules/sample { sample_ranch }
-import ./visit { go_to, open_ranch, saved }
+import ./visit { enter, go_to, open_ranch, saved, sheets }
 
 with test_tabs
 
@@ -31,13 +31,7 @@ fn on_a_phone(backup: Str) -> BrowserTab {
 fn plan_of(tab: BrowserTab) -> List<Text> {
   go_to(tab, "Groups")
   groups = tab.texts(css(".sample, .day-notice, .group"))
-  go_to(tab, "Passes")
-  groups + tab.texts(css(".sheet"))
-}
-
-fn enter(tab: BrowserTab, field: Str, text: Str) {
-  tab.type(role(:field, field), text)
-  tab.press("enter")
+  groups + sheets(tab)
 }
 
 test "the office's plan opens on a fresh phone, but not its sorting, and Undo takes it back" {

@@ -4,16 +4,14 @@ import ../rules/backup { write_backup }
 import ../rules/fixtures { today }
 import ../rules/herd_file { headings }
 import ../rules/ranch { Ranch }
+import ./visit { enter }
 
 pub type Step = click(Text) | enter(Text, Text) | pick(Text, Text) | press(Text) | focus(Text)
 
 pub fn take_step(tab: BrowserTab, step: Step) {
   match step {
     :click(target) => tab.click(target)
-    :enter(field, text) => {
-      tab.type(field, text)
-      tab.press("enter")
-    }
+    :enter(field, text) => enter(tab, field, text)
     :pick(field, text) => tab.type(field, text)
     :press(key) => tab.press(key)
     :focus(target) => tab.focus(target)

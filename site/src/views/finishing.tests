@@ -1,6 +1,6 @@
 import test_tabs { BrowserTab, css, open_tab }
 import ../rules/tally { Entry }
-import ./at_the_gate { enter, in_pen, record_unheard, rest_as_listed, start_at_the_gate }
+import ./at_the_gate { in_pen, record_unheard, rest_as_listed, send, start_at_the_gate }
 import ./visit { go_to, open_ranch }
 
 with test_tabs
@@ -23,7 +23,7 @@ test "Finish sorting asks first, offers the download, and clears the tally" {
   before = backup(tab)
   go_to(tab, "At the gate")
   tab.click("Start sorting")
-  enter(tab, "103", "Went straight")
+  send(tab, "103", "Went straight")
   rest_as_listed(tab, 1)
   expect backup(tab) == before
   go_to(tab, "At the gate")
@@ -50,7 +50,7 @@ test "Finish sorting asks first, offers the download, and clears the tally" {
 
 test "it doesn't ask once every entry has been taken back" {
   tab = start_at_the_gate()
-  enter(tab, "101")
+  send(tab, "101")
   for target in ["Take back", "Finish sorting"] { tab.click(target) }
   expect question(tab) == [] and tab.is_visible("Start sorting")
 }
@@ -72,7 +72,7 @@ test "the question and the download count an entry that the tab hasn't heard of"
 
 test "finishing in one tab clears another's tally, and withdraws its question" {
   first = start_at_the_gate()
-  enter(first, "101")
+  send(first, "101")
   second = open_tab("/gate")
   for tab in [first, second] { tab.click("Finish sorting") }
   first.click("Finish and clear the tally")
@@ -88,9 +88,9 @@ test "a tab that shows another plan can't add to the tally, and asks before it c
   first.set_storage_full(false)
   second = open_tab("/gate")
   second.click("Start sorting")
-  enter(second, "101")
+  send(second, "101")
   go_to(first, "At the gate")
-  enter(first, "102")
+  send(first, "102")
   expect first.has_text(css(".unrecorded"), "This tab shows another plan")
   first.click("Finish sorting")
   expect question(first)[0].starts_with("The tally has entries, and finishing clears it.")

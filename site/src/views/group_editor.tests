@@ -1,8 +1,6 @@
-import json
 import test_tabs { BrowserTab, css, open_tab, role }
 import ../rules/clause { Clause }
-import ../rules/ranch { Ranch }
-import ./visit { open_ranch }
+import ./visit { enter, open_ranch, saved }
 
 with test_tabs
 
@@ -10,11 +8,6 @@ fn editing(name: Str) -> BrowserTab {
   tab = open_ranch("/")
   tab.click("Edit {name}")
   tab
-}
-
-fn enter(tab: BrowserTab, field: Str, text: Str) {
-  tab.type(role(:field, field), text)
-  tab.press("enter")
 }
 
 fn heads(tab: BrowserTab) -> Text {
@@ -119,10 +112,6 @@ test "two tabs keep each other's changes, and Undo can't erase the other's" {
   expect first.is_disabled("Undo") and not second.is_disabled("Undo")
 }
 
-fn saved_group(tab: BrowserTab, index: Int) -> Group {
-  json.decode<Ranch>(tab.stored(:local, "ranch") else "").groups[index]
-}
-
 // The claims say what a saved clause means. This says that it's the one whose words were picked.
 test "each choice saves the clause that its words say, and the card reads it back" {
   choices: List<(Text, Text, Text, Clause, Text)> = [
@@ -141,14 +130,14 @@ test "each choice saves the clause that its words say, and the card reads it bac
   tab.click("Add a group")
   add_clause(tab, topic)
   tab.type(css("select[aria-label='{field}']"), words)
-  expect saved_group(tab, 3).clauses == [clause] and tab.texts(css(".open .clause")) == [on_card]
+  expect saved(tab).groups[3].clauses == [clause] and tab.texts(css(".open .clause")) == [on_card]
 }
 
 test "each boarding order saves the one that its words say" {
   tab = editing("Export steers")
   picked = ["Lightest first", "Oldest first", "Youngest first", "Heaviest first"].map(words => {
     tab.type("Who boards", words)
-    saved_group(tab, 0).trucks?.priority.name else ""
+    saved(tab).groups[0].trucks?.priority.name else ""
   })
 
   expect picked == ["lightest", "oldest", "youngest", "heaviest"]

@@ -2,7 +2,7 @@ import test_tabs { BrowserTab, css, open_tab, wait }
 import ../rules/fixtures { calf, cow, dosed, herd_of, small_ranch }
 import ../rules/herd { Herd }
 import ../rules/ranch { Ranch }
-import ./visit { open_ranch }
+import ./visit { enter, open_ranch }
 
 with test_tabs
 
@@ -56,22 +56,18 @@ test "a cow whose calf waits longer isn't shown as free when her own wait ends" 
   ]
   tab.resize(360, 740)
   expect not tab.overflows_horizontally(css(".panel ul"))
-  tab.type("Sorting day", "2027-02-20")
-  tab.press("enter")
+  enter(tab, "Sorting day", "2027-02-20")
   expect tab.texts(css(".panel li strong")) == ["1", "2", "3"]
-  tab.type("Sorting day", "2027-02-21")
-  tab.press("enter")
+  enter(tab, "Sorting day", "2027-02-21")
   expect tab.is_visible("Medicine isn't keeping any animal out of a sale.")
 }
 
 test "a later sorting day frees an animal, with a warning not to sell early" {
   tab = open_ranch("/")
   expect tab.count(css(".day-notice")) == 0
-  tab.type("Sorting day", "2027-01-29")
-  tab.press("enter")
+  enter(tab, "Sorting day", "2027-01-29")
   expect tab.texts(css(".panel li strong")) == ["103"]
-  tab.type("Sorting day", "2027-01-30")
-  tab.press("enter")
+  enter(tab, "Sorting day", "2027-01-30")
   expect tab.is_visible("Medicine isn't keeping any animal out of a sale.")
   expect tab.has_text(css(".day-notice"), "Jan 30, 2027. Don't sell from it before then")
   tab.click("Sort today")

@@ -1,20 +1,14 @@
-import json
 import test_tabs { BrowserTab, css, open_tab, role, wait }
 import ../rules/fixtures { small_ranch, today }
 import ../rules/herd_file { headings }
 import ../rules/ranch { Ranch }
 import ../rules/sample { sample_ranch }
 import ./changes { add_files, changes, take_step }
-import ./visit { go_to, open_ranch, saved }
+import ./visit { enter, go_to, open_ranch, save_unheard, saved, sheets }
 
 with test_tabs
 
 const reason = "Sorting is under way, so nothing can change until it's finished."
-
-fn sheets(tab: BrowserTab) -> List<Text> {
-  go_to(tab, "Passes")
-  tab.texts(css(".sheet"))
-}
 
 fn code(tab: BrowserTab) -> Text {
   go_to(tab, "Passes")
@@ -34,8 +28,7 @@ fn start(tab: BrowserTab) {
 
 fn rename_the_rest(tab: BrowserTab) {
   tab.click("Edit The rest")
-  tab.type("Name", "Home paddock")
-  tab.press("enter")
+  enter(tab, "Name", "Home paddock")
 }
 
 test "every screen gives the code while sorting, and starting and finishing change nothing" {
@@ -126,7 +119,7 @@ test "no change gets in at the last moment, or is reported as done, though the t
 test "sorting starts on the newest plan, though the tab hasn't heard of it" {
   tab = open_ranch("/passes")
   newer = Ranch { ..small_ranch(), rest_name: "Home paddock" }
-  tab.store(:local, "ranch", json.encode(newer), is_heard: false)
+  save_unheard(tab, newer)
   tab.click("Start sorting")
   expect saved(tab) == newer and notices(tab) == [notice_for(code(open_tab("/")))]
 }

@@ -1,11 +1,9 @@
 // Leaving a stray where it stands.
 import test_tabs { BrowserTab, css, open_tab }
 import ../rules/fixtures { small_ranch }
-import ../rules/tally { Entry, Spot }
-import ./at_the_gate {
-  enter, go_to_pass, groups, record_unheard, rest_as_listed, start_at_the_gate, strays,
-}
-import ./visit { go_to, saved }
+import ../rules/tally { Entry }
+import ./at_the_gate { go_to_pass, record_unheard, send, start_at_the_gate, strays, verdicts }
+import ./visit { go_to, saved, sheets }
 
 with test_tabs
 
@@ -28,10 +26,10 @@ fn leave(tab: BrowserTab, tag: Str) {
 }
 
 fn expect_refusal(tab: BrowserTab, tag: Str, why: Str) {
-  before = (groups(tab), strays(tab), tab.texts(css(".latest p")))
+  before = (verdicts(tab), strays(tab), tab.texts(css(".latest p")))
   leave(tab, tag)
   expect tab.has_text(css(".toast"), "Nothing was recorded. {why}")
-  expect (groups(tab), strays(tab), tab.texts(css(".latest p"))) == before
+  expect (verdicts(tab), strays(tab), tab.texts(css(".latest p"))) == before
 }
 
 // Each pass's sheet is followed, but for the slips that are listed for it.
@@ -39,7 +37,7 @@ fn sorted_with(slips: [List<(Text, Text)>]) -> BrowserTab {
   tab = start_at_the_gate()
   for at, in_pass in slips {
     go_to_pass(tab, at + 1)
-    for (tag, side) in in_pass { enter(tab, tag, "Went {side}") }
+    for (tag, side) in in_pass { send(tab, tag, "Went {side}") }
     tab.click("The rest went as listed")
   }
 
@@ -53,7 +51,7 @@ test "a stray that's left counts in the group that it stands in, until Take back
   tab = with_203_among_the_steers()
   expect ready(tab) == "AB"
   leave(tab, "203")
-  expect groups(tab) == with_203_left and strays(tab) == []
+  expect verdicts(tab) == with_203_left and strays(tab) == []
   expect tab.texts(css(".latest p")) == ["Latest entry: 203 was left in Steers."]
   tab.click("Take back")
   expect strays(tab) == ["203 Steers D The rest"] and ready(tab) == "AB"
@@ -64,10 +62,9 @@ test "it's left in another tab, after a reload, on paper and in the download, bu
   set_time_limit(120s)
   tab = with_203_among_the_steers()
   second = open_tab("/tally")
-  go_to(tab, "Passes")
-  sheets = tab.texts(css(".sheet"))
+  before = sheets(tab)
   leave(tab, "203")
-  expect groups(second) == with_203_left
+  expect verdicts(second) == with_203_left
   tab.reload()
   tab.set_printing(true)
   expect tab.texts(css(".groups > li")) == with_203_left
@@ -78,8 +75,7 @@ test "it's left in another tab, after a reload, on paper and in the download, bu
   expect tab.texts(css("dialog p"))
     == ["The tally has 0 strays, 0 missing and 0 others still in pens. Finishing clears it."]
   tab.click("Cancel")
-  go_to(tab, "Passes")
-  expect tab.texts(css(".sheet")) == sheets and tab.texts(css(".lane.right li")).has("203")
+  expect sheets(tab) == before and tab.texts(css(".lane.right li")).has("203")
   expect tab.texts(css(".stamp"))[0].ends_with("Plan 67DD41") and saved(tab) == small_ranch()
 }
 
@@ -88,22 +84,22 @@ test "a later entry ends it, even in the same place, and the call still follows 
   tab = with_203_among_the_steers()
   leave(tab, "203")
   go_to_pass(tab, 1)
-  enter(tab, "203", "Went left")
+  send(tab, "203", "Went left")
   expect strays(tab) == ["203 Steers D The rest"] and ready(tab) == "AB"
   tab.click("Take back")
-  expect groups(tab) == with_203_left
+  expect verdicts(tab) == with_203_left
   go_to_pass(tab, 1)
   tab.type("Ear tag", "203")
   expect tab.texts(css(".call b")) == ["Right"]
   tab.click("Next")
-  expect groups(tab)[2..] == ["C Steers 3 head Ready", "D The rest 3 head Ready"]
+  expect verdicts(tab)[2..] == ["C Steers 3 head Ready", "D The rest 3 head Ready"]
 }
 
 test "one that's in a pen, held aside or missing can only be put right" {
   set_time_limit(120s)
   tab = start_at_the_gate()
-  enter(tab, "105", "Went straight")
-  enter(tab, "104", "Held aside")
+  send(tab, "105", "Went straight")
+  send(tab, "104", "Held aside")
   tab.click("The rest are missing")
   go_to(tab, "Tally")
   expect tab.texts(css("tbody button")) == List.filled(10, Text("Put right"))
@@ -119,7 +115,7 @@ test "it's refused while the browser is full, and several are named by tag" {
   expect strays(tab) == ["103 The rest C Steers"]
   tab.set_storage_full(false)
   leave(tab, "103")
-  expect groups(tab)[2..] == [
+  expect verdicts(tab)[2..] == [
     "C Steers 1 head, 2 short Ready",
     "D The rest 5 head Ready Left here: 103, planned for C Steers Left here: 105, planned for C Steers",
   ]
@@ -130,7 +126,7 @@ test "one can be left out of a sale, and another in one whose clauses it doesn't
   tab = sorted_with([[("101", "left"), ("105", "straight")], [("105", "left")]])
   expect ready(tab) == "D"
   for tag in ["101", "105"] { leave(tab, tag) }
-  expect groups(tab) == [
+  expect verdicts(tab) == [
     "A Export steers 1 head, 1 short Ready",
     "B Pairs for sale 3 head Ready Left here: 105, planned for C Steers",
     "C Steers 3 head, 1 short Ready Left here: 101, planned for A Export steers",
@@ -145,11 +141,11 @@ test "a stray can't be left in a group with trucks, even when there's room" {
   expect_refusal(tab, "104", why)
   expect ready(tab) == "BD"
   go_to_pass(tab, 2)
-  enter(tab, "101", "Held aside")
+  send(tab, "101", "Held aside")
   expect_refusal(tab, "104", why)
   tab.reload()  // The refusal's toast is over the buttons.
   for tag in ["101", "104"] { tab.click("Put right {tag}") }
-  expect groups(tab) == [
+  expect verdicts(tab) == [
     "A Export steers 2 head Ready",
     "B Pairs for sale 2 head Ready",
     "C Steers 3 head Ready",
@@ -194,7 +190,7 @@ test "a whole pair can be left, and the cow is a stray again if her calf is take
   leave(tab, "302")
   expect ready(tab) == "ABCD"
   go_to_pass(tab, 1)
-  enter(tab, "302")
+  send(tab, "302")
   expect strays(tab) == ["202 Steers D The rest Her calf 302 is in The rest."]
     and ready(tab) == "AB"
 }

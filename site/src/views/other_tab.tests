@@ -1,5 +1,4 @@
 // A tab hears of what another one saves a little late, and may act before it has.
-import json
 import random
 import test_tabs { BrowserTab, css, open_tab, role }
 import ../rules/animal { Treatment }
@@ -8,14 +7,14 @@ import ../rules/fixtures { dosed, small_ranch, steer, today }
 import ../rules/group { Group }
 import ../rules/ranch { Ranch }
 import ./changes { add_files, changes, take_step }
-import ./visit { go_to, open_ranch, record_dose, saved }
+import ./visit { go_to, open_ranch, record_dose, save_unheard, saved }
 
 with test_tabs
 
 fn treat_101_unheard(tab: BrowserTab) {
   var ranch = saved(tab)
   ranch.herd = ranch.herd.replacing("101", dosed(steer("101", 520), "2027-01-07", 42))
-  tab.store(:local, "ranch", json.encode(ranch), is_heard: false)
+  save_unheard(tab, ranch)
 }
 
 test "an open form can't wipe out a treatment that its tab hasn't heard of" {
@@ -50,7 +49,7 @@ test "nothing that's pressed loses what the tab hasn't heard of" {
 test "a herd that the tab hasn't heard of isn't taken for the sample" {
   tab = open_tab("/herd")
   tab.click("More")
-  tab.store(:local, "ranch", json.encode(small_ranch()), is_heard: false)
+  save_unheard(tab, small_ranch())
   tab.click("Start an empty herd")
   expect tab.is_visible("Remove the 10 head you have now?") and saved(tab) == small_ranch()
 }
@@ -59,7 +58,7 @@ test "a new group doesn't share its id with one that the tab hasn't heard of" {
   tab = open_ranch("/")
   var ranch = small_ranch()
   ranch.groups.push(Group { id: ranch.free_group_id(), name: "Bulls" })
-  tab.store(:local, "ranch", json.encode(ranch), is_heard: false)
+  save_unheard(tab, ranch)
   tab.click("Add a group")
   expect saved(tab).groups.map(group => group.id) == [0, 1, 2, 3, 4]
 }

@@ -4,7 +4,7 @@ import ../rules/fixtures { date, herd_of, small_ranch, steer, today }
 import ../rules/group { Group }
 import ../rules/ranch { Ranch }
 import ../rules/tally { Entry }
-import ./at_the_gate { enter, in_pen, record_unheard, start_at_the_gate }
+import ./at_the_gate { in_pen, record_unheard, send, start_at_the_gate }
 import ./visit { go_to, open_ranch }
 
 with test_tabs
@@ -18,7 +18,7 @@ fn unrecorded(tab: BrowserTab) -> List<Text> { tab.texts(css(".unrecorded")) }
 test "Next records the one animal that matches, and Take back undoes it after a reload" {
   tab = start_at_the_gate()
   expect in_pen(tab, 1) == everyone and tab.is_disabled("Take back")
-  for tag in ["101", "103"] { enter(tab, tag) }
+  for tag in ["101", "103"] { send(tab, tag) }
   expect latest(tab) == "Latest entry: 103 is in Steers." and unrecorded(tab) == []
   expect tab.value("Ear tag") == "" and tab.is_focused("Ear tag")
   tab.type("Ear tag", "01")
@@ -47,18 +47,18 @@ test "Next records nothing for a stranger, or an animal that isn't on the sheet"
   tab = start_at_the_gate()
   tab.click("Pass 2")
   typed = each("77", "103")
-  enter(tab, typed)
+  send(tab, typed)
   expect unrecorded(tab) == ["Nothing was recorded for {typed}."] and tab.is_disabled("Take back")
 
   // But the gate is believed about one that the tally still has in pen 1.
-  enter(tab, "101")
+  send(tab, "101")
   expect unrecorded(tab) == [] and latest(tab) == "Latest entry: 101 is in Export steers."
 }
 
 test "a dozen entries are taken back from the latest to the first" {
   tab = start_at_the_gate()
   tags = "{everyone} 101 102".split(' ').list()
-  for tag in tags { enter(tab, tag) }
+  for tag in tags { send(tab, tag) }
   tab.reload()
   for tag in tags.reversed() {
     expect latest(tab).starts_with("Latest entry: {tag} ")
@@ -69,8 +69,8 @@ test "a dozen entries are taken back from the latest to the first" {
 test "two open tabs keep one tally" {
   first = start_at_the_gate()
   second = open_tab("/gate")
-  enter(first, "101")
-  enter(second, "102")
+  send(first, "101")
+  send(second, "102")
   expect in_pen(first, 2) == "101 102" and in_pen(second, 2) == "101 102"
   first.click("Take back")
   expect in_pen(first, 2) == "101" and in_pen(second, 2) == "101"
@@ -79,22 +79,22 @@ test "two open tabs keep one tally" {
 test "an entry counts beside one that its tab hasn't heard of, or one made at the same moment" {
   tab = start_at_the_gate()
   is_same_moment = each(false, true)
-  if is_same_moment { enter(tab, "102") }
+  if is_same_moment { send(tab, "102") }
   record_unheard(tab, 1, Entry.of("101", :pen(2)))
-  if is_same_moment { tab.reload() } else { enter(tab, "102") }
+  if is_same_moment { tab.reload() } else { send(tab, "102") }
   expect in_pen(tab, 2) == "101 102" and in_pen(open_tab("/gate"), 2) == "101 102"
 }
 
 test "an entry that the browser can't save is refused, and can be made once there's room" {
   tab = start_at_the_gate()
-  for tag in ["101", "102"] { enter(tab, tag) }
+  for tag in ["101", "102"] { send(tab, tag) }
   tab.set_storage_full(true)
-  enter(tab, "103")
+  send(tab, "103")
   expect unrecorded(tab)
     == ["103 wasn't recorded. This browser can't save it, so a reload would lose it."]
   expect in_pen(tab, 1) == "103 104 105 201 202 203 301 302"
   tab.set_storage_full(false)
-  enter(tab, "104")
+  send(tab, "104")
   expect unrecorded(tab) == [] and in_pen(tab, 1) == "103 105 201 202 203 301 302"
 }
 
@@ -106,7 +106,7 @@ test "an entry is refused if its tab shows another plan, or sorting has just bee
   )
   held = tab.stored(:local, "sorting")
   tab.store(:local, "sorting", code, is_heard: false)
-  enter(tab, "101")
+  send(tab, "101")
   expect unrecorded(tab) == ["101 wasn't recorded. {why}"] and tab.count(css(".pen")) == 0
   tab.store(:local, "sorting", held)
   expect in_pen(tab, 1) == everyone
@@ -116,10 +116,10 @@ test "nothing is recorded before Start sorting, unless the tab just hasn't heard
   tab = start_at_the_gate()
   held = tab.stored(:local, "sorting")
   tab.click("Finish sorting")
-  enter(tab, "101")
+  send(tab, "101")
   expect unrecorded(tab) == [] and tab.count(css(".pen")) == 0
   tab.store(:local, "sorting", held, is_heard: false)
-  enter(tab, "102")
+  send(tab, "102")
   expect in_pen(tab, 2) == "102"
 }
 
@@ -179,7 +179,7 @@ test "any animal can be recorded as taking any open side, or as held aside" {
     tab.click(pass)
     choices = "{ways},Held aside:held aside".split(',').list().map(way => way.cut(':'))
     for (button, stands) in choices {
-      enter(tab, "103", button)
+      send(tab, "103", button)
       expect latest(tab) == "Latest entry: 103 is {stands else ""}." and tab.is_focused("Ear tag")
       tab.type("Ear tag", "103")
       expect tab.texts(css(".elsewhere")) == ["The tally has it {stands else ""}."]
@@ -191,7 +191,7 @@ test "any animal can be recorded as taking any open side, or as held aside" {
 
 test "the rest are recorded in one entry, which leaves a stray in the pen unless it's missing" {
   tab = start_at_the_gate()
-  enter(tab, "103", "Went straight")
+  send(tab, "103", "Went straight")
   tab.click("The rest went as listed")
   expect latest(tab) == "Latest entry: 9 head went as listed." and in_pen(tab, 1) == ""
   expect tab.is_disabled("The rest went as listed") and tab.is_disabled("The rest are missing")
@@ -213,7 +213,7 @@ test "the rest leave out an animal that another tab has just recorded" {
 
 test "the rest are refused with the reason if they can't be saved, and Take back still works" {
   tab = start_at_the_gate()
-  enter(tab, "101")
+  send(tab, "101")
   tab.set_storage_full(true)
   tab.click(each("The rest went as listed", "The rest are missing"))
   expect tab.has_text(css(".toast"), "Nothing was recorded. This browser can't save it")
@@ -239,7 +239,7 @@ test "the tag box, the call and its buttons fit in 390 by 450 pixels, under ever
   tab = start_at_the_gate(ranch)
   tab.resize(390, 450)
   tab.click("Pass 2")
-  for tag in ["103", "104"] { enter(tab, tag, "Went straight") }
+  for tag in ["103", "104"] { send(tab, tag, "Went straight") }
   expect tab.has_text(css(".calls .alert"), "103 is in Export steers")
   expect_in_sight(tab, "form, .pass-number, .calls .alert")
   for pass in ["Pass 1", "Pass 2"] {

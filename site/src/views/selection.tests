@@ -1,9 +1,8 @@
-import json
 import random
 import test_tabs { BrowserTab, css, role }
 import ../rules/fixtures { herd_of, small_ranch, steer }
 import ../rules/ranch { Ranch }
-import ./visit { go_to, open_ranch, record_dose, saved }
+import ./visit { go_to, open_ranch, record_dose, save_unheard, saved }
 
 with test_tabs
 
@@ -13,11 +12,11 @@ fn selecting(tags: [Str]) -> BrowserTab {
   tab
 }
 
-fn groups(tab: BrowserTab) -> Text { tab.texts(css("tbody .ear-tag")).join("") }
+fn group_letters(tab: BrowserTab) -> Text { tab.texts(css("tbody .ear-tag")).join("") }
 
 test "treating several holds them all, and a mother's calf with her" {
   tab = selecting(["101", "201"])
-  expect groups(tab) == "AACCCBDDBD"
+  expect group_letters(tab) == "AACCCBDDBD"
   tab.click("Treat")
   tab.type("Medicine", "Fluazuron")
   tab.type("Waiting days", "60")
@@ -26,10 +25,10 @@ test "treating several holds them all, and a mother's calf with her" {
   expect tab.is_visible("101 can't have been treated before it was born.")
   tab.type("Given on", "2027-01-08")
   tab.double_click("Record it")
-  expect groups(tab) == "CACACDDDDD"
+  expect group_letters(tab) == "CACACDDDDD"
   expect tab.is_visible("Recorded Fluazuron for 2 animals.") and not tab.is_visible("Treat")
   tab.click("Undo")
-  expect groups(tab) == "AACCCBDDBD" and tab.is_disabled("Undo")
+  expect group_letters(tab) == "AACCCBDDBD" and tab.is_disabled("Undo")
 }
 
 test "a weaned calf is sorted by itself" {
@@ -37,13 +36,13 @@ test "a weaned calf is sorted by itself" {
   expect tab.is_disabled("Wean")
   tab.click("Select 301")
   tab.click("Wean")
-  expect tab.is_visible("Weaned 1 calf.") and groups(tab) == "AACCCDDDDD"
+  expect tab.is_visible("Weaned 1 calf.") and group_letters(tab) == "AACCCDDDDD"
 }
 
 test "a mother is only removed with her calf" {
   tab = selecting(["201"])
   tab.click("Remove")
-  expect tab.has_text(css(".toast"), "without its mother") and groups(tab).size == 10
+  expect tab.has_text(css(".toast"), "without its mother") and group_letters(tab).size == 10
   tab.click("Select 301")
   tab.click("Remove")
   expect tab.texts(css("h1")) == ["8 head, 3,340 kg"]
@@ -67,7 +66,7 @@ test "a dose reaches animals that were found by separate searches" {
   tab.type("Search", "")
   expect tab.texts(css("tbody tr"))[..2]
     == ["101 Steer 28 520 Feb 5, 2027 C Steers", "102 Steer 28 500 Feb 5, 2027 C Steers"]
-  expect groups(tab) == "CCCACBDDBD" and tab.count(css("tbody :checked")) == 0
+  expect group_letters(tab) == "CCCACBDDBD" and tab.count(css("tbody :checked")) == 0
 }
 
 test "Remove takes one that a filter hides, and clearing reaches one that a search hides" {
@@ -171,7 +170,7 @@ test "an animal that another tab has retagged isn't passed over without a word" 
   if button == "Treat" { tab.click(button) }
   var ranch = small_ranch()
   ranch.herd = ranch.herd.replacing("101", steer("111", 520))
-  tab.store(:local, "ranch", json.encode(ranch), is_heard: false)
+  save_unheard(tab, ranch)
   if button == "Treat" { record_dose(tab) } else { tab.click(button) }
   expect saved(tab) == ranch and tab.has_text(css(".toast, dialog .danger"), "Nothing was done")
   expect tab.texts(css(".gone")).last()

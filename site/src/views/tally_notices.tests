@@ -1,7 +1,7 @@
 import test_tabs { BrowserTab, css, wait }
 import ../rules/fixtures { dosed, herd_of, small_ranch, steer }
 import ../rules/ranch { Ranch }
-import ./at_the_gate { enter, go_to_pass, in_pen, rest_as_listed, start_at_the_gate }
+import ./at_the_gate { go_to_pass, in_pen, rest_as_listed, send, start_at_the_gate }
 import ./visit { go_to }
 
 with test_tabs
@@ -12,10 +12,10 @@ fn warnings(tab: BrowserTab) -> List<Text> { tab.texts(css("main > .tally-notice
 
 fn with_103_in_the_sale() -> BrowserTab {
   tab = start_at_the_gate()
-  enter(tab, "103", "Went straight")
+  send(tab, "103", "Went straight")
   for pass in [1, 2] { rest_as_listed(tab, pass) }
   expect warnings(tab) == []
-  enter(tab, "103", "Went straight")
+  send(tab, "103", "Went straight")
   tab
 }
 
@@ -42,12 +42,12 @@ test "the printed tally has the warning, and the printed sheets are as they were
 
 test "there's no warning for a group that isn't for sale, or for a waiting calf's mother" {
   tab = start_at_the_gate()
-  enter(tab, "302", "Went left")
+  send(tab, "302", "Went left")
   rest_as_listed(tab, 1)
   go_to_pass(tab, 2)
-  enter(tab, "202", "Went left")
+  send(tab, "202", "Went left")
   expect warnings(tab) == []
-  enter(tab, "302", "Went left")
+  send(tab, "302", "Went left")
   expect warnings(tab)
     == ["302 is in Pairs for sale, which is for sale, and is waiting through Jan 15, 2027."]
 }
@@ -61,19 +61,19 @@ test "the first by tag is named and the others are counted, going by the sorting
     dosed(steer("12", 500), "2027-01-01", 40),
   ])
   tab = start_at_the_gate(Ranch { ..small_ranch(), herd })
-  for tag in ["10", "8", "9"] { enter(tab, tag, "Went left") }
+  for tag in ["10", "8", "9"] { send(tab, tag, "Went left") }
   first = "9 is in Export steers, which is for sale, and is waiting through Jan 8, 2027."
   expect warnings(tab) == ["{first} 1 other waiting animal is in a sale group too."]
   wait(24h)
-  enter(tab, "12", "Went left")
+  send(tab, "12", "Went left")
   expect warnings(tab) == ["{first} 2 other waiting animals are in a sale group too."]
 }
 
 test "an entry that can't be read is warned of, and the others still count" {
   tab = start_at_the_gate()
-  enter(tab, "101")
+  send(tab, "101")
   tab.store(:local, "tally/{tab.stored(:local, "sorting") else ""}/000000002/cut", "\{\"mov")
-  enter(tab, "102")
+  send(tab, "102")
   expect warnings(tab) == ["1 entry couldn't be read, so the tally may be wrong."]
   expect in_pen(tab, 2) == "101 102"
   for _ in 0..2 { tab.click("Take back") }

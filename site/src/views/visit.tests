@@ -1,7 +1,8 @@
-// Opens the page on a ranch whose answers are known.
+// Opens the page on a ranch whose answers are known, and has the steps that any screen's tests
+// take. Those for one screen are in at_the_gate.tests.
 import clock { FakeClock }
 import json
-import test_tabs { BrowserTab, css, open_blank_tab }
+import test_tabs { BrowserTab, css, open_blank_tab, role }
 import ../rules/fixtures { small_ranch, today }
 import ../rules/ranch { Ranch }
 
@@ -16,7 +17,23 @@ pub fn open_ranch(path: Str, ranch: Ranch = small_ranch()) -> BrowserTab {
 
 pub fn saved(tab: BrowserTab) -> Ranch { json.decode<Ranch>(tab.stored(:local, "ranch") else "") }
 
+// Stores another tab's change, which this one doesn't hear of.
+pub fn save_unheard(tab: BrowserTab, ranch: Ranch) {
+  tab.store(:local, "ranch", json.encode(ranch), is_heard: false)
+}
+
 pub fn go_to(tab: BrowserTab, screen: Str) { tab.click(css("nav a", text: screen)) }
+
+pub fn enter(tab: BrowserTab, field: Str, text: Str) {
+  tab.type(role(:field, field), text)
+  tab.press("enter")
+}
+
+// This leaves the tab on the Passes screen.
+pub fn sheets(tab: BrowserTab) -> List<Text> {
+  go_to(tab, "Passes")
+  tab.texts(css(".sheet"))
+}
 
 // Fills in the dialog that Treat has opened. The dose is given today.
 pub fn record_dose(tab: BrowserTab) {
