@@ -4,7 +4,8 @@ import ./rules/fixtures { herd_of, today }
 import ./rules/ranch { Ranch }
 import ./rules/sample { sample_ranch }
 import ./views/at_the_gate { go_to_pass, rest_as_listed, send, start_at_the_gate, strays, verdicts }
-import ./views/visit { go_to, open_ranch, record_dose }
+import ./views/herd_steps { record_dose }
+import ./views/visit { go_to, open_ranch }
 
 with test_tabs
 

@@ -1,16 +1,11 @@
 import test_tabs { BrowserTab, css, role }
 import ../rules/fixtures { calf, cow, dosed, herd_of, small_ranch, steer }
-import ../rules/herd_file { headings }
 import ../rules/ranch { Ranch }
+import ./herd_steps { choose_csv, csv_of, retag, type_dose }
 import ./visit { go_to, open_ranch, save_unheard, saved }
 import ../rules/animal { Animal }
 
 with test_tabs
-
-fn choose_csv(tab: BrowserTab, rows: [Text]) {
-  tab.add_file("herd.csv", "text/csv", "{headings.join(",")}\n{rows.join("\n")}".bytes)
-  tab.type("Open a CSV file", "herd.csv")
-}
 
 fn add_steer(tab: BrowserTab, tag: Str) {
   tab.click("Add an animal")
@@ -18,12 +13,6 @@ fn add_steer(tab: BrowserTab, tag: Str) {
   tab.type("Sex", "Steer")
   tab.type("Born", "2024-10-01")
   tab.type("Weight in kg", "480")
-  tab.click("Save")
-}
-
-fn retag(tab: BrowserTab, tag: Str, new_tag: Str) {
-  tab.click(role(:button, tag))
-  tab.type("Ear tag", new_tag)
   tab.click("Save")
 }
 
@@ -40,10 +29,10 @@ test "no file or form brings in a second spelling of a tag, and the refusal name
   ranch = Ranch { ..small_ranch(), herd: herd_of([steer(one, 480), steer("8", 400)]) }
   tab = open_ranch("/herd", ranch)
   match each(WayIn.all) {
-    :file => choose_csv(tab, [
+    :file => choose_csv(tab, csv_of([
       "{one},steer,2024-10-01,480,,,,,",
       "{other},steer,2024-10-01,480,,,Ivermectin,2027-01-05,42",
-    ])
+    ]))
     :new_animal => add_steer(tab, other)
     :new_tag => retag(tab, "8", other)
   }
@@ -121,8 +110,7 @@ test "animals with alike tags can be treated and retagged, but not given a third
     tab.click(target)
   }
 
-  tab.type("Medicine", "Fluazuron")
-  tab.type("Waiting days", "60")
+  type_dose(tab, "60")
   tab.press("enter")
   expect saved(tab).herd.animals["007"].treatments.size == 1
   retag(tab, "007", "07")

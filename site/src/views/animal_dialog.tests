@@ -1,7 +1,7 @@
 import test_tabs { BrowserTab, css, open_tab, role }
 import ../rules/fixtures { calf, cow, dosed, herd_of, small_ranch }
-import ../rules/herd_file { headings }
 import ../rules/ranch { Ranch }
+import ./herd_steps { choose_csv, csv_of, retag, reweigh, table_rows, type_dose }
 import ./visit { open_ranch, saved }
 
 with test_tabs
@@ -13,16 +13,14 @@ fn opening(tag: Str) -> BrowserTab {
 }
 
 fn row(tab: BrowserTab, tag: Str) -> Text {
-  tab.texts(css("tbody tr")).filter(text => text.starts_with("{tag} ")).join("")
+  table_rows(tab).filter(text => text.starts_with("{tag} ")).join("")
 }
 
 fn problem(tab: BrowserTab) -> Text { tab.texts(css("dialog .alert")).join("") }
 
 fn add_treatment(tab: BrowserTab, given: Str, days: Str) {
   tab.click("Add a treatment")
-  tab.type("Medicine", "Ivermectin")
-  tab.type("Given on", given)
-  tab.type("Waiting days", days)
+  type_dose(tab, days, given: given)
   tab.click("Save")
 }
 
@@ -71,9 +69,8 @@ test "a treatment that's half filled in, or in the wrong century, isn't saved or
 }
 
 test "a new weight keeps the treatments, and a removed treatment frees the animal" {
-  tab = opening("103")
-  tab.type("Weight in kg", "535")
-  tab.click("Save")
+  tab = open_ranch("/herd")
+  reweigh(tab, "103", 535)
   expect row(tab, "103") == "103 Steer 28 535 Jan 29, 2027 C Steers"
   tab.click(role(:button, "103"))
   tab.click("Remove treatment 1")
@@ -82,9 +79,8 @@ test "a new weight keeps the treatments, and a removed treatment frees the anima
 }
 
 test "a tag that's taken is refused, and Cancel forgets what was typed" {
-  tab = opening("101")
-  tab.type("Ear tag", "102")
-  tab.click("Save")
+  tab = open_ranch("/herd")
+  retag(tab, "101", "102")
   expect problem(tab) == "Two animals have the tag 102."
   tab.click("Cancel")
   tab.click(role(:button, "101"))
@@ -122,9 +118,7 @@ test "a new tag keeps all of a cow's treatments, her calf and the rest of her re
   herd =
     herd_of([Animal { ..mother, pregnancy: :empty }, dosed(calf("2", 90, "1"), "2027-01-01", 9)])
   tab = open_ranch("/herd", Ranch { ..small_ranch(), herd })
-  tab.click(role(:button, "1"))
-  tab.type("Ear tag", "7")
-  tab.click("Save")
+  retag(tab, "1", "7")
   expect saved(tab).herd.animals.values() == [
     Animal { ..mother, tag: "7", pregnancy: :empty },
     dosed(calf("2", 90, "7"), "2027-01-01", 9),
@@ -163,9 +157,8 @@ test "no form or file makes a calf as old as its mother, and a younger one is ac
       tab.click("Save")
     }
     :file => {
-      rows = "{headings.join(",")}\n1,cow,{cow_born},430,,,,,\n2,bull,{calf_born},90,,1,,,"
-      tab.add_file("herd.csv", "text/csv", rows.bytes)
-      tab.drop_files(css(".records"), ["herd.csv"])
+      file = csv_of(["1,cow,{cow_born},430,,,,,", "2,bull,{calf_born},90,,1,,,"])
+      choose_csv(tab, file, way: :drop)
     }
   }
 

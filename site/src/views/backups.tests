@@ -5,22 +5,12 @@ import ../rules/herd { Herd }
 import ../rules/herd_file { write_herd }
 import ../rules/ranch { Ranch }
 import ../rules/sample { sample_ranch }
+import ./herd_steps { choose_backup, download_backup, type_dose }
 import ./visit { enter, go_to, open_ranch, saved, sheets }
 
 with test_tabs
 
 const question = "Replace everything with this backup?"
-
-fn download(tab: BrowserTab) -> Text {
-  go_to(tab, "Herd")
-  tab.click("Download a backup")
-  (tab.downloads().last() else panic("nothing was downloaded")).text()
-}
-
-fn choose_backup(tab: BrowserTab, contents: [u8]) {
-  tab.add_file("backup.json", "application/json", contents)
-  tab.type("Open a backup", "backup.json")
-}
 
 fn on_a_phone(backup: Str) -> BrowserTab {
   phone = open_tab("/herd", browser: "phone")
@@ -44,12 +34,12 @@ test "the office's plan opens on a fresh phone, but not its sorting, and Undo ta
   enter(office, "Sorting day", "2027-01-15")
   office.visit("/herd?search=4373")
   for target in ["Select 4373", "Treat"] { office.click(target) }
-  office.type("Medicine", "Fluazuron")
-  enter(office, "Waiting days", "60")
+  type_dose(office, "60")
+  office.press("enter")
   go_to(office, "Passes")
   office.click("Start sorting")
 
-  phone = on_a_phone(download(office))
+  phone = on_a_phone(download_backup(office))
   expect office.downloads()[0].name == "aparte-backup-2027-01-08.json"
   expect phone.is_visible("Opened a backup of 239 head.") and not phone.is_visible(question)
   expect saved(phone) == saved(office) and plan_of(phone) == plan_of(office)
@@ -62,7 +52,7 @@ test "the office's plan opens on a fresh phone, but not its sorting, and Undo ta
 test "a backup with alike tags opens with its warning" {
   herd = herd_of([steer("007", 480), dosed(steer("7", 480), "2027-01-05", 42)])
   ranch = Ranch { ..small_ranch(), herd }
-  phone = on_a_phone(download(open_ranch("/", ranch)))
+  phone = on_a_phone(download_backup(open_ranch("/", ranch)))
   expect saved(phone) == ranch and phone.has_text(css(".alike-notice"), "007 and 7")
 }
 
@@ -70,7 +60,7 @@ test "a backup has the changes that a full browser couldn't save" {
   tab = open_ranch("/herd")
   tab.set_storage_full(true)
   for target in ["Select 105", "Remove"] { tab.click(target) }
-  phone = on_a_phone(download(tab))
+  phone = on_a_phone(download_backup(tab))
   expect saved(tab).herd.animals.size == 10
   expect saved(phone).herd == small_ranch().herd.without(Set.of([Text("105")]))
 }
@@ -88,7 +78,7 @@ test "anything of one's own is only replaced after asking" {
   expect tab.is_visible(question)
   tab.click("Cancel")
   expect saved(tab) == own
-  tab.type("Open a backup", "backup.json")
+  choose_backup(tab, write_backup(small_ranch()))
   tab.click("Replace")
   expect saved(tab) == small_ranch()
   tab.click("Undo")

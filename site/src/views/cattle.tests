@@ -1,15 +1,14 @@
-import test_tabs { BrowserTab, css }
+import test_tabs { css }
+import ./herd_steps { table_rows }
 import ./visit { open_ranch }
 
 with test_tabs
-
-fn rows(tab: BrowserTab) -> List<Text> { tab.texts(css("tbody tr")) }
 
 test "the table has each animal's record and its group" {
   tab = open_ranch("/herd")
   expect tab.texts(css("h1")) == ["10 head, 3,860 kg"]
   expect tab.is_visible("2 unweaned calves · 2 in a waiting period")
-  expect rows(tab) == [
+  expect table_rows(tab) == [
     "101 Steer 28 520 A Export steers",
     "102 Steer 28 500 A Export steers",
     "103 Steer 28 530 Jan 29, 2027 C Steers",
@@ -26,5 +25,5 @@ test "the table has each animal's record and its group" {
 test "a group's count leads to its animals" {
   tab = open_ranch("/")
   tab.click(css(".tint-1 .tally a"))
-  expect rows(tab).map(row => row.first_bytes(3)) == ["201", "301"]
+  expect table_rows(tab).map(row => row.first_bytes(3)) == ["201", "301"]
 }

@@ -2,11 +2,19 @@
 import test_tabs { BrowserTab, css, role }
 import ../rules/backup { write_backup }
 import ../rules/fixtures { today }
-import ../rules/herd_file { headings }
 import ../rules/ranch { Ranch }
+import ./herd_steps { choose_backup, choose_csv, csv_of, type_dose }
 import ./visit { enter }
 
-pub type Step = click(Text) | enter(Text, Text) | pick(Text, Text) | press(Text) | focus(Text)
+pub type Step =
+  | click(Text)
+  | enter(Text, Text)
+  | pick(Text, Text)
+  | press(Text)
+  | focus(Text)
+  | type_dose
+  | choose_csv
+  | choose_backup
 
 pub fn take_step(tab: BrowserTab, step: Step) {
   match step {
@@ -15,12 +23,10 @@ pub fn take_step(tab: BrowserTab, step: Step) {
     :pick(field, text) => tab.type(field, text)
     :press(key) => tab.press(key)
     :focus(target) => tab.focus(target)
+    :type_dose => type_dose(tab, "60")
+    :choose_csv => choose_csv(tab, csv_of(["7,steer,2024-01-01,500,,,,,"]))
+    :choose_backup => choose_backup(tab, write_backup(Ranch { day: today }))
   }
-}
-
-pub fn add_files(tab: BrowserTab) {
-  tab.add_file("herd.csv", "text/csv", "{headings.join(",")}\n7,steer,2024-01-01,500,,,,,".bytes)
-  tab.add_file("backup.json", "application/json", write_backup(Ranch { day: today }).bytes)
 }
 
 // Every way to change the ranch, from its screen. The last step of each makes the change.
@@ -30,13 +36,7 @@ pub fn changes() -> List<(Text, List<Step>)> {
   [
     ("/herd", [:click("Select 105"), :click("Remove")]),
     ("/herd", [:click("Select 301"), :click("Wean")]),
-    (
-      "/herd",
-      [
-        :click("Select 101"), :click("Treat"), :pick("Medicine", "Fluazuron"),
-        :enter("Waiting days", "60"),
-      ],
-    ),
+    ("/herd", [:click("Select 101"), :click("Treat"), :type_dose, :press("enter")]),
     (
       "/herd",
       [
@@ -45,8 +45,8 @@ pub fn changes() -> List<(Text, List<Step>)> {
       ],
     ),
     ("/herd", [:click(role(:button, "101")), :enter("Weight in kg", "300")]),
-    ("/herd", [:pick("Open a CSV file", "herd.csv"), :click("Replace")]),
-    ("/herd", [:pick("Open a backup", "backup.json"), :click("Replace")]),
+    ("/herd", [:choose_csv, :click("Replace")]),
+    ("/herd", [:choose_backup, :click("Replace")]),
     ("/herd", [:click("More"), :click("Start an empty herd"), :click(role(:button, "Remove"))]),
     ("/herd", [:click("Select 105"), :click("Remove"), :click("Undo")]),
     ("/herd", [:click("Select 105"), :click("Remove"), :click("Undo"), :click("Redo")]),

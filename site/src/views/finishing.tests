@@ -1,31 +1,22 @@
 import test_tabs { BrowserTab, css, open_tab }
 import ../rules/tally { Entry }
 import ./at_the_gate { in_pen, record_unheard, rest_as_listed, send, start_at_the_gate }
+import ./herd_steps { download_backup, last_download }
 import ./visit { go_to, open_ranch }
 
 with test_tabs
-
-fn last_download(tab: BrowserTab) -> Text {
-  (tab.downloads().last() else panic("nothing was downloaded")).text()
-}
-
-fn backup(tab: BrowserTab) -> Text {
-  go_to(tab, "Herd")
-  tab.click("Download a backup")
-  last_download(tab)
-}
 
 fn question(tab: BrowserTab) -> List<Text> { tab.texts(css("dialog p")) }
 
 test "Finish sorting asks first, offers the download, and clears the tally" {
   set_time_limit(120s)
   tab = open_ranch("/")
-  before = backup(tab)
+  before = download_backup(tab)
   go_to(tab, "At the gate")
   tab.click("Start sorting")
   send(tab, "103", "Went straight")
   rest_as_listed(tab, 1)
-  expect backup(tab) == before
+  expect download_backup(tab) == before
   go_to(tab, "At the gate")
   tab.click("Finish sorting")
   expect question(tab)

@@ -2,8 +2,8 @@ import random { Rng }
 import test_tabs { BrowserTab, css }
 import unicode
 import ../rules/fixtures { herd_of, small_ranch, steer }
-import ../rules/herd_file { headings }
 import ../rules/ranch { Ranch }
+import ./herd_steps { choose_csv, csv_of }
 import ./visit { go_to, open_ranch }
 
 with test_tabs
@@ -111,8 +111,7 @@ test "every animal can be found with the keys that the page offers" {
 // The gate, for a file of these rows and the ten head's groups.
 fn gate_for(rows: [Str]) -> BrowserTab {
   tab = open_ranch("/herd")
-  tab.add_file("herd.csv", "text/csv", "{headings.join(",")}\n{rows.join("\n")}".bytes)
-  tab.type("Open a CSV file", "herd.csv")
+  choose_csv(tab, csv_of(rows))
   tab.click("Replace")
   expect tab.is_visible("Opened a herd of {rows.size} head.")
   go_to(tab, "At the gate")

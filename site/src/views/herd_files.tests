@@ -1,31 +1,20 @@
 import test_tabs { BrowserTab, css, open_tab, role }
 import ../rules/fixtures { cow, herd_of, today }
 import ../rules/sample { sample_ranch }
+import ./herd_steps { Way, choose_csv, csv_of, reweigh, table_rows, treat }
 import ./visit { open_ranch }
 
 with test_tabs
 
-const top = "tag,sex,born,kg,pregnancy,mother,medicine,treated,waiting_days\n"
-
 const two_steers =
-  "{top}7,steer,2024-01-01,500,,,,,\n8,steer,2024-01-01,510,,,Ivermectin,2027-01-02,90"
-
-type Way = drop | button
-
-fn bring(tab: BrowserTab, way: Way, contents: [u8]) {
-  tab.add_file("herd.csv", "text/csv", contents)
-  match way {
-    :drop => tab.drop_files(css(".records"), ["herd.csv"])
-    :button => tab.type("Open a CSV file", "herd.csv")
-  }
-}
+  csv_of(["7,steer,2024-01-01,500,,,,,", "8,steer,2024-01-01,510,,,Ivermectin,2027-01-02,90"])
 
 fn title(tab: BrowserTab) -> Text { tab.texts(css("h1")).join("") }
 
 test "a file takes the sample's place without a question, and the rules stay" {
   tab = open_tab("/herd")
   expect tab.count(css(".sample")) == 1
-  bring(tab, each(Way.all), two_steers)
+  choose_csv(tab, two_steers, way: each(Way.all))
   expect title(tab) == "2 head, 1,010 kg" and tab.count(css(".sample")) == 0
   expect tab.texts(css("tbody .destination")) == ["A Export steers", "F Growing steers"]
 }
@@ -33,10 +22,10 @@ test "a file takes the sample's place without a question, and the rules stay" {
 test "a herd of one's own is only replaced after asking, and Undo brings it back" {
   way = each(Way.all)
   tab = open_ranch("/herd")
-  bring(tab, way, two_steers)
+  choose_csv(tab, two_steers, way: way)
   tab.click("Cancel")
   expect title(tab) == "10 head, 3,860 kg"
-  bring(tab, way, two_steers)
+  choose_csv(tab, two_steers, way: way)
   tab.click("Replace")
   expect title(tab) == "2 head, 1,010 kg"
   tab.click("Undo")
@@ -46,18 +35,18 @@ test "a herd of one's own is only replaced after asking, and Undo brings it back
 test "a bad file changes nothing, and says what's wrong" {
   way = each(Way.all)
   tab = open_ranch("/herd")
-  bring(tab, way, "{two_steers}\n" + "9,steer,2024-01-01,,,,,,\n".repeat(10))
+  choose_csv(tab, "{two_steers}\n" + "9,steer,2024-01-01,,,,,,\n".repeat(10), way: way)
   listed = tab.texts(css("dialog li"))
   expect listed[0] == "Row 4: kg should be a weight from 1 to 2000, but is blank."
   expect listed[8..] == ["…and 2 more."]
   tab.click("Close")
-  bring(tab, way, [0xff, 0xfe])
+  choose_csv(tab, [0xff, 0xfe], way: way)
   expect tab.has_text(css("dialog li"), "UTF-8") and title(tab) == "10 head, 3,860 kg"
 }
 
 test "a download has every record, and restores an emptied herd" {
   tab = open_ranch("/herd")
-  before = tab.texts(css("tbody tr"))
+  before = table_rows(tab)
   tab.click("More")
   tab.click("Download as CSV")
   files = tab.downloads()
@@ -67,8 +56,8 @@ test "a download has every record, and restores an emptied herd" {
   tab.click("Start an empty herd")
   tab.click(role(:button, "Remove"))
   expect title(tab) == "0 head, 0 kg" and tab.has_text(css(".records"), "no animals yet")
-  bring(tab, each(Way.all), files[0].body)
-  expect tab.texts(css("tbody tr")) == before
+  choose_csv(tab, files[0].body, way: each(Way.all))
+  expect table_rows(tab) == before
 }
 
 fn add_own_cow(tab: BrowserTab) {
@@ -82,7 +71,7 @@ fn add_own_cow(tab: BrowserTab) {
 test "an animal that was added to the sample isn't lost to a file without a question" {
   tab = open_tab("/herd")
   add_own_cow(tab)
-  bring(tab, each(Way.all), two_steers)
+  choose_csv(tab, two_steers, way: each(Way.all))
   expect tab.is_visible("Replace the 240 head you have now?")
 }
 
@@ -103,17 +92,8 @@ type Work = add | weigh | treat | wean | remove
 fn do_work(tab: BrowserTab, work: Work) {
   match work {
     :add => add_own_cow(tab)
-    :weigh => {
-      tab.click(role(:button, "4005"))
-      tab.type("Weight in kg", "333")
-      tab.click("Save")
-    }
-    :treat => {
-      for target in ["Select 4005", "Treat"] { tab.click(target) }
-      tab.type("Medicine", "Fluazuron")
-      tab.type("Waiting days", "60")
-      tab.click("Record it")
-    }
+    :weigh => reweigh(tab, "4005", 333)
+    :treat => treat(tab, "4005")
     :wean => for target in ["Select 4005", "Wean"] { tab.click(target) }
     :remove => for target in ["Select 4005", "Remove"] { tab.click(target) }
   }
@@ -124,16 +104,16 @@ test "no work on the herd is replaced without a question, even after a reload" {
   tab = open_tab("/herd")
   do_work(tab, each(Work.all))
   tab.reload()
-  saved = tab.stored(:local, "ranch")
+  before = tab.stored(:local, "ranch")
   if each(true, false) {
-    bring(tab, each(Way.all), two_steers)
+    choose_csv(tab, two_steers, way: each(Way.all))
   } else {
     tab.click("More")
     tab.click("Start an empty herd")
   }
 
   expect tab.has_text(css("body"), "head you have now?")
-  expect tab.stored(:local, "ranch") == saved
+  expect tab.stored(:local, "ranch") == before
 }
 
 test "the notice counts just the animals that are made up" {
@@ -152,8 +132,7 @@ test "the notice counts just the animals that are made up" {
 
 test "a file that's chosen with the button can replace a herd of one's own" {
   tab = open_ranch("/herd")
-  tab.add_file("herd.csv", "text/csv", two_steers.bytes)
-  tab.type("Open a CSV file", "herd.csv")
+  choose_csv(tab, two_steers)
   tab.click("Replace")
   expect title(tab) == "2 head, 1,010 kg"
 }

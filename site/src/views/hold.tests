@@ -1,9 +1,9 @@
 import test_tabs { BrowserTab, css, open_tab, role, wait }
 import ../rules/fixtures { small_ranch, today }
-import ../rules/herd_file { headings }
 import ../rules/ranch { Ranch }
 import ../rules/sample { sample_ranch }
-import ./changes { add_files, changes, take_step }
+import ./changes { changes, take_step }
+import ./herd_steps { choose_csv, csv_of, table_rows }
 import ./visit { enter, go_to, open_ranch, save_unheard, saved, sheets }
 
 with test_tabs
@@ -89,7 +89,7 @@ test "a form that was open when another tab started sorting is refused" {
   first.click("Cancel")
   go_to(second, "Herd")
   for tab in [first, second] {
-    expect tab.texts(css("tbody tr"))[0] == "101 Steer 28 520 A Export steers"
+    expect table_rows(tab)[0] == "101 Steer 28 520 A Export steers"
   }
 
   first.click("Finish sorting")
@@ -100,7 +100,6 @@ test "no change gets in at the last moment, or is reported as done, though the t
   set_time_limit(120s)
   (path, steps) = changes()[each(0..changes().size)]
   tab = open_ranch(path)
-  add_files(tab)
   for step in steps[..steps.size - 1] { take_step(tab, step) }
   (before, said) = (saved(tab), tab.texts(css(".toast")))
 
@@ -174,8 +173,7 @@ test "the controls that would change the plan are disabled, and a dropped file i
   expect tab.is_disabled("Name")
 
   go_to(tab, "Herd")
-  tab.add_file("herd.csv", "text/csv", "{headings.join(",")}\n7,steer,2024-01-01,500,,,,,".bytes)
-  tab.drop_files(css(".records"), ["herd.csv"])
+  choose_csv(tab, csv_of(["7,steer,2024-01-01,500,,,,,"]), way: :drop)
   expect tab.is_visible(reason) and not tab.is_visible("Replace")
   for target in ["Select 301", "More"] { tab.click(target) }
   for target in [

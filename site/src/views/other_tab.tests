@@ -5,9 +5,10 @@ import ../rules/animal { Treatment }
 import ../rules/backup { read_backup }
 import ../rules/fixtures { dosed, small_ranch, steer, today }
 import ../rules/group { Group }
-import ../rules/ranch { Ranch }
-import ./changes { add_files, changes, take_step }
-import ./visit { go_to, open_ranch, record_dose, save_unheard, saved }
+import ../rules/ranch
+import ./changes { changes, take_step }
+import ./herd_steps { download_backup, table_rows, treat, treated }
+import ./visit { go_to, open_ranch, save_unheard, saved }
 
 with test_tabs
 
@@ -23,7 +24,7 @@ test "an open form can't wipe out a treatment that its tab hasn't heard of" {
   treat_101_unheard(tab)
   tab.type("Weight in kg", "521")
   tab.click("Save")
-  expect tab.texts(css("tbody tr"))[0] == "101 Steer 28 520 Feb 18, 2027 C Steers"
+  expect table_rows(tab)[0] == "101 Steer 28 520 Feb 18, 2027 C Steers"
   expect tab.has_text(css("dialog .alert"), "This record has changed")
 }
 
@@ -67,26 +68,12 @@ const reason = "This tab has changes that it couldn't save, and another tab has 
   + "so nothing can change here. A backup will keep what this tab shows. "
   + "Reloading brings the saved records."
 
-fn treat(tab: BrowserTab, tag: Str) {
-  for target in ["Select {tag}", "Treat"] { tab.click(target) }
-  record_dose(tab)
-}
-
 fn with_101_unsaved() -> BrowserTab {
   tab = open_ranch("/herd")
   tab.set_storage_full(true)
   treat(tab, "101")
   tab.set_storage_full(false)
   tab
-}
-
-// Those that have had the dose that `treat` gives.
-fn treated(ranch: Ranch) -> List<Text> {
-  animals = ranch.herd.animals.filter((_, animal) => {
-    animal.treatments.any(dose => dose.medicine == "Fluazuron")
-  })
-
-  animals.keys().sorted()
 }
 
 fn in_export(tab: BrowserTab) -> List<Text> { tab.texts(css("tbody tr:has(.tint-0) strong")) }
@@ -101,8 +88,7 @@ test "a tab that couldn't save doesn't erase the dose that another has saved sin
   expect treated(saved(first)) == ["102"] and saved(first).herd.animals.has("203")
   expect in_export(second) == ["101", "104"] and second.is_visible("Select 203")
   expect first.has_text(css(".toast"), reason) and in_export(first) == ["102", "104"]
-  first.click("Download a backup")
-  expect treated(read_backup(first.downloads()[0].text())) == ["101"]
+  expect treated(read_backup(download_backup(first))) == ["101"]
   first.reload()
   expect first.texts(css("main")) == second.texts(css("main"))
   for target in ["Select 203", "Remove"] { first.click(target) }
@@ -120,7 +106,6 @@ test "such a tab refuses every change, and says why, though it hasn't heard of t
   set_time_limit(120s)
   (path, steps) = changes()[each(0..changes().size)]
   tab = open_ranch("/herd")
-  add_files(tab)
   tab.set_storage_full(true)
   treat(tab, "104")
   if path == "/" { go_to(tab, "Groups") }
@@ -136,7 +121,7 @@ test "such a tab refuses every change, and says why, though it hasn't heard of t
 
 // Those that the Herd screen shows with the dose that `treat` gives.
 fn shown_treated(tab: BrowserTab) -> List<Text> {
-  rows = tab.texts(css("tbody tr")).filter(row => row.contains("Feb 5"))
+  rows = table_rows(tab).filter(row => row.contains("Feb 5"))
   rows.map(row => Text(row.cut(' ').0))
 }
 

@@ -1,8 +1,9 @@
 import random
-import test_tabs { BrowserTab, css, role }
+import test_tabs { BrowserTab, css }
 import ../rules/fixtures { herd_of, small_ranch, steer }
 import ../rules/ranch { Ranch }
-import ./visit { go_to, open_ranch, record_dose, save_unheard, saved }
+import ./herd_steps { record_dose, retag, table_rows, treated, type_dose }
+import ./visit { go_to, open_ranch, save_unheard, saved }
 
 with test_tabs
 
@@ -18,9 +19,7 @@ test "treating several holds them all, and a mother's calf with her" {
   tab = selecting(["101", "201"])
   expect group_letters(tab) == "AACCCBDDBD"
   tab.click("Treat")
-  tab.type("Medicine", "Fluazuron")
-  tab.type("Waiting days", "60")
-  tab.type("Given on", "2021-01-08")
+  type_dose(tab, "60", given: "2021-01-08")
   tab.click("Record it")
   expect tab.is_visible("101 can't have been treated before it was born.")
   tab.type("Given on", "2027-01-08")
@@ -64,7 +63,7 @@ test "a dose reaches animals that were found by separate searches" {
   record_dose(tab)
   expect count(tab) == "0 ticked"
   tab.type("Search", "")
-  expect tab.texts(css("tbody tr"))[..2]
+  expect table_rows(tab)[..2]
     == ["101 Steer 28 520 Feb 5, 2027 C Steers", "102 Steer 28 500 Feb 5, 2027 C Steers"]
   expect group_letters(tab) == "CCCACBDDBD" and tab.count(css("tbody :checked")) == 0
 }
@@ -80,12 +79,6 @@ test "Remove takes one that a filter hides, and clearing reaches one that a sear
   tab.click("Clear selection")
   tab.type("Search", "")
   expect tab.count(css("tbody :checked")) == 0 and not tab.is_visible("Treat")
-}
-
-fn retag(tab: BrowserTab, tag: Str, new_tag: Str) {
-  tab.click(role(:button, tag))
-  tab.type(css("dialog input[autofocus]"), new_tag)
-  tab.click("Save")
 }
 
 test "whatever comes between, a dose reaches just the animals that were ticked" {
@@ -123,10 +116,7 @@ test "whatever comes between, a dose reaches just the animals that were ticked" 
   if ticked.is_empty() { return }
   tab.click("Treat")
   record_dose(tab)
-  dosed = saved(tab).herd.animals
-    .filter((_, animal) => { animal.treatments.any(dose => dose.medicine == "Fluazuron") })
-
-  expect dosed.keys().sorted() == ticked.keys().sorted()
+  expect treated(saved(tab)) == ticked.keys().sorted()
 }
 
 test "Wean takes a calf that's out of sight" {

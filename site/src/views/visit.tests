@@ -1,5 +1,5 @@
 // Opens the page on a ranch whose answers are known, and has the steps that any screen's tests
-// take. Those for one screen are in at_the_gate.tests.
+// take. Those for one screen are in herd_steps.tests and at_the_gate.tests.
 import clock { FakeClock }
 import json
 import test_tabs { BrowserTab, css, open_blank_tab, role }
@@ -33,11 +33,4 @@ pub fn enter(tab: BrowserTab, field: Str, text: Str) {
 pub fn sheets(tab: BrowserTab) -> List<Text> {
   go_to(tab, "Passes")
   tab.texts(css(".sheet"))
-}
-
-// Fills in the dialog that Treat has opened. The dose is given today.
-pub fn record_dose(tab: BrowserTab) {
-  tab.type("Medicine", "Fluazuron")
-  tab.type("Waiting days", "28")
-  tab.click("Record it")
 }
