@@ -171,6 +171,7 @@ test "the screen at the gate sorts many ranches" {
   work_from_the_screen(ranch_from(u64(each(0..30))))
 }
 
+// This is the brief's last rule, with nothing but the printed words to go by.
 test "either kind of sheet sorts and loads the sample" {
   set_time_limit(120s)
   work_from_paper(sample_ranch(today))

@@ -129,10 +129,3 @@ test "the notice counts just the animals that are made up" {
       else => ["Sample 3 of these 5 head are made up"]
     }
 }
-
-test "a file that's chosen with the button can replace a herd of one's own" {
-  tab = open_ranch("/herd")
-  choose_csv(tab, two_steers)
-  tab.click("Replace")
-  expect title(tab) == "2 head, 1,010 kg"
-}

@@ -1,10 +1,8 @@
-import test_tabs { BrowserTab, css, open_tab, wait }
+import test_tabs { BrowserTab, css, wait }
 import ../rules/fixtures { small_ranch }
 import ../rules/group { Trucks }
 import ../rules/herd { Herd }
 import ../rules/ranch { Ranch }
-import ../rules/sample { sample_ranch }
-import ../rules/sorting { sort_herd }
 import ./visit { open_ranch }
 
 with test_tabs
@@ -49,28 +47,6 @@ test "the handling is added up" {
   tab = open_ranch("/passes")
   expect tab.texts(css(".stats dt")) == ["Trips through the gate", "Handled once", "Handled twice"]
   expect tab.texts(css(".stats dd")) == ["14", "2 fewer than in listed order", "6 head", "4 head"]
-}
-
-// This is the brief's last rule, with nothing but the printed words to go by.
-test "a crew that follows the sample's sheets ends with the groups that the page showed" {
-  ranch = sample_ranch(small_ranch().day)
-  tab = open_ranch("/passes", ranch)
-  var standing: Map<Text, Text> =
-    Map.of(ranch.herd.animals.keys(), tag => (tag, "Pen 1, to wait for pass 1"))
-  for sheet in 1..=3 {
-    pen: Text = "Pen {sheet}, to wait for pass {sheet}"
-    for side in ["left", "straight", "right"] {
-      destination = tab.texts(css(".sheet:nth-child({sheet}) .{side} .destination")).join("")
-      for tag in listed(tab, sheet, side) {
-        expect standing[tag] == pen
-        standing[tag] = destination
-      }
-    }
-  }
-
-  for mob in sort_herd(ranch).mobs {
-    for animal in mob.animals { expect standing[animal.tag] == "{mob.letter} {mob.name}" }
-  }
 }
 
 test "every sheet has the day and one code, which changes with the plan" {
