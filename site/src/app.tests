@@ -3,7 +3,9 @@ import ./rules/animal { Animal }
 import ./rules/fixtures { herd_of, today }
 import ./rules/ranch { Ranch }
 import ./rules/sample { sample_ranch }
-import ./views/at_the_gate { go_to_pass, rest_as_listed, send, start_at_the_gate, strays, verdicts }
+import ./views/at_the_gate {
+  go_to_pass, latest, rest_as_listed, send, start_at_the_gate, strays, verdicts,
+}
 import ./views/herd_steps { record_dose }
 import ./views/visit { go_to, open_ranch }
 
@@ -97,7 +99,7 @@ test "a herd of three thousand is tallied" {
   tab = start_at_the_gate(large_ranch())
   send(tab, "134373", "Held aside")
   tab.click("The rest are missing")
-  expect tab.texts(css(".latest p")) == ["Latest entry: 3,106 head are missing."]
+  expect latest(tab) == "Latest entry: 3,106 head are missing."
   expect strays(tab)[0].starts_with("134373 held aside")
   tab.click("Take back")
   for pass in 1..=3 { rest_as_listed(tab, pass) }

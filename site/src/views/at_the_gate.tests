@@ -26,6 +26,8 @@ pub fn in_pen(tab: BrowserTab, number: Int) -> Text {
   tags.join(" ")
 }
 
+pub fn latest(tab: BrowserTab) -> Text { tab.texts(css(".latest p")).join("") }
+
 pub fn go_to_pass(tab: BrowserTab, number: Int) {
   go_to(tab, "At the gate")
   tab.click("Pass {number}")
@@ -55,8 +57,12 @@ pub fn strays(tab: BrowserTab) -> List<Text> {
     .map(row => row.replace(" Put right", "").replace(" Leave it there", ""))
 }
 
+// Where another tab would store an entry, in the sorting that's under way.
+pub fn entry_key(tab: BrowserTab, number: Int) -> Text {
+  "tally/{tab.stored(:local, "sorting") else ""}/{number.zero_pad(9)}/other"
+}
+
 // Stores another tab's entry, which this one doesn't hear of.
 pub fn record_unheard(tab: BrowserTab, number: Int, entry: Entry) {
-  key = "tally/{tab.stored(:local, "sorting") else ""}/{number.zero_pad(9)}/other"
-  tab.store(:local, key, json.encode(entry), is_heard: false)
+  tab.store(:local, entry_key(tab, number), json.encode(entry), is_heard: false)
 }

@@ -3,6 +3,7 @@ import test_tabs { BrowserTab, css }
 import unicode
 import ../rules/fixtures { herd_of, small_ranch, steer }
 import ../rules/ranch { Ranch }
+import ./at_the_gate { latest, start_at_the_gate }
 import ./herd_steps { choose_csv, csv_of }
 import ./visit { go_to, open_ranch }
 
@@ -182,4 +183,16 @@ test "a whole tag that's typed without its dot comes before longer ones, and a l
   tab = open_ranch("/gate", ranch_with(["1.4373", "24373", "43.73", "B9."]))
   expect found(tab, "437-3") == ["43.73", "1.4373", "24373"]
   expect found(tab, ".") == ["B9."] and found(tab, "9") == ["B9."]
+}
+
+test "six matches are shown and the others counted, and Next records none of them" {
+  light: List<Text> = List.filled_by(7, at => "{10 * at + 1}")
+  herd = herd_of(light.map(tag => steer(tag, 400)) + [steer("71", 500)])
+  tab = start_at_the_gate(Ranch { ..small_ranch(), herd })
+  expect found(tab, "1") == ["1", "11", "21", "31", "41", "51"]
+  expect tab.texts(css(".calls > p")) == ["…and 2 more. Type more of the tag."]
+  tab.click("Next")
+  expect tab.is_visible("Nothing was recorded for 1.")
+    and latest(tab) == "There are no entries yet."
+  expect calls(tab, "71") == ["71 Left A Export steers"]
 }

@@ -142,3 +142,15 @@ test "each boarding order saves the one that its words say" {
 
   expect picked == ["lightest", "oldest", "youngest", "heaviest"]
 }
+
+test "Undo takes back the last fifty changes, and no more" {
+  set_time_limit(120s)
+  tab = editing("The rest")
+  for number in 1..=51 { enter(tab, "Name", "Lot {number}") }
+  for number in reverse 1..=50 {
+    tab.click("Undo")
+    expect saved(tab).rest_name == "Lot {number}"
+  }
+
+  expect tab.is_disabled("Undo") and tab.texts(css(".group h2")).last() == "Lot 1"
+}

@@ -2,7 +2,9 @@
 import test_tabs { BrowserTab, css, open_tab }
 import ../rules/fixtures { small_ranch }
 import ../rules/tally { Entry }
-import ./at_the_gate { go_to_pass, record_unheard, send, start_at_the_gate, strays, verdicts }
+import ./at_the_gate {
+  go_to_pass, latest, record_unheard, send, start_at_the_gate, strays, verdicts,
+}
 import ./visit { go_to, saved, sheets }
 
 with test_tabs
@@ -26,10 +28,10 @@ fn leave(tab: BrowserTab, tag: Str) {
 }
 
 fn expect_refusal(tab: BrowserTab, tag: Str, why: Str) {
-  before = (verdicts(tab), strays(tab), tab.texts(css(".latest p")))
+  before = (verdicts(tab), strays(tab), latest(tab))
   leave(tab, tag)
   expect tab.has_text(css(".toast"), "Nothing was recorded. {why}")
-  expect (verdicts(tab), strays(tab), tab.texts(css(".latest p"))) == before
+  expect (verdicts(tab), strays(tab), latest(tab)) == before
 }
 
 // Each pass's sheet is followed, but for the slips that are listed for it.
@@ -52,7 +54,7 @@ test "a stray that's left counts in the group that it stands in, until Take back
   expect ready(tab) == "AB"
   leave(tab, "203")
   expect verdicts(tab) == with_203_left and strays(tab) == []
-  expect tab.texts(css(".latest p")) == ["Latest entry: 203 was left in Steers."]
+  expect latest(tab) == "Latest entry: 203 was left in Steers."
   tab.click("Take back")
   expect strays(tab) == ["203 Steers D The rest"] and ready(tab) == "AB"
   expect tab.count(css(".left-here")) == 0
@@ -199,7 +201,7 @@ test "a press doesn't undo or repeat what another tab has just recorded of that 
   set_time_limit(120s)
   tab = with_203_among_the_steers()
   go_to(tab, "Tally")
-  (entry, latest) = each(
+  (entry, said) = each(
     (Entry.of("203", :group(3)), "203 is in The rest"),
     (Entry.of("203", :group(1)), "203 is in Pairs for sale"),
     (Entry { ..Entry.of("203", :group(2)), left_there: "203" }, "203 was left in Steers"),
@@ -210,5 +212,13 @@ test "a press doesn't undo or repeat what another tab has just recorded of that 
     css(".toast"),
     "Nothing was recorded. 203 is no longer a stray in that group.",
   )
-  expect tab.texts(css(".latest p")) == ["Latest entry: {latest}."]
+  expect latest(tab) == "Latest entry: {said}."
+}
+
+test "a calf that's alone in a group with trucks is refused for the trucks" {
+  set_time_limit(120s)
+  tab = sorted_with([[], [("301", "straight")]])
+  why = "Export steers is limited to truckloads, and 301 is on none of its loading lists."
+  expect_refusal(tab, "301", why)
+  expect not tab.has_text(css(".toast"), "mother") and ready(tab) == "CD"
 }

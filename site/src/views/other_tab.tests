@@ -6,8 +6,9 @@ import ../rules/backup { read_backup }
 import ../rules/fixtures { dosed, small_ranch, steer, today }
 import ../rules/group { Group }
 import ../rules/ranch
+import ./at_the_gate { latest, send }
 import ./changes { changes, take_step }
-import ./herd_steps { download_backup, table_rows, treat, treated }
+import ./herd_steps { download_backup, reweigh, table_rows, treat, treated }
 import ./visit { go_to, open_ranch, save_unheard, saved }
 
 with test_tabs
@@ -200,4 +201,23 @@ test "nor is clearing the browser's storage to make room, or a save that never c
   if each(true, false) { tab.store(:local, "ranch", none) }
   treat(tab, "4373")
   expect saved(tab).herd.animals["4373"].treatments.count(dose => dose.given == today) == 2
+}
+
+test "a tab that can't change anything still records and finishes, if it shows the same plan" {
+  set_time_limit(120s)
+  first = open_ranch("/herd")
+  first.set_storage_full(true)
+  reweigh(first, "105", 381)
+  first.set_storage_full(false)
+  second = open_tab("/herd")
+  reweigh(second, "203", 411)
+  for tab in [first, second] { go_to(tab, "At the gate") }
+  second.click("Start sorting")
+  expect first.texts(css(".behind-notice")) == [reason]
+  send(first, "101")
+  for tab in [first, second] { expect latest(tab) == "Latest entry: 101 is in pen 2." }
+  for target in ["Finish sorting", "Finish and clear the tally", "Undo"] { first.click(target) }
+  expect first.has_text(css(".toast"), reason) and second.is_visible("Start sorting")
+  animals = saved(first).herd.animals
+  expect (animals["105"].kg, animals["203"].kg) == (380, 411)
 }

@@ -1,9 +1,10 @@
 import test_tabs { BrowserTab, css, wait }
-import ../rules/fixtures { small_ranch }
+import ../rules/fixtures { date, small_ranch }
 import ../rules/group { Trucks }
 import ../rules/herd { Herd }
 import ../rules/ranch { Ranch }
-import ./visit { open_ranch }
+import ./herd_steps { choose_csv }
+import ./visit { enter, go_to, open_fresh, open_ranch }
 
 with test_tabs
 
@@ -93,4 +94,46 @@ test "the keyboard can find out what the saving is measured against" {
   tab.press("shift+tab")
   wait(1s)
   expect tab.has_text(css("body"), "Against letting two groups out at each pass")
+}
+
+const eight_head = """
+  tag,sex,born,kg,pregnancy,mother,medicine,treated,waiting_days
+  101,steer,2024-01-01,520,,,,,
+  102,steer,2024-01-01,500,,,,,
+  103,steer,2024-01-01,530,,,Ivermectin,2027-01-05,42
+  201,female,2020-10-01,430,empty,,,,
+  202,female,2020-10-01,440,empty,,,,
+  203,female,2020-10-01,410,pregnant,,,,
+  301,bull,20/09/2026,90,,201,,,
+  302,female,2026-09-20,85,,201,,,
+  """
+
+// This is README.md's example, which sets the sorting day so as to work on a later one. The
+// last here is the cows' 30th birthday, soon after which a file with them can't be true.
+test "a file of eight head becomes two passes and two loading lists, on the day or later" {
+  set_time_limit(120s)
+  tab = open_fresh("/herd", date(each("2027-01-08", "2027-02-17", "2050-10-01")))
+  choose_csv(tab, eight_head)
+  go_to(tab, "Groups")
+  enter(tab, "Sorting day", "2027-01-08")
+  expect tab.texts(css(".panel li")) == ["103 Waiting through Feb 16, 2027 F Growing steers"]
+  tab.click("Plan the passes")
+  expect tab.texts(css("h1")) == ["2 passes through the gate"]
+  expect tab.texts(css(".stats dd"))[0] == "11"
+  tab.set_printing(true)
+  expect tab.texts(css(".lane")) == [
+    "Left 3 head C Cows with calves 201 301 302",
+    "Straight 3 head Pen 2, to wait for pass 2 103 202 203",
+    "Right 2 head A Export steers 101 102",
+    "Left 1 head D In calf 203",
+    "Straight 1 head B Cull cows 202",
+    "Right 1 head F Growing steers 103",
+  ]
+  expect tab.texts(css(".loading :is(hgroup, .tags)")) == [
+    "Export steers, truck 1 of 1 Load 2 head, 1,020 kg",
+    "101 102",
+    "Cull cows, truck 1 of 1 Load 1 head, 440 kg",
+    "202",
+  ]
+  expect tab.texts(css(".stamp")) == List.filled(4, Text("For Jan 8, 2027 · Plan 3CC72C"))
 }

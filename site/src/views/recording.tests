@@ -4,14 +4,12 @@ import ../rules/fixtures { date, herd_of, small_ranch, steer, today }
 import ../rules/group { Group }
 import ../rules/ranch { Ranch }
 import ../rules/tally { Entry }
-import ./at_the_gate { in_pen, record_unheard, send, start_at_the_gate }
+import ./at_the_gate { entry_key, in_pen, latest, record_unheard, send, start_at_the_gate }
 import ./visit { go_to, open_ranch }
 
 with test_tabs
 
 const everyone = "101 102 103 104 105 201 202 203 301 302"
-
-fn latest(tab: BrowserTab) -> Text { tab.texts(css(".latest p")).join("") }
 
 fn unrecorded(tab: BrowserTab) -> List<Text> { tab.texts(css(".unrecorded")) }
 
@@ -125,7 +123,7 @@ test "nothing is recorded before Start sorting, unless the tab just hasn't heard
 
 test "an entry that came in as sorting was finished isn't in the next tally" {
   tab = start_at_the_gate()
-  key = "tally/{tab.stored(:local, "sorting") else ""}/000000001/late"
+  key = entry_key(tab, 1)
   tab.click("Finish sorting")
   tab.store(:local, key, json.encode(Entry.of("101", :pen(2))))
   tab.click("Start sorting")

@@ -49,6 +49,8 @@ test "a mother is only removed with her calf" {
 
 fn count(tab: BrowserTab) -> Text { tab.texts(css(".selection > p")).join("") }
 
+fn ticked_rows(tab: BrowserTab) -> List<Text> { tab.texts(css("tbody tr:has(:checked) strong")) }
+
 fn find_and_tick(tab: BrowserTab, tag: Str) {
   tab.type("Search", tag)
   tab.click("Select {tag}")
@@ -107,8 +109,7 @@ test "whatever comes between, a dose reaches just the animals that were ticked" 
       }
     }
 
-    expect tab.texts(css("tbody tr:has(:checked) strong"))
-      == tab.texts(css("tbody strong")).filter(other => ticked.has(other))
+    expect ticked_rows(tab) == tab.texts(css("tbody strong")).filter(other => ticked.has(other))
     expect count(tab).starts_with("{ticked.size} ticked")
   }
 
@@ -132,7 +133,7 @@ test "a run, a page or every match is added to the ticks, and leaving the screen
   tab.key_down("shift")
   tab.click("Select 104")
   tab.key_up("shift")
-  expect tab.texts(css("tbody tr:has(:checked) strong")) == ["102", "103", "104"]
+  expect ticked_rows(tab) == ["102", "103", "104"]
   for target in ["Next page", "Select all rows shown"] { tab.click(target) }
   expect count(tab) == "7 ticked, 3 out of sight"
   tab.click("Select all rows shown")
@@ -176,4 +177,19 @@ test "a long tag shows whole beside its checkbox" {
     tab.resize(width, 800)
     expect not tab.overflows_horizontally(css("tbody tr > :has(.tick)"))
   }
+}
+
+test "a tick follows a new tag, and is warned of once Undo has taken that tag back" {
+  tab = selecting(["101", "102"])
+  retag(tab, "101", "111")
+  expect ticked_rows(tab) == ["102", "111"]
+  tab.click("Undo")
+  warning = "Ticked, but no longer in the herd: 111. Tick any that has a new tag again."
+  expect ticked_rows(tab) == ["102"] and tab.texts(css(".gone")) == [warning]
+  tab.click("Treat")
+  expect tab.texts(css("dialog :is(.named, .gone)")) == ["102", warning]
+  record_dose(tab)
+  expect table_rows(tab)[1] == "102 Steer 28 500 Feb 5, 2027 C Steers"
+  expect group_letters(tab) == "ACCACBDDBD" and treated(saved(tab)) == ["102"]
+  expect ticked_rows(tab) == [] and count(tab) == "0 ticked" and tab.count(css(".gone")) == 0
 }

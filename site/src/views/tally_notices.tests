@@ -1,7 +1,7 @@
 import test_tabs { BrowserTab, css, wait }
 import ../rules/fixtures { dosed, herd_of, small_ranch, steer }
 import ../rules/ranch { Ranch }
-import ./at_the_gate { go_to_pass, in_pen, rest_as_listed, send, start_at_the_gate }
+import ./at_the_gate { entry_key, go_to_pass, in_pen, rest_as_listed, send, start_at_the_gate }
 import ./visit { go_to }
 
 with test_tabs
@@ -72,7 +72,7 @@ test "the first by tag is named and the others are counted, going by the sorting
 test "an entry that can't be read is warned of, and the others still count" {
   tab = start_at_the_gate()
   send(tab, "101")
-  tab.store(:local, "tally/{tab.stored(:local, "sorting") else ""}/000000002/cut", "\{\"mov")
+  tab.store(:local, entry_key(tab, 2), "\{\"mov")
   send(tab, "102")
   expect warnings(tab) == ["1 entry couldn't be read, so the tally may be wrong."]
   expect in_pen(tab, 2) == "101 102"

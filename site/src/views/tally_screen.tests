@@ -159,3 +159,13 @@ test "the tally prints with the plan's code, and without its buttons" {
   expect tab.texts(css("tbody tr:has(strong)")) == ["103 held aside C Steers"]
   expect tab.texts(css("main button")) == []
 }
+
+test "five of a group's strays are named and the sixth is counted, beside a parted pair" {
+  set_time_limit(120s)
+  tab = start_at_the_gate()
+  for tag in ["101", "102", "201", "202", "203", "301"] { send(tab, tag, "Went left") }
+  rest_as_listed(tab, 1)
+  expect verdicts(tab)[2]
+    == "C Steers 9 head Not ready Strays in it: 101, 102, 201, 202, 203 and 1 more. "
+      + "202 is without her calf 302."
+}

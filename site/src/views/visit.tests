@@ -3,13 +3,20 @@
 import clock { FakeClock }
 import json
 import test_tabs { BrowserTab, css, open_blank_tab, role }
+import time { Date }
 import ../rules/fixtures { small_ranch, today }
 import ../rules/ranch { Ranch }
 
-pub fn open_ranch(path: Str, ranch: Ranch = small_ranch()) -> BrowserTab {
-  var noon = FakeClock { ms: (today.start_of_day() + 12h).ms() }
+// A first visit, at noon on that day.
+pub fn open_fresh(path: Str, day: Date) -> BrowserTab {
+  var noon = FakeClock { ms: (day.start_of_day() + 12h).ms() }
   tab = with Clock = edit noon { open_blank_tab() }
-  tab.visit("/")
+  tab.visit(path)
+  tab
+}
+
+pub fn open_ranch(path: Str, ranch: Ranch = small_ranch()) -> BrowserTab {
+  tab = open_fresh("/", today)
   tab.store(:local, "ranch", json.encode(ranch))
   tab.visit(path)
   tab
