@@ -3,6 +3,7 @@
 import calls { CallError }
 import ./entries
 import ./state
+import ./under_way
 import ./views/cattle
 import ./views/gate
 import ./views/groups
@@ -10,9 +11,9 @@ import ./views/layout { Layout }
 import ./views/plan
 import ./views/tally_screen
 
-// The ranch is only saved by `revise`, which refuses while sorting is under way, or if that would
-// erase another tab's change. The other two are proved not to write the ranch.
-claim never uses Storage.set except [state.revise, state.store_hold, entries.store]
+// The ranch is only saved by `state.save`, whose permit is refused while sorting is under way, or
+// if saving would erase another tab's change. The other two are proved not to write the ranch.
+claim never uses Storage.set except [state.save, under_way.store, entries.store]
 
 view NotFound(error: CallError) at else in Layout {
   <title>"Aparte"</title>

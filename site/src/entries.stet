@@ -6,6 +6,7 @@ import page
 import storage
 import ./rules/tally { Entry, Tally }
 import ./state
+import ./under_way
 
 const prefix = "tally/"
 
@@ -25,7 +26,7 @@ Refusal is Shown {
 var known = read_entries(Map())
 live other_tabs = storage.watch(prefix, on.outside_change: read_again())
 
-live this_plan = "{state.held_code else ""}/"
+live this_plan = "{under_way.plan_code else ""}/"
 live kept = @known.filter((name, _) => name.starts_with(@this_plan))
 live readable = @kept.values().filter_map(entry => entry)
 
@@ -34,7 +35,7 @@ pub live unreadable_count = @count - @readable.size
 pub live latest: Entry? = @kept.values().last() else none
 
 // An entry's places would mean something else in another plan.
-live is_shown = state.held_code == state.plan_code and not state.sorting.plan.passes.is_empty()
+live is_shown = under_way.plan_code == state.plan_code and not state.sorting.plan.passes.is_empty()
 
 pub live tally: Tally? = if @is_shown { Tally.of(state.ranch, @readable) } else { none }
 
@@ -54,7 +55,7 @@ fn read_entries(before: Map<Text, Entry?>) -> Map<Text, Entry?> {
 
 // It's only `pub` for the claim in app.stet. Returns false if the browser refuses.
 pub fn store(name: Str, text: Str?) -> Bool {
-  // So no entry changes the ranch or the hold, from which the sheets and the code are made.
+  // So no entry changes the ranch, from which the sheets are made, or what's under way.
   claim before Storage.set(_, key, _) { key.starts_with("tally/") }
 
   Storage.set(:local, "{prefix}{name}", text)
@@ -62,14 +63,14 @@ pub fn store(name: Str, text: Str?) -> Bool {
 
 // This tab may be a moment behind another.
 pub fn read_again() {
-  _ = state.is_held_now()
+  under_way.read_again()
   @known = read_entries(@known)
 }
 
 // The ranch isn't read again, since a press is about the plan that the tab was showing.
 fn newest() -> Tally {
   read_again()
-  if not state.is_under_way { fail Refusal.finished }
+  if not under_way.is_under_way { fail Refusal.finished }
   @tally else fail Refusal.another_plan
 }
 

@@ -3,6 +3,7 @@ import icons { Icon }
 import uploads
 import extra/data_table { Query }
 import ../state
+import ../under_way
 import ./animal_dialog { open_new_animal }
 import ./herd_files { FileButtons, FileHelp }
 import ./herd_table { Cell, columns_for, rows_of }
@@ -51,7 +52,7 @@ view Cattle(
     </hgroup>
     <div class="row">
       <FileButtons/>
-      <button class="primary" disabled={state.is_under_way} on.click={open_new_animal()}>
+      <button class="primary" disabled={under_way.is_under_way} on.click={open_new_animal()}>
         <Icon name={icons.plus}/>"Add an animal"
       </button>
     </div>

@@ -6,6 +6,7 @@ import ../entries
 import ../rules/strays { count_unsorted }
 import ../rules/tally_file { write_tally }
 import ../state
+import ../under_way
 
 pub view DownloadButton() {
   fn download() {
@@ -36,7 +37,7 @@ pub view FinishQuestion(on.cancel) {
     }
     <footer>
       <button autofocus on.click={on.cancel()}>"Cancel"</button>
-      <button class="danger" on.click={state.finish_sorting()}>"Finish and clear the tally"</button>
+      <button class="danger" on.click={under_way.finish()}>"Finish and clear the tally"</button>
     </footer>
   </dialog.AlertDialog>
 }

@@ -8,11 +8,12 @@ import ../rules/animal { read_tag, tag_order }
 import ../rules/passes { Pass, Place, Side }
 import ../rules/tally { Entry, Spot, listed_spot, spot_at }
 import ../state
-import ./hold { StartButton }
+import ../under_way
 import ./last_pass
 import ./layout { Layout }
 import ./marks { Arrow, Destination, head, place_hue, standing }
 import ./recording { TakeBack, try_entry }
+import ./start_and_finish { StartButton }
 import ./tally_notices
 
 const matches_shown = 6
@@ -30,12 +31,12 @@ view Gate(edit pass: Int = 1) at "/gate" in Layout {
   live passes = state.sorting.plan.passes
 
   // The sorting that the pass was chosen for. The next one begins at pass 1.
-  var chosen_for = state.sorting_id
+  var chosen_for = under_way.id
 
   task remember_the_pass {
-    restart on @pass, state.sorting_id
+    restart on @pass, under_way.id
 
-    id = state.sorting_id else return
+    id = under_way.id else return
     if @chosen_for is some(earlier) and earlier != id { @pass = 1 }
     @chosen_for = id
     last_pass.remember(id, @pass)
@@ -52,7 +53,7 @@ view Gate(edit pass: Int = 1) at "/gate" in Layout {
       } else {
         <p>
           "Plan {state.plan_code}. Type the last digits of a tag to see which way it goes."
-          if state.is_under_way { " Next records that it went that way." }
+          if under_way.is_under_way { " Next records that it went that way." }
         </p>
       }
     </hgroup>
@@ -64,7 +65,7 @@ view Gate(edit pass: Int = 1) at "/gate" in Layout {
       aria-label="Passes"
       items={@passes.map(it => it.pen)}
       selected={working.pen}
-      on.select={(@pass, @chosen_for) = (value, state.sorting_id)}
+      on.select={(@pass, @chosen_for) = (value, under_way.id)}
     >
       view label(number) { "Pass {number}" }
     </tabs.Tabs>
@@ -102,8 +103,11 @@ view Lookup(pass: Pass) {
   }
 
   fn record_as_shown() {
+    if @typed.is_blank() { return }
+
     // If either this tab or the browser has sorting under way, a press can't go unanswered.
-    if @typed.is_blank() or not (state.is_under_way or state.is_held_now()) { return }
+    if not under_way.is_under_way { under_way.read_again() }
+    if not under_way.is_under_way { return }
     if @found is [tag] and listed_spot(pass, tag) is some(spot) {
       record(tag, spot)
     } else {
@@ -149,7 +153,7 @@ view Lookup(pass: Pass) {
     }
     for tag in @found[..min(@found.size, matches_shown)] {
       <Call tag={tag} pass={pass}>
-        if state.is_under_way and @found.size > 1 {
+        if under_way.is_under_way and @found.size > 1 {
           <button
             class="pick"
             aria-label="Pick {tag}"
@@ -167,7 +171,7 @@ view Lookup(pass: Pass) {
       <p class="muted">"…and {@found.size - matches_shown} more. Type more of the tag."</p>
     }
   </div>
-  if state.is_under_way and @found is [tag] {
+  if under_way.is_under_way and @found is [tag] {
     <Ways
       pass={pass}
       on.choose={

@@ -4,8 +4,8 @@ import ../rules/group { Group, Trucks }
 import ../rules/sorting { Mob }
 import ../state
 import ./group_editor { GroupEditor, NameField }
-import ./hold { try_change }
 import ./marks { EarTag, head, hue, kilos }
+import ./refusing { try_change }
 import ./steady
 
 pub view GroupCard(group: Group, mob: Mob, is_open: Bool, on.toggle) {

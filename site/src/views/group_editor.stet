@@ -2,9 +2,9 @@
 import icons { Icon }
 import ../rules/clause { Clause }
 import ../rules/group { Group, Priority, Trucks }
-import ../state
+import ../under_way
 import ./clause_editor { AddClause, ClauseFields, topic }
-import ./hold { try_change }
+import ./refusing { try_change }
 import ./steady
 
 pub view GroupEditor(group: Group, on.close) {
@@ -13,7 +13,7 @@ pub view GroupEditor(group: Group, on.close) {
     try_change(ranch => ranch.change_group(group.id, it => make_change(edit it)))
   }
 
-  <fieldset class="editor" disabled={state.is_under_way}>
+  <fieldset class="editor" disabled={under_way.is_under_way}>
     <div class="naming">
       <NameField name={group.name} on.rename={change(it => it.name = copy value)}/>
       <label>
@@ -44,7 +44,7 @@ pub view GroupEditor(group: Group, on.close) {
     if group.trucks is some(trucks) {
       <TruckFields trucks={trucks} on.set={change(it => it.trucks = value)}/>
     }
-    if state.is_under_way { return }
+    if under_way.is_under_way { return }
     <footer>
       <button
         class="ghost danger small"
@@ -65,7 +65,7 @@ pub view NameField(name: Str, on.rename: Text) {
     "Name"
     <input
       autofocus
-      disabled={state.is_under_way}
+      disabled={under_way.is_under_way}
       value={name}
       on.change={if not value.is_blank() { on.rename(value.trim()) }}
     />

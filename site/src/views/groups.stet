@@ -3,12 +3,13 @@ import icons { Icon }
 import extra/sortable { Sortable }
 import ../rules/group { Group }
 import ../state
+import ../under_way
 import ./group_card { GroupCard, RestCard }
 import ./held_back { HeldBack }
 import ./herd_chart { HerdChart }
-import ./hold { try_change }
 import ./layout { Layout }
 import ./marks { head }
+import ./refusing { try_change }
 import ./sorting_day { DayField }
 import ./steady { PressWatcher }
 
@@ -50,7 +51,7 @@ view Groups() at "/" in Layout {
   <div class="workbench">
     <section class="rules" aria-label="Rules">
       // A Sortable would announce a move that had been refused.
-      if state.is_under_way {
+      if under_way.is_under_way {
         <div class="unordered">
           for group in state.ranch.groups {
             <Card group={group} opened={@opened} on.toggle={toggle(value)}/>
@@ -72,7 +73,7 @@ view Groups() at "/" in Layout {
         </Sortable>
       }
       <div class="unordered">
-        <button class="add" disabled={state.is_under_way} on.click={add_group()}>
+        <button class="add" disabled={under_way.is_under_way} on.click={add_group()}>
           <Icon name={icons.plus}/>"Add a group"
         </button>
         <RestCard mob={@mobs[@mobs.size - 1]} is_open={@opened == :rest} on.toggle={toggle(:rest)}/>

@@ -5,14 +5,17 @@ import uploads
 import widgets/dialog
 import widgets/menus
 import widgets/toasts
+import ../behind
+import ../permits { Refusal }
 import ../rules/backup { read_backup, write_backup }
 import ../rules/herd { Herd }
 import ../rules/herd_file { headings, read_herd, write_herd }
 import ../rules/ranch { Ranch }
 import ../rules/sample { is_untouched_sample, made_up_head, sample_ranch }
-import ../state { Refusal }
-import ./hold { refuse, try_change }
+import ../state
+import ../under_way
 import ./marks { head }
+import ./refusing { refuse, try_change }
 
 const problems_shown = 8
 
@@ -24,7 +27,12 @@ pub type Chosen = csv(File) | backup(File)
 var chosen: Chosen? = none
 
 pub fn choose(file: Chosen) {
-  if state.refusal_now() is some(why) { refuse(why) } else { @chosen = file }
+  _ = permits.ask() catch why {
+    refuse(why)
+    return
+  }
+
+  @chosen = file
 }
 
 // A FileButton replaces its field after each choice, which withdraws any question that its handler
@@ -116,7 +124,7 @@ pub view FileButtons() {
   <uploads.FileButton
     accept=".json,application/json"
     multiple={false}
-    disabled={state.is_under_way}
+    disabled={under_way.is_under_way}
     on.files={if value.first() is some(file) { choose(:backup(file)) }}
   >
     <Icon name={icons.archive_restore}/>"Open a backup"
@@ -124,7 +132,7 @@ pub view FileButtons() {
   <uploads.FileButton
     accept=".csv,text/csv"
     multiple={false}
-    disabled={state.is_under_way}
+    disabled={under_way.is_under_way}
     on.files={if value.first() is some(file) { choose(:csv(file)) }}
   >
     <Icon name={icons.folder_open}/>"Open a CSV file"
@@ -136,7 +144,7 @@ pub view FileButtons() {
     >
       "Download as CSV"
     </menus.MenuItem>
-    <menus.MenuItem disabled={state.is_under_way} on.click={empty_herd()}>
+    <menus.MenuItem disabled={under_way.is_under_way} on.click={empty_herd()}>
       "Start an empty herd"
     </menus.MenuItem>
   </menus.Menu>
@@ -191,7 +199,7 @@ pub view UnreadableNotice() {
 }
 
 pub view BehindNotice() {
-  if state.is_behind {
+  if behind.is_behind {
     <p class="alert danger behind-notice" role="alert">"{Refusal.behind}"</p>
   }
 }

@@ -9,9 +9,10 @@ import ../state
 import ./alike_tags { AlikeNotice }
 import ./animal_dialog { AnimalDialog }
 import ./herd_files { BehindNotice, SampleNotice, UnreadableNotice }
-import ./hold { HoldNotice, refuse }
 import ./last_pass
+import ./refusing { refuse }
 import ./sorting_day { DayNotice }
+import ./start_and_finish { UnderWayNotice }
 import ./tally_notices { TallyNotices }
 
 type Command = undo | redo
@@ -66,7 +67,7 @@ pub view Layout(children: view()) {
       <UnreadableNotice/>
       <BehindNotice/>
       <TallyNotices/>
-      <HoldNotice/>
+      <UnderWayNotice/>
       <AlikeNotice/>
       <SampleNotice/>
       <DayNotice/>

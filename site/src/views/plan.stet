@@ -3,10 +3,10 @@ import icons { Icon }
 import ../rules/handling { head_by_trips, trips_in_listed_order }
 import ../state
 import ../yard/yard { Yard }
-import ./hold { StartButton }
 import ./layout { Layout }
 import ./marks { head }
 import ./sheets { Listing, LoadingLists, PassSheet }
+import ./start_and_finish { StartButton }
 
 view Passes(edit listing: Listing = :by_side) at "/passes" in Layout {
   live passes = state.sorting.plan.passes

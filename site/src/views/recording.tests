@@ -102,21 +102,21 @@ test "an entry is refused if its tab shows another plan, or sorting has just bee
     (some("C0DE00"), "This tab shows another plan than the one being sorted."),
     (none, "Sorting has been finished."),
   )
-  held = tab.stored(:local, "sorting")
+  started = tab.stored(:local, "sorting")
   tab.store(:local, "sorting", code, is_heard: false)
   send(tab, "101")
   expect unrecorded(tab) == ["101 wasn't recorded. {why}"] and tab.count(css(".pen")) == 0
-  tab.store(:local, "sorting", held)
+  tab.store(:local, "sorting", started)
   expect in_pen(tab, 1) == everyone
 }
 
 test "nothing is recorded before Start sorting, unless the tab just hasn't heard of it" {
   tab = start_at_the_gate()
-  held = tab.stored(:local, "sorting")
+  started = tab.stored(:local, "sorting")
   tab.click("Finish sorting")
   send(tab, "101")
   expect unrecorded(tab) == [] and tab.count(css(".pen")) == 0
-  tab.store(:local, "sorting", held, is_heard: false)
+  tab.store(:local, "sorting", started, is_heard: false)
   send(tab, "102")
   expect in_pen(tab, 2) == "102"
 }

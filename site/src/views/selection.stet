@@ -4,8 +4,9 @@ import widgets/dialog
 import widgets/toasts
 import ../rules/ranch { Ranch }
 import ../state
+import ../under_way
 import ./dose_fields { Dose, DoseFields }
-import ./hold { try_change }
+import ./refusing { try_change }
 import ./ticks
 
 const herd_has_changed = "Nothing was done, since another tab has just changed a ticked animal."
@@ -109,13 +110,13 @@ view SelectionButtons(tags: Set<Text>) {
     ticks.clear()
   }
 
-  <button class="small" disabled={state.is_under_way} on.click={@is_treating = true}>
+  <button class="small" disabled={under_way.is_under_way} on.click={@is_treating = true}>
     <Icon name={icons.syringe}/>"Treat"
   </button>
-  <button class="small" disabled={@calves == 0 or state.is_under_way} on.click={wean()}>
+  <button class="small" disabled={@calves == 0 or under_way.is_under_way} on.click={wean()}>
     <Icon name={icons.milk_off}/>"Wean"
   </button>
-  <button class="small ghost danger" disabled={state.is_under_way} on.click={remove()}>
+  <button class="small ghost danger" disabled={under_way.is_under_way} on.click={remove()}>
     <Icon name={icons.trash_2}/>"Remove"
   </button>
   if @is_treating {

@@ -2,7 +2,8 @@
 import locale
 import time { Date }
 import ../state
-import ./hold { try_change }
+import ../under_way
+import ./refusing { try_change }
 
 fn set_day(day: Date) -> ignorable Bool { try_change(ranch => ranch.day = day) }
 
@@ -19,7 +20,7 @@ pub view DayField() {
     "Sorting day"
     <input
       type="date"
-      disabled={state.is_under_way}
+      disabled={under_way.is_under_way}
       value={edit @typed}
       on.change={
         // A year that's being typed goes through 2, 20 and 202 on its way.
@@ -50,7 +51,11 @@ pub view DayNotice() {
 
   <div class="alert warning notice day-notice">
     <p>{warning}</p>
-    <button class="small screen-only" disabled={state.is_under_way} on.click={set_day(state.today)}>
+    <button
+      class="small screen-only"
+      disabled={under_way.is_under_way}
+      on.click={set_day(state.today)}
+    >
       "Sort today"
     </button>
   </div>

@@ -5,13 +5,14 @@ import ../rules/readiness { Readiness, readiness_of }
 import ../rules/sorting { Mob }
 import ../rules/tally { Tally }
 import ../state
+import ../under_way
 import ./finishing { DownloadButton }
-import ./hold { StartButton }
 import ./last_pass
 import ./layout { Layout }
 import ./marks { Destination, EarTag, head }
 import ./recording { TakeBack }
 import ./sheets { Sheet }
+import ./start_and_finish { StartButton }
 import ./stray_table { StrayTable }
 import ./tally_notices
 
@@ -25,7 +26,7 @@ view TallyScreen() at "/tally" in Layout {
       <p>
         if state.sorting.plan.passes.is_empty() {
           "A plan with no passes has no tally."
-        } else if not state.is_under_way {
+        } else if not under_way.is_under_way {
           "Once sorting is under way, this shows who went where, and which groups are ready."
         } else if entries.tally is none {
           "This tab shows another plan, so it can't show the tally."

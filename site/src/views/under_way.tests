@@ -1,3 +1,4 @@
+// What can and can't be done while sorting is under way.
 import test_tabs { BrowserTab, css, open_tab, role, wait }
 import ../rules/fixtures { small_ranch, today }
 import ../rules/ranch { Ranch }
@@ -15,7 +16,7 @@ fn code(tab: BrowserTab) -> Text {
   tab.texts(css(".stamp"))[0].cut_text("Plan ").1 else ""
 }
 
-fn notices(tab: BrowserTab) -> List<Text> { tab.texts(css(".hold-notice")) }
+fn notices(tab: BrowserTab) -> List<Text> { tab.texts(css(".under-way-notice")) }
 
 fn notice_for(plan: Str) -> Text {
   "Sorting is under way. Plan {plan} can't be changed. Finish sorting"
@@ -68,7 +69,7 @@ test "Undo and Redo wait for the sorting, and then take the steps from before it
 }
 
 // The sample's dates follow the calendar until it's saved.
-test "even the untouched sample holds still past midnight and through a reload" {
+test "even the untouched sample stays the same past midnight and through a reload" {
   tab = open_tab("/")
   (plan, tags) = (code(tab), tab.texts(css(".sheet :is(.stamp, .lane)")))
   start(tab)
@@ -103,12 +104,12 @@ test "no change gets in at the last moment, or is reported as done, though the t
   for step in steps[..steps.size - 1] { take_step(tab, step) }
   (before, said) = (saved(tab), tab.texts(css(".toast")))
 
-  // Without the hold, the same steps do make a change.
-  is_held = each(true, false)
-  if is_held { tab.store(:local, "sorting", "C0DE00", is_heard: false) }
+  // With no sorting under way, the same steps do make a change.
+  is_under_way = each(true, false)
+  if is_under_way { tab.store(:local, "sorting", "C0DE00", is_heard: false) }
   take_step(tab, steps[steps.size - 1])
-  expect (saved(tab) == before) == is_held
-  if is_held {
+  expect (saved(tab) == before) == is_under_way
+  if is_under_way {
     news = tab.texts(css(".toast, dialog .alert")).filter(text => not said.has(text))
     expect news.map(text => text.replace(" ×", "")) == [reason]
     if path == "/" { expect tab.value("Sorting day") == "{before.day}" }
@@ -143,7 +144,7 @@ test "sorting doesn't start on a plan that a reload would lose" {
   expect notices(tab) == []
 }
 
-test "a tab with changes that it couldn't save is held too, and says that its plan is another" {
+test "a tab with changes that it couldn't save is refused too, and says that its plan is another" {
   first = open_ranch("/")
   first.set_storage_full(true)
   rename_the_rest(first)
