@@ -1,10 +1,12 @@
 // The order of the notices, and which of them go on paper.
-import test_tabs { BrowserTab, css }
-import ../rules/fixtures { date, herd_of, steer, today }
+import json
+import test_tabs { BrowserTab, css, open_tab }
+import ../rules/fixtures { date, herd_of, small_ranch, steer, today }
 import ../rules/ranch { Ranch }
 import ../rules/sample { sample_ranch }
 import ./at_the_gate { entry_key, start_at_the_gate }
-import ./visit { go_to }
+import ./herd_steps { treat }
+import ./visit { go_to, open_ranch }
 
 with test_tabs
 
@@ -50,4 +52,38 @@ test "the screen has five notices in order, the printed tally four, and any othe
   expect printed.size == 5 and tab.count(css(".loading")) == 2
   for sheet in printed { expect warnings_in(sheet) == [alike, made_up, passed] }
   expect warnings_in(tab.screen()).size == 3 * printed.size
+}
+
+test "a screen that has no sheet is printed with its own notices, but for the sorting's" {
+  set_time_limit(120s)
+  tab = with_five_notices()
+  go_to(tab, each("Groups", "Herd", "At the gate"))
+  tab.set_printing(true)
+  expect warnings_in(tab.screen()) == [unread, alike, made_up, passed]
+}
+
+test "what's wrong with the tab or its save is printed once, ahead of the sheets" {
+  set_time_limit(120s)
+  tab = open_ranch("/herd")
+  tab.store(:local, "ranch", "not JSON")
+  go_to(tab, "Passes")
+  tab.set_printing(true)
+  expect tab.has_text(css("main > .alert:first-child"), "in this browser couldn't be read")
+  expect tab.screen().split_text("couldn't be read").list().size == 2
+  tab.set_printing(false)
+
+  tab.store(:local, "ranch", json.encode(small_ranch()))
+  go_to(tab, "Herd")
+  tab.set_storage_full(true)
+  treat(tab, "101")
+  tab.set_storage_full(false)
+  other = open_tab("/herd")
+  treat(other, "102")
+  go_to(other, "Passes")
+  other.click("Start sorting")
+  go_to(tab, "Passes")
+  tab.set_printing(true)
+  [behind, another_plan] = tab.texts(css("main > .alert")) else panic("two should be printed")
+  expect behind.starts_with("This tab has changes") and another_plan.ends_with("Don't sort by it.")
+  expect tab.count(css(".sheet")) == 3 and tab.texts(css(".caution")) == []
 }
