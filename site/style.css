@@ -71,13 +71,10 @@ dialog > h2 { margin-block: 0 0.75rem }
   body, .shell, .panel { background: none }
   .shell > header, .screen-only { display: none !important }
 
-  /* Each sheet has these warnings itself. */
-  main:has(.sheet) > :is(.sample, .day-notice, .alike-notice) { display: none }
+  /* The table in src/views/warnings.stet says which notices have these classes. */
+  main:has(.sheet) > .left-to-sheets { display: none }
 
-  /* So does the tally. The sheets are the same whatever it says. */
-  main:has(.sheet) > .tally-notice { display: none }
-
-  /* Any other screen has this one as a table's header, which a browser repeats on each page. */
-  main:has(> .alike-notice):not(:has(.sheet)) { display: table; table-layout: fixed; width: 100% }
-  .alike-notice { display: table-header-group; break-inside: avoid }
+  /* A browser repeats a table's header on each page. */
+  main:has(> .on-every-page):not(:has(.sheet)) { display: table; table-layout: fixed; width: 100% }
+  .on-every-page { display: table-header-group; break-inside: avoid }
 }

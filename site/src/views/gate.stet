@@ -14,7 +14,7 @@ import ./layout { Layout }
 import ./marks { Arrow, Destination, head, place_hue, standing }
 import ./recording { TakeBack, try_entry }
 import ./start_and_finish { StartButton }
-import ./tally_notices
+import ./warnings
 
 const matches_shown = 6
 
@@ -142,7 +142,7 @@ view Lookup(pass: Pass) {
     if @unrecorded is some(why) { <p class="alert danger unrecorded">{why}</p> }
     if @typed.is_blank() {
       // On a phone the warnings at the top of the screen are out of sight.
-      for at, warning in tally_notices.tally_warnings key at {
+      for at, warning in warnings.about_the_tally key at {
         <p class="alert danger narrow-only screen-only">{warning}</p>
       }
       <Sides pass={pass}/>

@@ -5,13 +5,12 @@ import uploads
 import widgets/dialog
 import widgets/menus
 import widgets/toasts
-import ../behind
-import ../permits { Refusal }
+import ../permits
 import ../rules/backup { read_backup, write_backup }
 import ../rules/herd { Herd }
 import ../rules/herd_file { headings, read_herd, write_herd }
 import ../rules/ranch { Ranch }
-import ../rules/sample { is_untouched_sample, made_up_head, sample_ranch }
+import ../rules/sample { is_untouched_sample, sample_ranch }
 import ../state
 import ../under_way
 import ./marks { head }
@@ -178,49 +177,5 @@ pub view FileHelp() {
     ". Fill in the mother only for "
     "an unweaned calf, and repeat an animal's row for each treatment. Dates are 2026-03-25, or day "
     "first as in 25/03/2026. Download the herd for a file to start from."
-  </p>
-}
-
-pub view UnreadableNotice() {
-  fn download() {
-    text = state.saved_text() else return
-    Files.download(File([text], "aparte-unreadable-{state.today}.txt"))
-  }
-
-  if not state.is_unreadable { return }
-
-  <div class="alert danger notice" role="alert">
-    <p>
-      "What was saved in this browser couldn't be read, so this is the sample herd. "
-      "Download the old save before you change anything or start sorting."
-    </p>
-    <button class="small end screen-only" on.click={download()}>"Download what was saved"</button>
-  </div>
-}
-
-pub view BehindNotice() {
-  if behind.is_behind {
-    <p class="alert danger behind-notice" role="alert">"{Refusal.behind}"</p>
-  }
-}
-
-// This is printed too, so that nobody takes the sample's sheets to the yard.
-pub live sample_warning = warning_for(made_up_head(state.ranch), state.ranch.herd.animals.size)
-
-fn warning_for(made_up: Int, count: Int) -> Text? {
-  if made_up == 0 { return none }
-  if made_up == count { return "This herd is made up." }
-  "{made_up} of these {head(count)} {if made_up == 1 { "is" } else { "are" }} made up."
-}
-
-pub view SampleNotice() {
-  warning = @sample_warning else return
-
-  <p class="sample muted">
-    <span class="badge">"Sample"</span>
-    " {warning} "
-    <span class="screen-only">
-      "Try the rules on it, or bring in your own under " <a href="/herd">"Herd"</a> "."
-    </span>
   </p>
 }

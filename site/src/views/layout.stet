@@ -6,14 +6,10 @@ import widgets/shortcuts
 import widgets/toasts
 import widgets/tooltips
 import ../state
-import ./alike_tags { AlikeNotice }
 import ./animal_dialog { AnimalDialog }
-import ./herd_files { BehindNotice, SampleNotice, UnreadableNotice }
 import ./last_pass
+import ./notices { Notices }
 import ./refusing { refuse }
-import ./sorting_day { DayNotice }
-import ./start_and_finish { UnderWayNotice }
-import ./tally_notices { TallyNotices }
 
 type Command = undo | redo
 
@@ -64,13 +60,7 @@ pub view Layout(children: view()) {
       </div>
     </header>
     <main class="flow">
-      <UnreadableNotice/>
-      <BehindNotice/>
-      <TallyNotices/>
-      <UnderWayNotice/>
-      <AlikeNotice/>
-      <SampleNotice/>
-      <DayNotice/>
+      <Notices/>
       children()
     </main>
     <AnimalDialog/>

@@ -3,10 +3,8 @@ import locale
 import ../rules/animal { tag_order }
 import ../rules/passes { Pass, Side }
 import ../state
-import ./alike_tags
-import ./herd_files
 import ./marks { Arrow, Destination, head, kilos, place_hue }
-import ./sorting_day
+import ./warnings
 
 pub table Listing | label: Str {
   by_side         | "By side"
@@ -23,8 +21,11 @@ pub view PassSheet(pass: Pass, listing: Listing) {
   <Sheet
     title="Pass {pass.pen} of {state.sorting.plan.passes.size}"
     detail="Run {@source}, {head(@tags.size)}"
-    is_right_shut={pass.exits.right is none}
+    cautions={warnings.on_plan_sheets}
   >
+    view instructions() {
+      if pass.exits.right is none { <p class="shut">"Keep the right side shut."</p> }
+    }
     <div class="lanes">
       for side in Side.all {
         place = pass.exits.toward(side) else continue
@@ -54,6 +55,7 @@ pub view LoadingLists() {
         class="loading"
         title="{mob.name}, truck {at + 1} of {loads.size}"
         detail="Load {head(load.size)}, {kilos(load.sum(animal => animal.kg))}"
+        cautions={warnings.on_plan_sheets}
       >
         <Tags tags={load.map(animal => animal.tag)}/>
       </Sheet>
@@ -61,12 +63,13 @@ pub view LoadingLists() {
   }
 }
 
-// On paper the header is on every page of a long list, since a page may be picked up by itself.
+// On paper the header is on every page of a long list, since a page may be picked up by itself. Its
+// `cautions` only show there, since the screen has them as notices.
 pub view Sheet(
   title: Str,
   detail: Str,
-  is_right_shut: Bool = false,
-  cautions: List<Text> = [],
+  cautions: [Text],
+  instructions: view() = view() {},
   children: view(),
   ...article,
 ) {
@@ -76,10 +79,7 @@ pub view Sheet(
         <hgroup><h2>{title}</h2><p>{detail}</p></hgroup>
         <p class="stamp">"For {locale.date(state.ranch.day)} · Plan {state.plan_code}"</p>
         for at, warning in cautions key at { <p class="caution">{warning}</p> }
-        if alike_tags.alike_warning is some(warning) { <p class="caution">{warning}</p> }
-        if herd_files.sample_warning is some(warning) { <p class="caution">{warning}</p> }
-        if sorting_day.day_warning is some(warning) { <p class="caution">{warning}</p> }
-        if is_right_shut { <p class="shut">"Keep the right side shut."</p> }
+        instructions()
       </div>
     </header>
     children()

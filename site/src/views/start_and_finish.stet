@@ -2,7 +2,6 @@
 import icons { Icon }
 import widgets/toasts
 import ../entries
-import ../state
 import ../under_way
 import ./finishing { FinishQuestion }
 
@@ -16,12 +15,8 @@ pub view StartButton() {
   }
 }
 
-pub view UnderWayNotice() {
-  if under_way.plan_code is some(code) { <UnderWay code={code}/> }
-}
-
 // This goes when any tab finishes, and its question goes with it.
-view UnderWay(code: Str) {
+pub view UnderWayNotice(children: view(), ...div) {
   var is_asking = false
 
   fn finish_or_ask() {
@@ -29,16 +24,9 @@ view UnderWay(code: Str) {
     if entries.count == 0 { under_way.finish() } else { @is_asking = true }
   }
 
-  <div class="alert primary notice under-way-notice screen-only" role="status">
-    <p><strong>"Sorting is under way."</strong>" Plan {code} can't be changed."</p>
+  <div class="alert primary notice under-way-notice" role="status" ...>
+    <p>children()</p>
     <button class="small end" on.click={finish_or_ask()}>"Finish sorting"</button>
   </div>
   if @is_asking { <FinishQuestion on.cancel={@is_asking = false}/> }
-
-  // This tab has changes that it couldn't save, or the save has been lost.
-  if state.plan_code != code {
-    <p class="alert danger" role="alert">
-      "This tab shows plan {state.plan_code}, which isn't the one being sorted. Don't sort by it."
-    </p>
-  }
 }

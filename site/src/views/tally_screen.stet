@@ -14,7 +14,7 @@ import ./recording { TakeBack }
 import ./sheets { Sheet }
 import ./start_and_finish { StartButton }
 import ./stray_table { StrayTable }
-import ./tally_notices
+import ./warnings
 
 const tags_named = 5
 
@@ -52,7 +52,7 @@ view TallyScreen() at "/tally" in Layout {
   <Sheet
     title="The tally"
     detail="{head(tally.spots.size)} in all"
-    cautions={tally_notices.tally_warnings}
+    cautions={warnings.on_the_tally_sheet}
   >
     <dl class="stats">
       for pass in state.sorting.plan.passes key pass.pen {
