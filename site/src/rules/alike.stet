@@ -43,17 +43,6 @@ pub fn plain_spelling(tag: Str) -> Text {
   plain + digits
 }
 
-// A tag without its spaces, hyphens and dots, which a number pad can't type. It's only for finding
-// a tag, since two that have one bare spelling needn't be alike.
-pub fn bare_spelling(tag: Str) -> Text {
-  var bare = ""
-  for char in (read_tag(tag) else "").chars {
-    if char is not ' ' | '.' and not is_hyphen(char) { bare.push_char(char) }
-  }
-
-  bare
-}
-
-fn is_hyphen(char: Char) -> Bool { char is '-' | '\u{2010}' | '\u{2011}' }
+pub fn is_hyphen(char: Char) -> Bool { char is '-' | '\u{2010}' | '\u{2011}' }
 
 fn is_digit_at(chars: [Char], at: Int) -> Bool { chars.get(at) is some(char) and char.is_digit() }

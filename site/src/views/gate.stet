@@ -1,11 +1,9 @@
 // The screen for whoever works the gate: type part of a tag, and see which way it goes.
 import icons { Icon }
-import unicode
 import widgets/tabs
 import ../entries
-import ../rules/alike { bare_spelling, plain_spelling }
-import ../rules/animal { read_tag, tag_order }
-import ../rules/passes { Pass, Place, Side }
+import ../rules/lookup { TagIndex, are_digits_enough, matches_shown, place_before }
+import ../rules/passes { Pass, Side }
 import ../rules/tally { Entry, Spot, listed_spot, spot_at }
 import ../state
 import ../under_way
@@ -16,16 +14,7 @@ import ./recording { TakeBack, try_entry }
 import ./start_and_finish { StartButton }
 import ./warnings
 
-const matches_shown = 6
-
-data Spellings { plain: Text, bare: Text }
-
-fn spellings_of(tag: Str) -> Spellings {
-  Spellings { plain: plain_spelling(tag), bare: bare_spelling(tag) }
-}
-
-// These are too slow to work out for the herd at every key.
-live spellings = Map.of(state.ranch.herd.animals.keys(), tag => (tag, spellings_of(tag)))
+live tag_index = TagIndex.of(state.ranch.herd.animals.keys())
 
 view Gate(edit pass: Int = 1) at "/gate" in Layout {
   live passes = state.sorting.plan.passes
@@ -82,7 +71,8 @@ view Lookup(pass: Pass) {
 
   // Why the last animal wasn't recorded. It isn't a toast, which a phone's keyboard would hide.
   var unrecorded: Text? = none
-  live found = tags_matching(@typed, pass).filter(tag => @picked is none or @picked == tag)
+  live found =
+    @tag_index.tags_matching(@typed, pass).filter(tag => @picked is none or @picked == tag)
   live are_numbers = are_digits_enough(state.ranch.herd.animals.keys())
 
   // With the box at the top of a phone, the call and its buttons fit above the keyboard.
@@ -182,34 +172,6 @@ view Lookup(pass: Pass) {
   }
 }
 
-fn last_number(tag: Str) -> Text { unicode.split_suffix_where(tag, char => char.is_digit()).1 }
-
-// A phone's number pad is much quicker, but only if every tag can be brought up with it.
-fn are_digits_enough(tags: [Text]) -> Bool {
-  tags
-    .group_by(tag => last_number(tag))
-    .all((number, sharing) => not number.is_empty() and sharing.size <= matches_shown)
-}
-
-// The tags that end in what's typed, with or without their spaces, hyphens and dots, or are alike
-// to it. A whole tag comes first, then a whole number, then an alike tag, then one that's whole but
-// for those marks, and then the animals that belong in this pass.
-fn tags_matching(typed: Str, pass: Pass) -> List<Text> {
-  ending = read_tag(typed) else return []
-  Spellings { plain, bare } = spellings_of(ending)
-  matches = @spellings.filter((tag, its) => {
-    tag.ends_with(ending)
-      or its.plain == plain
-      or (not bare.is_empty() and its.bare.ends_with(bare))
-  })
-
-  matches.keys().sorted_by(tag => {
-    its = matches[tag]
-    closeness = (tag != ending, last_number(tag) != ending, its.plain != plain, its.bare != bare)
-    (closeness, not pass.calls.has(tag), tag_order(tag))
-  })
-}
-
 view Sides(pass: Pass) {
   for side in Side.all {
     place = pass.exits.toward(side) else continue
@@ -243,7 +205,9 @@ view Call(tag: Str, pass: Pass, children: view()) {
     <div class="call stray">
       <strong>{tag}</strong>
       <b>"Not in this pass"</b>
-      <span class="belongs">"It belongs in " <Destination place={place_before(pass, tag)}/></span>
+      <span class="belongs">
+        "It belongs in " <Destination place={place_before(pass, tag, state.sorting.plan)}/>
+      </span>
       <Elsewhere tag={tag} pass={pass}/>
       children()
     </div>
@@ -286,10 +250,4 @@ view Pen(pass: Pass) {
       }
     </ul>
   </section>
-}
-
-// Where the earlier passes have left an animal.
-fn place_before(pass: Pass, tag: Str) -> Place {
-  earlier = state.sorting.plan.passes.filter(other => other.pen < pass.pen)
-  earlier.filter_map(other => other.exits.toward(try other.calls.get(tag))).last() else :pen(1)
 }
