@@ -18,18 +18,7 @@ live tag_index = TagIndex.of(state.ranch.herd.animals.keys())
 
 view Gate(edit pass: Int = 1) at "/gate" in Layout {
   live passes = state.sorting.plan.passes
-
-  // The sorting that the pass was chosen for. The next one begins at pass 1.
-  var chosen_for = under_way.id
-
-  task remember_the_pass {
-    restart on @pass, under_way.id
-
-    id = under_way.id else return
-    if @chosen_for is some(earlier) and earlier != id { @pass = 1 }
-    @chosen_for = id
-    last_pass.remember(id, @pass)
-  }
+  live keeper = last_pass.keeper(@pass, on.turn: @pass = value)
 
   <title>"At the gate · Aparte"</title>
   <div class="gate-screen">
@@ -54,7 +43,7 @@ view Gate(edit pass: Int = 1) at "/gate" in Layout {
       aria-label="Passes"
       items={@passes.map(it => it.pen)}
       selected={working.pen}
-      on.select={(@pass, @chosen_for) = (value, under_way.id)}
+      on.select={@keeper.choose(value)}
     >
       view label(number) { "Pass {number}" }
     </tabs.Tabs>
@@ -73,17 +62,15 @@ view Lookup(pass: Pass) {
   var unrecorded: Text? = none
   live found =
     @tag_index.tags_matching(@typed, pass).filter(tag => @picked is none or @picked == tag)
-  live are_numbers = are_digits_enough(state.ranch.herd.animals.keys())
 
-  // With the box at the top of a phone, the call and its buttons fit above the keyboard.
-  fn back_to_the_box() {
-    Window.focus("tag")
-    if Window.matches_media("(max-width: 44rem)") { Window.scroll_to("tag") }
+  fn pick(tag: Text?) {
+    @picked = tag
+    back_to_the_box()
   }
 
   fn go_on() {
-    (@typed, @picked) = ("", none)
-    back_to_the_box()
+    @typed = ""
+    pick(none)
   }
 
   fn record(tag: Str, spot: Spot) {
@@ -105,60 +92,24 @@ view Lookup(pass: Pass) {
     }
   }
 
-  <form
-    on.submit={
+  <TagBox
+    pass={pass}
+    typed={edit @typed}
+    on.key={
+      @unrecorded = none
+      pick(none)
+    }
+    on.next={
       record_as_shown()
       go_on()
     }
-  >
-    // On a phone the tabs are out of sight while a tag is typed.
-    <strong class="pass-number">"Pass {pass.pen}"</strong>
-    <input
-      id="tag"
-      aria-label="Ear tag"
-      placeholder="Ear tag"
-      autofocus
-      autocomplete="off"
-      inputmode={if @are_numbers { "numeric" } else { "text" }}
-      value={edit @typed}
-      on.input={
-        (@picked, @unrecorded) = (none, none)
-        back_to_the_box()
-      }
-    />
-    <button>"Next"</button>
-  </form>
+  />
   <div class="calls" class.single={@found.size == 1} aria-live="polite">
     if @unrecorded is some(why) { <p class="alert danger unrecorded">{why}</p> }
     if @typed.is_blank() {
-      // On a phone the warnings at the top of the screen are out of sight.
-      for at, warning in warnings.about_the_tally key at {
-        <p class="alert danger narrow-only screen-only">{warning}</p>
-      }
-      <Sides pass={pass}/>
-    } else if @found.is_empty() {
-      <p class="alert warning">
-        "No tag in the herd ends in {@typed.trim()}. Hold that animal aside."
-      </p>
-    }
-    for tag in @found[..min(@found.size, matches_shown)] {
-      <Call tag={tag} pass={pass}>
-        if under_way.is_under_way and @found.size > 1 {
-          <button
-            class="pick"
-            aria-label="Pick {tag}"
-            on.click={
-              @picked = tag
-              back_to_the_box()
-            }
-          >
-            "Pick"
-          </button>
-        }
-      </Call>
-    }
-    if @found.size > matches_shown {
-      <p class="muted">"…and {@found.size - matches_shown} more. Type more of the tag."</p>
+      <BetweenAnimals pass={pass}/>
+    } else {
+      <Matches typed={@typed} found={@found} pass={pass} on.pick={pick(value)}/>
     }
   </div>
   if under_way.is_under_way and @found is [tag] {
@@ -172,7 +123,56 @@ view Lookup(pass: Pass) {
   }
 }
 
-view Sides(pass: Pass) {
+view TagBox(pass: Pass, edit typed: Text, on.key, on.next) {
+  live are_numbers = are_digits_enough(state.ranch.herd.animals.keys())
+
+  <form on.submit={on.next()}>
+    // On a phone the tabs are out of sight while a tag is typed.
+    <strong class="pass-number">"Pass {pass.pen}"</strong>
+    <input
+      id="tag"
+      aria-label="Ear tag"
+      placeholder="Ear tag"
+      autofocus
+      autocomplete="off"
+      inputmode={if @are_numbers { "numeric" } else { "text" }}
+      value={edit @typed}
+      on.input={on.key()}
+    />
+    <button>"Next"</button>
+  </form>
+}
+
+// With the box at the top of a phone, the call and its buttons fit above the keyboard.
+fn back_to_the_box() {
+  Window.focus("tag")
+  if Window.matches_media("(max-width: 44rem)") { Window.scroll_to("tag") }
+}
+
+view Matches(typed: Str, found: [Text], pass: Pass, on.pick: Text) {
+  if found.is_empty() {
+    <p class="alert warning">
+      "No tag in the herd ends in {typed.trim()}. Hold that animal aside."
+    </p>
+  }
+  for tag in found[..min(found.size, matches_shown)] {
+    <Call tag={tag} pass={pass}>
+      if under_way.is_under_way and found.size > 1 {
+        <button class="pick" aria-label="Pick {tag}" on.click={on.pick(tag)}>"Pick"</button>
+      }
+    </Call>
+  }
+  if found.size > matches_shown {
+    <p class="muted">"…and {found.size - matches_shown} more. Type more of the tag."</p>
+  }
+}
+
+// Where each side leads, for while the box is empty.
+view BetweenAnimals(pass: Pass) {
+  // On a phone the warnings at the top of the screen are out of sight.
+  for at, warning in warnings.about_the_tally key at {
+    <p class="alert danger narrow-only screen-only">{warning}</p>
+  }
   for side in Side.all {
     place = pass.exits.toward(side) else continue
     <p class="setup {place_hue(place)}">
