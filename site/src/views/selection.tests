@@ -193,3 +193,34 @@ test "a tick follows a new tag, and is warned of once Undo has taken that tag ba
   expect group_letters(tab) == "ACCACBDDBD" and treated(saved(tab)) == ["102"]
   expect ticked_rows(tab) == [] and count(tab) == "0 ticked" and tab.count(css(".gone")) == 0
 }
+
+test "of several reasons, Treat gives a lost tag, then a dose before birth, then the sorting" {
+  tab = selecting(["101", "102"])
+  tab.click("Treat")
+  type_dose(tab, given: "2021-01-08")
+  tab.store(:local, "sorting", "C0DE00", is_heard: false)
+  save_unheard(tab, Ranch {
+    ..small_ranch(),
+    herd: small_ranch().herd.without(Set.of([Text("101")])),
+  })
+
+  var said = List<Text>()
+  for day in ["2021-01-08", "2021-01-08", "2027-01-08"] {
+    tab.type("Given on", day)
+    tab.click("Record it")
+    said.extend(tab.texts(css("dialog .danger")))
+  }
+
+  expect said == [
+    "Nothing was done, since another tab has just changed a ticked animal.",
+    "102 can't have been treated before it was born.",
+    "Sorting is under way, so nothing can change until it's finished.",
+  ]
+}
+
+test "Remove gives the sorting as its reason, ahead of a calf that it would leave" {
+  tab = selecting(["201"])
+  tab.store(:local, "sorting", "C0DE00", is_heard: false)
+  tab.click("Remove")
+  expect tab.count(css(".toast")) == 1 and tab.has_text(css(".toast"), "Sorting is under way")
+}
