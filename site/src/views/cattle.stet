@@ -9,7 +9,7 @@ import ./herd_files { FileButtons, FileHelp }
 import ./herd_table { Cell, columns_for, rows_of }
 import ./layout { Layout }
 import ./marks { head, kilos }
-import ./selection { SelectionBar, Tick }
+import ./ticking { TickBar }
 
 view Cattle(
   edit search: Text = "",
@@ -62,18 +62,14 @@ view Cattle(
     on.files={if value.first() is some(file) { herd_files.choose(:csv(file)) }}
   >
     <data_table.Toolbar table={@table}/>
-    <SelectionBar shown={@shown} matching={@matching}/>
+    <TickBar shown={@shown} matching={@matching}/>
     <data_table.Table
       table={@table}
       label="The herd"
       empty="There are no animals yet. Add one, or open a CSV file."
     >
       view cell(row, field) {
-        if field == "tag" {
-          <Tick tag={row.tag} shown={@shown}><Cell row={row} field={field} plain={row.tag}/></Tick>
-        } else {
-          <Cell row={row} field={field} plain={@table.cell_text(row, field)}/>
-        }
+        <Cell row={row} field={field} plain={@table.cell_text(row, field)} shown={@shown}/>
       }
     </data_table.Table>
     <data_table.Footer table={@table}/>

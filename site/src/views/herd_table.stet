@@ -1,4 +1,4 @@
-// The herd as a table, to search, sort, filter and select from.
+// The herd as a table, to search, sort, filter and tick.
 import fields
 import locale
 import time { Date }
@@ -8,6 +8,7 @@ import ../rules/sorting { Sorting }
 import ../state
 import ./animal_dialog { open_animal }
 import ./marks { EarTag }
+import ./ticking { Tick }
 
 // `group` is the group's letter.
 pub data Row {
@@ -50,11 +51,12 @@ pub fn columns_for(sorting: Sorting) -> List<Column> {
   ]
 }
 
-pub view Cell(row: Row, field: Str, plain: Str) {
+// `shown` has the tags on the table's page, in order.
+pub view Cell(row: Row, field: Str, plain: Str, shown: [Text]) {
   match field {
-    "tag" => <button class="link" on.click={open_animal(row.tag)}>
-      <strong>{row.tag}</strong>
-    </button>
+    "tag" => <Tick tag={row.tag} shown={shown}>
+      <button class="link" on.click={open_animal(row.tag)}><strong>{row.tag}</strong></button>
+    </Tick>
     "waits_through" => if row.waits_through is some(last) {
       <span class="badge danger">{locale.date(last)}</span>
     }

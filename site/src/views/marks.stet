@@ -19,6 +19,12 @@ pub fn head(count: Int) -> Text { "{count.with_commas()} head" }
 
 pub fn kilos(kg: Int) -> Text { "{kg.with_commas()} kg" }
 
+// Names up to `limit` of them, as in "7, 8 and 3 more".
+pub fn first_few(items: [Text], limit: Size) -> Text {
+  if items.size <= limit { return items.join(", ") }
+  "{items[..limit].join(", ")} and {(items.size - limit).with_commas()} more"
+}
+
 // Where an animal is, as in "101 is in pen 2" or "101 is missing".
 pub fn standing(spot: Spot) -> Text {
   name = spot.name(state.sorting)

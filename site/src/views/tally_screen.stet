@@ -9,7 +9,7 @@ import ../under_way
 import ./finishing { DownloadButton }
 import ./last_pass
 import ./layout { Layout }
-import ./marks { Destination, EarTag, head }
+import ./marks { Destination, EarTag, first_few, head }
 import ./recording { TakeBack }
 import ./sheets { Sheet }
 import ./start_and_finish { StartButton }
@@ -100,10 +100,13 @@ view GroupRow(index: Size, mob: Mob, tally: Tally) {
 fn reasons(found: Readiness, index: Size, tally: Tally) -> List<Text> {
   var lines = found.unfinished_pens.map(pen => Text("Pen {pen} isn't empty."))
   if not found.elsewhere.is_empty() {
-    lines.push("Standing elsewhere: {first_few(found.elsewhere)}.")
+    lines.push("Standing elsewhere: {first_few(found.elsewhere, tags_named)}.")
   }
 
-  if not found.strays.is_empty() { lines.push("Strays in it: {first_few(found.strays)}.") }
+  if not found.strays.is_empty() {
+    lines.push("Strays in it: {first_few(found.strays, tags_named)}.")
+  }
+
   pairs = found.parted_calves.map(calf => {
     mother = state.ranch.herd.animals[calf].leader()
     is_calf_here = tally.spots[calf] == :group(index)
@@ -114,11 +117,6 @@ fn reasons(found: Readiness, index: Size, tally: Tally) -> List<Text> {
     }
   })
 
-  if not pairs.is_empty() { lines.push("{first_few(pairs)}.") }
+  if not pairs.is_empty() { lines.push("{first_few(pairs, tags_named)}.") }
   lines
-}
-
-fn first_few(items: [Text]) -> Text {
-  if items.size <= tags_named { return items.join(", ") }
-  "{items[..tags_named].join(", ")} and {(items.size - tags_named).with_commas()} more"
 }

@@ -1,26 +1,24 @@
 // The animals that are ticked on the Herd screen. The table has a selection of its own, but drops
 // it at every search or filter.
 import extra/data_table/selection
-import ../rules/animal { tag_order }
 import ../state
 
-const tags_named = 20
+// This borrows the table's rules for a shift-click. Only its keys are used, since a record may
+// change after it's ticked.
+var ticked = selection.empty<Bool>()
 
-// Only its keys are used, since a record may change after it's ticked.
-var chosen = selection.empty<Bool>()
-
-live all = Set.of(@chosen.picked.keys())
+live all = Set.of(@ticked.picked.keys())
 
 pub live tags = @all.filter(tag => state.ranch.herd.animals.has(tag))
 
 // Undo or another tab may have retagged these, and then a dose would miss them.
 pub live gone = @all.filter(tag => not @tags.has(tag))
 
-pub fn set(some_tags: [Text], is_ticked: Bool) { @chosen.set(as_rows(some_tags), is_ticked) }
+pub fn set(some_tags: [Text], is_ticked: Bool) { @ticked.set(as_rows(some_tags), is_ticked) }
 
 // With `extend`, the rows back to the last one that was clicked change too.
 pub fn click(tag: Str, shown: [Text], extend: Bool) {
-  @chosen.click(as_rows(shown), shown.find(tag) else return, extend)
+  @ticked.click(as_rows(shown), shown.find(tag) else return, extend)
 }
 
 fn as_rows(some_tags: [Text]) -> List<(Text, Bool)> { some_tags.map(tag => (tag, true)) }
@@ -31,10 +29,4 @@ pub fn follow_retagging(was: Text, now: Text) {
   set([now], true)
 }
 
-pub fn clear() { @chosen = selection.empty<Bool>() }
-
-pub fn names(some_tags: Set<Text>) -> Text {
-  ordered = some_tags.keys().sorted_by(tag => tag_order(tag))
-  if ordered.size <= tags_named { return ordered.join(", ") }
-  "{ordered[..tags_named].join(", ")} and {(ordered.size - tags_named).with_commas()} more"
-}
+pub fn clear() { @ticked = selection.empty<Bool>() }

@@ -1,4 +1,4 @@
-.selection {
+.tick-bar {
   display: flex;
   flex-wrap: wrap;
   gap: 0.25rem 0.75rem;
@@ -6,7 +6,7 @@
   min-height: 2rem;
 }
 
-.selection > p { margin: 0 }
+.tick-bar > p { margin: 0 }
 .tick { display: flex; gap: 0.75rem; align-items: center }
 .tick > input { flex: none }
 :global(tr):has(.tick > :checked) { --row-background: color-mix(in srgb, var(--primary) 12%, var(--sheet)) }

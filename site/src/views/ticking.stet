@@ -1,15 +1,18 @@
-// Ticking animals, and what can be done to several at once.
+// The controls for ticking animals, and what can be done to those that are ticked.
 import icons { Icon }
 import widgets/dialog
 import widgets/toasts
-import ../rules/ranch { Ranch }
+import ../permits { Refusal }
+import ../rules/animal { tag_order }
+import ../rules/herd { Herd }
+import ../rules/ranch
 import ../state
 import ../under_way
 import ./dose_fields { Dose, DoseFields }
-import ./refusing { try_change }
+import ./marks { first_few }
 import ./ticks
 
-const herd_has_changed = "Nothing was done, since another tab has just changed a ticked animal."
+const tags_named = 20
 
 // `shown` has the tags on the table's page, in order.
 pub view Tick(tag: Str, shown: [Text], children: view()) {
@@ -25,7 +28,7 @@ pub view Tick(tag: Str, shown: [Text], children: view()) {
 }
 
 // `matching` has the tags on all of the table's pages.
-pub view SelectionBar(shown: [Text], matching: [Text]) {
+pub view TickBar(shown: [Text], matching: [Text]) {
   live in_sight = shown.count(tag => ticks.tags.has(tag))
   live hidden = ticks.tags.size - @in_sight
 
@@ -34,7 +37,7 @@ pub view SelectionBar(shown: [Text], matching: [Text]) {
     await sleep(forever)
   }
 
-  <div class="selection screen-only">
+  <div class="tick-bar screen-only">
     <input
       type="checkbox"
       aria-label="Select all rows shown"
@@ -55,7 +58,7 @@ pub view SelectionBar(shown: [Text], matching: [Text]) {
     }
     <button class="small ghost" on.click={ticks.clear()}>"Clear selection"</button>
     if not ticks.tags.is_empty() {
-      <div class="row end"><SelectionButtons tags={ticks.tags}/></div>
+      <div class="row end"><TickedButtons tags={ticks.tags}/></div>
     }
   </div>
   <GoneWarning/>
@@ -64,50 +67,52 @@ pub view SelectionBar(shown: [Text], matching: [Text]) {
 view GoneWarning() {
   if ticks.gone.is_empty() { return }
   <p class="alert warning gone" role="alert">
-    "Ticked, but no longer in the herd: {ticks.names(ticks.gone)}. "
+    "Ticked, but no longer in the herd: {names(ticks.gone)}. "
     "Tick any that has a new tag again."
   </p>
 }
 
-// This tab may not have heard yet that one of them has been retagged or removed.
-fn are_still_there(tags: Set<Text>) -> Bool {
+// Changes the herd and clears the ticks, or else returns why not. `tags` has the ticks as they were
+// drawn. `mistake_in` looks at the herd before the change, and may object to it.
+fn change_ticked<E>(
+  tags: Set<Text>,
+  changed: fn(Herd) -> Herd fails E,
+  mistake_in: fn(Herd) -> Text? fails E = no_mistake,
+) -> Text? fails E {
+  // This tab may not have heard yet that one of them has been retagged or removed.
   herd = state.newest().herd
-  tags.all(tag => herd.animals.has(tag))
+  if not tags.all(tag => herd.animals.has(tag)) {
+    return "Nothing was done, since another tab has just changed a ticked animal."
+  }
+
+  if mistake_in(herd) is some(mistake) { return mistake }
+  state.change(ranch => ranch.herd = changed(ranch.herd)) catch Refusal(why) { return "{why}" }
+  ticks.clear()
+  none
 }
 
-view SelectionButtons(tags: Set<Text>) {
+fn no_mistake(_herd: Herd) -> Text? { none }
+
+view TickedButtons(tags: Set<Text>) {
   var is_treating = false
   live calves =
     state.ranch.herd.animals.count((tag, animal) => tags.has(tag) and animal.mother is not none)
 
-  fn change_ticked<E>(make_change: fn(edit Ranch) fails E) -> Bool fails E {
-    if not are_still_there(tags) {
-      toasts.show(herd_has_changed, kind: :error)
-      return false
-    }
-
-    try_change(ranch => make_change(edit ranch))
+  fn report(problem: Text?, done: Str) {
+    if problem is some(why) { toasts.show(why, kind: :error) } else { toasts.show(done) }
   }
 
   fn wean() {
     weaned = @calves.with_noun("calf", "calves")
-    if not change_ticked(ranch => ranch.herd = ranch.herd.weaning(tags)) { return }
-    toasts.show("Weaned {weaned}.")
-    ticks.clear()
+    report(change_ticked(tags, herd => herd.weaning(tags)), "Weaned {weaned}.")
   }
 
   fn remove() {
-    is_done = change_ticked(ranch => ranch.herd = ranch.herd.without(tags)) catch _ {
-      toasts.show(
-        "That would leave a calf without its mother. Wean it first, or remove both.",
-        kind: :error,
-      )
-      return
+    problem = change_ticked(tags, herd => herd.without(tags)) catch _ {
+      "That would leave a calf without its mother. Wean it first, or remove both."
     }
 
-    if not is_done { return }
-    toasts.show("Removed {animals(tags.size)}.")
-    ticks.clear()
+    report(problem, "Removed {animals(tags.size)}.")
   }
 
   <button class="small" disabled={under_way.is_under_way} on.click={@is_treating = true}>
@@ -130,28 +135,19 @@ view TreatDialog(tags: Set<Text>, on.close) {
 
   fn treat() {
     treatment = @dose.finished() else return
-    if not are_still_there(tags) {
-      @problem = herd_has_changed
-      return
+    @problem = change_ticked(
+      tags,
+      herd => herd.treating(tags, treatment),
+      mistake_in: herd => first_mistake(herd.treating(tags, treatment), tags),
+    )
+    if @problem is none {
+      toasts.show("Recorded {treatment.medicine} for {animals(tags.size)}.")
     }
-
-    herd = state.ranch.herd.treating(tags, treatment)
-    @problem = herd.animals
-      .filter_map((tag, animal) => if tags.has(tag) { animal.mistake(state.today) } else { none })
-      .first()
-    if @problem is not none { return }
-    state.change(ranch => ranch.herd = ranch.herd.treating(tags, treatment)) catch refusal {
-      @problem = "{refusal}"
-      return
-    }
-
-    toasts.show("Recorded {treatment.medicine} for {animals(tags.size)}.")
-    ticks.clear()
   }
 
   <dialog.AlertDialog aria-label="Record a treatment" on.close={on.close()}>
     <h2>"Treat {animals(tags.size)}"</h2>
-    <p class="named">{ticks.names(tags)}</p>
+    <p class="named">{names(tags)}</p>
     <GoneWarning/>
     <form on.submit={treat()}>
       <DoseFields dose={edit @dose}/>
@@ -165,6 +161,16 @@ view TreatDialog(tags: Set<Text>, on.close) {
       </footer>
     </form>
   </dialog.AlertDialog>
+}
+
+fn first_mistake(herd: Herd, tags: Set<Text>) -> Text? {
+  herd.animals
+    .filter_map((tag, animal) => if tags.has(tag) { animal.mistake(state.today) } else { none })
+    .first()
+}
+
+fn names(tags: Set<Text>) -> Text {
+  first_few(tags.keys().sorted_by(tag => tag_order(tag)), tags_named)
 }
 
 fn animals(count: Int) -> Text { count.with_noun("animal", "animals") }

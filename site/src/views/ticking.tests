@@ -7,7 +7,7 @@ import ./visit { go_to, open_ranch, save_unheard, saved }
 
 with test_tabs
 
-fn selecting(tags: [Str]) -> BrowserTab {
+fn with_ticks(tags: [Str]) -> BrowserTab {
   tab = open_ranch("/herd")
   for tag in tags { tab.click("Select {tag}") }
   tab
@@ -16,7 +16,7 @@ fn selecting(tags: [Str]) -> BrowserTab {
 fn group_letters(tab: BrowserTab) -> Text { tab.texts(css("tbody .ear-tag")).join("") }
 
 test "treating several holds them all, and a mother's calf with her" {
-  tab = selecting(["101", "201"])
+  tab = with_ticks(["101", "201"])
   expect group_letters(tab) == "AACCCBDDBD"
   tab.click("Treat")
   type_dose(tab, "60", given: "2021-01-08")
@@ -31,7 +31,7 @@ test "treating several holds them all, and a mother's calf with her" {
 }
 
 test "a weaned calf is sorted by itself" {
-  tab = selecting(["101"])
+  tab = with_ticks(["101"])
   expect tab.is_disabled("Wean")
   tab.click("Select 301")
   tab.click("Wean")
@@ -39,7 +39,7 @@ test "a weaned calf is sorted by itself" {
 }
 
 test "a mother is only removed with her calf" {
-  tab = selecting(["201"])
+  tab = with_ticks(["201"])
   tab.click("Remove")
   expect tab.has_text(css(".toast"), "without its mother") and group_letters(tab).size == 10
   tab.click("Select 301")
@@ -47,7 +47,7 @@ test "a mother is only removed with her calf" {
   expect tab.texts(css("h1")) == ["8 head, 3,340 kg"]
 }
 
-fn count(tab: BrowserTab) -> Text { tab.texts(css(".selection > p")).join("") }
+fn count(tab: BrowserTab) -> Text { tab.texts(css(".tick-bar > p")).join("") }
 
 fn ticked_rows(tab: BrowserTab) -> List<Text> { tab.texts(css("tbody tr:has(:checked) strong")) }
 
@@ -71,7 +71,7 @@ test "a dose reaches animals that were found by separate searches" {
 }
 
 test "Remove takes one that a filter hides, and clearing reaches one that a search hides" {
-  tab = selecting(["105"])
+  tab = with_ticks(["105"])
   for target in ["Filter by Kind", "Cow"] { tab.click(target) }
   tab.press("escape")
   for target in ["Select 203", "Remove"] { tab.click(target) }
@@ -121,7 +121,7 @@ test "whatever comes between, a dose reaches just the animals that were ticked" 
 }
 
 test "Wean takes a calf that's out of sight" {
-  tab = selecting(["301"])
+  tab = with_ticks(["301"])
   tab.type("Search", "nobody")
   tab.click("Wean")
   expect saved(tab).herd == small_ranch().herd.weaning(Set.of([Text("301")]))
@@ -156,7 +156,7 @@ test "Treat names twenty in counting order, and counts the rest" {
 }
 
 test "an animal that another tab has retagged isn't passed over without a word" {
-  tab = selecting(["101", "301"])
+  tab = with_ticks(["101", "301"])
   button = each("Treat", "Wean", "Remove")
   if button == "Treat" { tab.click(button) }
   var ranch = small_ranch()
@@ -180,7 +180,7 @@ test "a long tag shows whole beside its checkbox" {
 }
 
 test "a tick follows a new tag, and is warned of once Undo has taken that tag back" {
-  tab = selecting(["101", "102"])
+  tab = with_ticks(["101", "102"])
   retag(tab, "101", "111")
   expect ticked_rows(tab) == ["102", "111"]
   tab.click("Undo")
@@ -195,7 +195,7 @@ test "a tick follows a new tag, and is warned of once Undo has taken that tag ba
 }
 
 test "of several reasons, Treat gives a lost tag, then a dose before birth, then the sorting" {
-  tab = selecting(["101", "102"])
+  tab = with_ticks(["101", "102"])
   tab.click("Treat")
   type_dose(tab, given: "2021-01-08")
   tab.store(:local, "sorting", "C0DE00", is_heard: false)
@@ -219,7 +219,7 @@ test "of several reasons, Treat gives a lost tag, then a dose before birth, then
 }
 
 test "Remove gives the sorting as its reason, ahead of a calf that it would leave" {
-  tab = selecting(["201"])
+  tab = with_ticks(["201"])
   tab.store(:local, "sorting", "C0DE00", is_heard: false)
   tab.click("Remove")
   expect tab.count(css(".toast")) == 1 and tab.has_text(css(".toast"), "Sorting is under way")
