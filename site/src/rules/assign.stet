@@ -30,11 +30,6 @@ pub fn assign(herd: Herd, groups: [Group], day: Date) -> Map<Text, Seat> {
     if calf.mother is some(mother) { result[tag] == result[mother] }
   }
 
-  // A family is only ever in a group whose clauses it fits.
-  claim every tag, family in families_of(herd) {
-    if groups.get(result[tag].group) is some(group) { group.fits(family, day) }
-  }
-
   // No truck carries too many head or too much weight, and no truck is made up.
   claim every _, seat in result {
     if groups.get(seat.group) is some(group) and group.trucks is some(trucks) {
@@ -44,14 +39,8 @@ pub fn assign(herd: Herd, groups: [Group], day: Date) -> Map<Text, Seat> {
     }
   }
 
-  // A family only misses an earlier group that would accept it if that has a limit of trucks.
-  claim every tag, family in families_of(herd) {
-    every earlier in 0..result[tag].group {
-      if groups[earlier].accepts(family, day) { groups[earlier].trucks is not none }
-    }
-  }
-
-  // And then only for want of room, which went to families that the group's priority puts first.
+  // A family is only in a group whose clauses it fits. It only misses an earlier one that would
+  // accept it for want of room on the trucks, which went to families that the priority puts first.
   claim follows_the_groups(result, groups, families_of(herd).values(), day)
 
   animals = herd.animals.values()
