@@ -7,8 +7,10 @@ import ./herd { Herd }
 import ./herd_file { refusal }
 import ./ranch { Ranch }
 
-// No field has a default, so a file that has lost one is refused. The animals are a list, so that
-// Herd.of can say what's wrong with them.
+// None of these five has a default, so a file that has lost one is refused. Inside an animal or a
+// group, a field that has a default may be missing, as it may in a save. So an animal without
+// `treatments` opens as untreated, and a group without `is_sale` as not for sale. The animals are a
+// list, so that Herd.of can say what's wrong with them.
 data Backup {
   day: Date,
   animals: List<Animal>,

@@ -41,6 +41,12 @@ test "a backup with a part missing, misspelled or out of range is refused" {
   expect said.starts_with("This isn't a whole backup: ") and said.contains(why)
 }
 
+test "an animal without its treatments opens, and so does a group without its sale mark" {
+  text = write_backup(small_ranch())
+  shorter = text.replace(each(`,"treatments":[]`, `,"is_sale":false`), "")
+  expect shorter != text and read_backup(shorter) == small_ranch()
+}
+
 test "other JSON is refused" {
   expect problem(each("\{}", "[]", "null", json.encode(small_ranch()))) != ""
 }

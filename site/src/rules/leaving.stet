@@ -66,7 +66,7 @@ pub fn leave_in(index: Size, tag: Str, tally: Tally, ranch: Ranch, sorting: Sort
   leader = ranch.herd.animals[tag].leader()
   family = ranch.herd.animals.values().filter(animal => animal.leader() == leader)
   for member in family {
-    if bars(group, member, ranch) { fail Objection.waiting(tag, member.tag) }
+    if is_waiting_in_a_sale(member, group, ranch) { fail Objection.waiting(tag, member.tag) }
   }
 
   if has_trucks(index, ranch) { fail Objection.limited_to_trucks(tag, group.name(sorting)) }
@@ -120,14 +120,15 @@ pub fn those_that_may_stay(tags: Set<Text>, spots: Map<Text, Spot>, ranch: Ranch
 fn has_trucks(index: Size, ranch: Ranch) -> Bool { ranch.groups.get(index)?.trucks is not none }
 
 fn is_amiss(animal: Animal, spots: Map<Text, Spot>, ranch: Ranch) -> Bool {
-  is_parted(animal, spots) or (spots.get(animal.tag) is some(spot) and bars(spot, animal, ranch))
+  is_parted(animal, spots)
+    or (spots.get(animal.tag) is some(spot) and is_waiting_in_a_sale(animal, spot, ranch))
 }
 
 fn is_parted(animal: Animal, spots: Map<Text, Spot>) -> Bool {
   spots.get(animal.tag) != spots.get(animal.leader())
 }
 
-fn bars(spot: Spot, animal: Animal, ranch: Ranch) -> Bool {
+fn is_waiting_in_a_sale(animal: Animal, spot: Spot, ranch: Ranch) -> Bool {
   spot is :group(index)
     and (ranch.groups.get(index)?.is_sale else false)
     and animal.is_waiting(ranch.day)

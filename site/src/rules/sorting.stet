@@ -156,16 +156,15 @@ fn turned_away(group: Group, later: [Family], day: Date) -> (List<Animal>, List<
   claim is_permutation(result.1, members_of(left_off_of(later, group, day)))
 
   fitting = later.filter(family => group.fits(family, day))
-  prove identical(fitting.filter(family => group.bars(family, day)), held_of(later, group, day))
-  prove identical(
-    fitting.filter(family => not group.bars(family, day)),
-    left_off_of(later, group, day),
-  )
+  held = fitting.filter(family => group.bars(family, day))
+  left_off = fitting.filter(family => not group.bars(family, day))
+
+  // The claims pick these families in words of their own, so that one slip can't change both.
+  prove identical(held, held_of(later, group, day))
+  prove identical(left_off, left_off_of(later, group, day))
   (
-    by_tag(fitting.filter(family => group.bars(family, day)).flat_map(family => family.members)),
-    by_tag(
-      fitting.filter(family => not group.bars(family, day)).flat_map(family => family.members)
-    ),
+    by_tag(held.flat_map(family => family.members)),
+    by_tag(left_off.flat_map(family => family.members)),
   )
 }
 
