@@ -7,7 +7,7 @@ import ../rules/passes { Pass, Side }
 import ../rules/tally { Entry, Spot, listed_spot, spot_at }
 import ../state
 import ../under_way
-import ./last_pass
+import ./last_pass { PassTabs }
 import ./layout { Layout }
 import ./marks { Arrow, Destination, head, place_hue, standing }
 import ./recording { TakeBack, try_entry }
@@ -18,7 +18,9 @@ live tag_index = TagIndex.of(state.ranch.herd.animals.keys())
 
 view Gate(edit pass: Int = 1) at "/gate" in Layout {
   live passes = state.sorting.plan.passes
-  live keeper = last_pass.keeper(@pass, on.turn: @pass = value)
+
+  // An address may name a pass that the plan no longer has.
+  live position = @passes.find_where(it => it.pen == @pass) else 0
 
   <title>"At the gate · Aparte"</title>
   <div class="gate-screen">
@@ -36,17 +38,8 @@ view Gate(edit pass: Int = 1) at "/gate" in Layout {
       }
     </hgroup>
     <StartButton/>
-    // An address may name a pass that the plan no longer has.
-    working = @passes.first_where(it => it.pen == @pass) else (@passes.first() else return)
-    <tabs.Tabs
-      id="pass"
-      aria-label="Passes"
-      items={@passes.map(it => it.pen)}
-      selected={working.pen}
-      on.select={@keeper.choose(value)}
-    >
-      view label(number) { "Pass {number}" }
-    </tabs.Tabs>
+    <PassTabs pass={edit @pass} shown={@passes.get(@position)?.pen}/>
+    working = @passes.get(@position) else return
     <tabs.Panel id="pass">
       <Lookup pass={working} key={working.pen}/>
       <Pen pass={working}/>
