@@ -3,7 +3,7 @@ import test_tabs { BrowserTab, css }
 import ../rules/fixtures { herd_of, small_ranch, steer }
 import ../rules/ranch { Ranch }
 import ./herd_steps { record_dose, retag, table_rows, treated, type_dose }
-import ./visit { go_to, open_ranch, save_unheard, saved }
+import ./visit { go_to, open_ranch, save_unheard, saved, start_unheard }
 
 with test_tabs
 
@@ -198,7 +198,7 @@ test "of several reasons, Treat gives a lost tag, then a dose before birth, then
   tab = with_ticks(["101", "102"])
   tab.click("Treat")
   type_dose(tab, given: "2021-01-08")
-  tab.store(:local, "sorting", "C0DE00", is_heard: false)
+  start_unheard(tab)
   save_unheard(tab, Ranch {
     ..small_ranch(),
     herd: small_ranch().herd.without(Set.of([Text("101")])),
@@ -220,7 +220,7 @@ test "of several reasons, Treat gives a lost tag, then a dose before birth, then
 
 test "Remove gives the sorting as its reason, ahead of a calf that it would leave" {
   tab = with_ticks(["201"])
-  tab.store(:local, "sorting", "C0DE00", is_heard: false)
+  start_unheard(tab)
   tab.click("Remove")
   expect tab.count(css(".toast")) == 1 and tab.has_text(css(".toast"), "Sorting is under way")
 }

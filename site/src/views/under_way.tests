@@ -5,7 +5,7 @@ import ../rules/ranch { Ranch }
 import ../rules/sample { sample_ranch }
 import ./changes { changes, take_step }
 import ./herd_steps { choose_csv, csv_of, table_rows }
-import ./visit { enter, go_to, open_ranch, save_unheard, saved, sheets }
+import ./visit { enter, go_to, open_ranch, save_unheard, saved, sheets, start_unheard }
 
 with test_tabs
 
@@ -106,7 +106,7 @@ test "no change gets in at the last moment, or is reported as done, though the t
 
   // With no sorting under way, the same steps do make a change.
   is_under_way = each(true, false)
-  if is_under_way { tab.store(:local, "sorting", "C0DE00", is_heard: false) }
+  if is_under_way { start_unheard(tab) }
   take_step(tab, steps[steps.size - 1])
   expect (saved(tab) == before) == is_under_way
   if is_under_way {

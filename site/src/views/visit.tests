@@ -29,6 +29,9 @@ pub fn save_unheard(tab: BrowserTab, ranch: Ranch) {
   tab.store(:local, "ranch", json.encode(ranch), is_heard: false)
 }
 
+// Another tab starts sorting, and this one doesn't hear of it.
+pub fn start_unheard(tab: BrowserTab) { tab.store(:local, "sorting", "C0DE00", is_heard: false) }
+
 pub fn go_to(tab: BrowserTab, screen: Str) { tab.click(css("nav a", text: screen)) }
 
 pub fn enter(tab: BrowserTab, field: Str, text: Str) {
