@@ -155,13 +155,16 @@ fn turned_away(group: Group, later: [Family], day: Date) -> (List<Animal>, List<
   claim is_permutation(result.0, members_of(held_of(later, group, day)))
   claim is_permutation(result.1, members_of(left_off_of(later, group, day)))
 
-  fitting = later.filter(family => group.fits(family, day))
-  held = fitting.filter(family => group.bars(family, day))
-  left_off = fitting.filter(family => not group.bars(family, day))
+  var held = List<Family>(), left_off = List<Family>()
+  for at, family in later {
+    // The claims pick these families in words of their own, so that one slip can't change both.
+    invariant identical(held[..], held_of(later[..at], group, day))
+    invariant identical(left_off[..], left_off_of(later[..at], group, day))
 
-  // The claims pick these families in words of their own, so that one slip can't change both.
-  prove identical(held, held_of(later, group, day))
-  prove identical(left_off, left_off_of(later, group, day))
+    if not group.fits(family, day) { continue }
+    if group.bars(family, day) { held.push(family) } else { left_off.push(family) }
+  }
+
   (
     by_tag(held.flat_map(family => family.members)),
     by_tag(left_off.flat_map(family => family.members)),
